@@ -1,0 +1,3 @@
+# Referees' Match Claims
+
+A county board's HTTP service, on Postgres, that matches officials' fee and travel claims to fixtures.

@@ -1,0 +1,80 @@
+// Who is calling, and which rows they may reach. A statement takes each table from one of these
+// functions, and the library adds the owner's condition, so a handler can't forget it.
+
+import json { Json }
+import keys
+import sql { Everyone, Row, Rows, Writable }
+import server/auth
+import server/http { MaybeStaff, SignedIn, Staff }
+import server/tables
+import server/verbs
+
+// ## Callers
+
+// In order of rank, since the library knows a role by its number. Each may do all that those
+// before it may.
+pub type Role = official | secretary | treasurer
+pub Role is Json, Row
+
+// Anyone with an account, acting for themselves.
+pub type Official = SignedIn<Text>
+
+// Anyone with an account. The board's officers see everyone's rows, and an official their own.
+pub type Viewer = MaybeStaff<Text>
+
+// Keeps the fixtures and the appointments.
+pub type Secretary = Staff<Text>
+
+// Keeps the accounts and the prices, and pays.
+pub check Treasurer { pub readonly viewer: Viewer, staff: Staff<Text> }
+
+pub Treasurer is verbs.Caller<Text> {
+  checks = ["treasurer"]
+  role = Int(Role.treasurer)
+
+  fn admit(take by: Viewer, _given: (), edit _tx: verbs.NoDatabase) -> Treasurer {
+    staff = copy (by.staff else panic("a treasurer is staff"))
+    Treasurer { viewer: by, staff }
+  }
+}
+
+// The first migration adds this account, which is a treasurer's.
+const admin_id: Str = "1"
+
+data TokenOwner is Row { id: Int, role: Role }
+
+// The admin's token is a setting. Every other is stored, as its hash.
+pub fn sign_in(request: http.SignInRequest, admin_token: keys.Key) -> auth.SignIn<Text> {
+  proof = auth.verify_key("ADMIN_TOKEN", request.bearer(), admin_token) catch e {
+    return auth.key_unavailable(e)
+  }
+
+  if proof is not none {
+    return auth.by_proof_lookup(proof, _ => :found(copy admin_id, Int(Role.treasurer)))
+  }
+
+  auth.by_hash(request.bearer(), hash => {
+    owner = Accounts.whole().find_by_token<TokenOwner>("token_hash", hash) else return :unknown
+    :found("{owner.id}", Int(owner.role))
+  })
+}
+
+// ## Tables whose rows each belong to one person
+
+fn seen_by<T: tables.OfMember>(viewer: Viewer) -> Rows<T> {
+  if viewer.staff is some(staff) { return T.whole().for_staff(staff).read_only() }
+  T.readable(viewer.caller.owner())
+}
+
+pub type Accounts {}
+
+Accounts is tables.OfMember {
+  name = "account"
+  member_column = "id"
+}
+
+pub fn accounts(viewer: Viewer) -> Rows<Accounts> { seen_by<Accounts>(viewer) }
+
+pub fn accounts_to_edit(by: Treasurer) -> Writable<Accounts, Everyone> {
+  Accounts.whole().for_staff(by.staff)
+}
