@@ -1,0 +1,31 @@
+// A small county for the rules' tests. Every road takes a minute for each kilometre.
+import time { Date }
+import ./journey { Call, Notice, Reason }
+import ./prices { Dated, Road, Roads }
+
+pub const home = 1
+pub const near = 2    // 20 km from home
+pub const far = 3     // 40 km from home, and 25 from near
+pub const island = 4  // It isn't in the table.
+
+pub const match_day = Date { year: 2027, month: 2, day: 6 }
+
+pub fn roads() -> Roads {
+  var known = Roads()
+  known.add(home, near, Dated { since: match_day, value: Road { km: 20, minutes: 20 } })
+  known.add(home, far, Dated { since: match_day, value: Road { km: 40, minutes: 40 } })
+  known.add(near, far, Dated { since: match_day, value: Road { km: 25, minutes: 25 } })
+  known
+}
+
+pub fn at(clock: Str) -> Moment {
+  match_day.at(time.TimeOfDay.parse(clock) else panic("that's a time"))
+}
+
+pub fn played(fixture_id: Int, venue_id: Int, throw_in: Str) -> Call {
+  Call { fixture_id, venue_id, throw_in: at(throw_in) }
+}
+
+pub fn called_off(call: Call, reason: Reason, told: Str) -> Call {
+  Call { ..call, notice: Notice { reason, notice_at: at(told) } }
+}

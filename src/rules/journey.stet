@@ -1,0 +1,127 @@
+// Rebuilds an official's day as one journey: from home, to each ground in turn, and home again.
+import json { Json }
+import sql { Row }
+import time { Date }
+import ./prices { DriveMinutes, Km, RoadKm, Roads, longest_drive_minutes }
+
+// How long before throw-in an official has to be at the ground.
+const early_arrival = 30m
+
+// Why an appointment didn't go ahead. An official is `stood_down` by the board, but `withdrew` by
+// their own choice.
+pub type Reason = postponed | cancelled | stood_down | withdrew
+pub Reason is Json, Row
+
+pub data Notice is Json { reason: Reason, notice_at: Moment }
+
+// Where and when an official was asked to be, and the notice that called that off, if one came.
+pub data Call { fixture_id: Int, venue_id: Int, throw_in: Moment, notice: Notice? = none }
+
+fn Call.leave_by(self, drive: DriveMinutes) -> Moment { @throw_in - early_arrival - 1m * drive }
+
+fn Call.earns_travel(self, drive: DriveMinutes) -> Bool {
+  notice = @notice else return true
+  match notice.reason {
+    :postponed | :cancelled | :stood_down => notice.notice_at > @leave_by(drive)
+    :withdrew => false
+  }
+}
+
+// If this is false, the call earns no travel wherever the official was, so it needs no distance.
+pub fn Call.could_earn_travel(self) -> Bool { @earns_travel(longest_drive_minutes) }
+
+// The way to one call's ground. If it isn't travelled, the official stays at `from_id`.
+pub data Leg is Json {
+  from_id: Int,
+  is_travelled: Bool = false,
+  km: RoadKm = 0,
+  leave_by: Moment? = none,
+}
+
+pub data NoDistance is Json { from_id: Int, to_id: Int }
+
+// Whether `leg` is the right way to `call`, for an official who is at `leg.from_id`.
+spec fn is_right_leg(leg: Leg, call: Call, roads: Roads, day: Date) -> Bool {
+  road = roads.between(leg.from_id, call.venue_id, day)
+  drive: Int = road?.minutes else longest_drive_minutes
+  needed_to_leave = call.throw_in - 30m - 1m * drive
+  sets_out = match call.notice {
+    none => true
+    some(notice) => notice.reason != :withdrew and notice.notice_at > needed_to_leave
+  }
+
+  leg.is_travelled == sets_out
+    and if sets_out { road is some(known) and leg.km == known.km } else { leg.km == 0 }
+}
+
+fn leg_to(call: Call, from_id: Int, roads: Roads, day: Date) -> Leg {
+  claim if succeeds {
+    result.from_id == from_id and is_right_leg(result, call, roads, day)
+  }
+
+  claim if fails { roads.between(from_id, call.venue_id, day) is none }
+
+  // Nobody who only heard at the ground goes unpaid, and nobody who had a day's notice is paid.
+  claim if succeeds and call.notice is some(notice) and notice.reason != :withdrew {
+    if notice.notice_at > call.throw_in - 30m { result.is_travelled }
+  }
+
+  claim if succeeds and call.notice is some(notice) {
+    if notice.notice_at <= call.throw_in - 24h { not result.is_travelled }
+  }
+
+  if not call.could_earn_travel() { return Leg { from_id } }
+
+  road = roads.between(from_id, call.venue_id, day)
+    else fail NoDistance { from_id, to_id: call.venue_id }
+  leave_by = call.leave_by(road.minutes)
+  if not call.earns_travel(road.minutes) { return Leg { from_id, leave_by } }
+  Leg { from_id, is_travelled: true, km: road.km, leave_by }
+}
+
+// `legs` has one for each of the day's calls.
+pub data Journey { legs: List<Leg>, km_home: RoadKm }
+
+pub fn Journey.km(self) -> Km { Km.units(@legs.sum(leg => leg.km.units) + @km_home.units) }
+
+// Where the official is once the first `done` calls are over.
+spec fn whereabouts(home_id: Int, calls: [Call], legs: [Leg], done: Int) -> Int {
+  call = calls.get(done - 1) else return home_id
+  leg = legs.get(done - 1) else return home_id
+  if leg.is_travelled { call.venue_id } else { leg.from_id }
+}
+
+// Follows `calls` in the order that they're given, which should be that of their throw-ins.
+pub fn rebuild(home_id: Int, calls: [Call], roads: Roads, day: Date) -> Journey {
+  claim if succeeds { result.legs.size == calls.size }
+
+  // Each leg begins where the last one ended, and the only trip home is at the end.
+  claim if succeeds {
+    every at, leg in result.legs {
+      leg.from_id == whereabouts(home_id, calls, result.legs, at)
+        and is_right_leg(leg, calls[at], roads, day)
+    }
+  }
+
+  claim if succeeds {
+    roads.between(whereabouts(home_id, calls, result.legs, calls.size), home_id, day) is some(road)
+      and result.km_home == road.km
+  }
+
+  var legs = List<Leg>(), here = home_id
+  for at, call in calls {
+    invariant legs.size == at and here == whereabouts(home_id, calls, legs, at)
+    invariant every earlier, made in legs {
+      made.from_id == whereabouts(home_id, calls, legs, earlier)
+        and is_right_leg(made, calls[earlier], roads, day)
+    }
+
+    leg = leg_to(call, here, roads, day)
+    if leg.is_travelled { here = call.venue_id }
+    legs.push(leg)
+  }
+
+  road_home = roads.between(here, home_id, day)
+    else fail NoDistance { from_id: here, to_id: home_id }
+  Journey { legs, km_home: road_home.km }
+}

@@ -1,0 +1,41 @@
+import ./county { called_off, far, home, island, match_day, near, played }
+
+fn km_of(calls: [Call]) -> Km { rebuild(home, calls, county.roads(), match_day).km() }
+
+expect km_of([]) == 0
+expect km_of([played(1, home, "15:00")]) == 0
+expect km_of([played(1, far, "15:00")]) == 80
+
+test "back-to-back matches are one journey" {
+  expect km_of([played(1, near, "12:00"), played(2, far, "15:00")]) == 85
+  expect km_of([played(1, far, "12:00"), played(2, far, "15:00")]) == 80
+}
+
+test "notice earns travel only if it came after the time to leave" {
+  reason = each(Reason.postponed, Reason.cancelled, Reason.stood_down)
+  call = played(1, far, "15:00")
+  expect km_of([called_off(call, reason, "13:50")]) == 0
+  expect km_of([called_off(call, reason, "13:50:01")]) == 80
+}
+
+test "an official who withdraws earns no travel, however late" {
+  expect km_of([called_off(played(1, far, "15:00"), :withdrew, "14:59")]) == 0
+}
+
+test "the time to leave for a second match is from the first ground" {
+  (first, second) = (played(1, near, "12:00"), played(2, far, "15:00"))
+  expect km_of([first, called_off(second, :postponed, "14:05")]) == 40
+  expect km_of([first, called_off(second, :postponed, "14:06")]) == 85
+}
+
+test "the time to leave is from home if the first match was called off in time" {
+  first = called_off(played(1, near, "12:00"), :cancelled, "09:00")
+  expect km_of([first, called_off(played(2, far, "15:00"), :postponed, "14:00")]) == 80
+}
+
+test "a missing distance is named, unless it couldn't matter" {
+  call = played(1, island, "15:00")
+  expect km_of([call]) fails NoDistance { from_id: 1, to_id: 4 }
+  expect km_of([called_off(call, :postponed, "12:00")]) fails NoDistance { from_id: 1, to_id: 4 }
+  expect km_of([called_off(call, :postponed, "01:00")]) == 0
+}
