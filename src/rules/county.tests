@@ -1,7 +1,7 @@
 // A small county for the rules' tests. Every road takes a minute for each kilometre.
 import time { Date }
 import ./journey { Call, Notice, Reason }
-import ./prices { Dated, Road, Roads }
+import ./prices { Dated, Fees, Prices, Road, Roads }
 
 pub const home = 1
 pub const near = 2    // 20 km from home
@@ -28,4 +28,16 @@ pub fn played(fixture_id: Int, venue_id: Int, throw_in: Str) -> Call {
 
 pub fn called_off(call: Call, reason: Reason, told: Str) -> Call {
   Call { ..call, notice: Notice { reason, notice_at: at(told) } }
+}
+
+pub const ann = 7
+pub const league = 1
+
+// Ann lives at `home`, and a kilometre is worth 41.8 cents.
+pub fn figures() -> Prices {
+  var known = Prices { roads: roads(), rates: [Dated { since: match_day, value: 0.418 }] }
+  fees = Fees { referee: 40, linesman: 20, umpire: 10, sideline: 5 }
+  known.homes[ann] = [Dated { since: match_day, value: home }]
+  known.fees[league] = [Dated { since: match_day, value: fees }]
+  known
 }

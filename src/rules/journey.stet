@@ -91,6 +91,12 @@ spec fn whereabouts(home_id: Int, calls: [Call], legs: [Leg], done: Int) -> Int 
   if leg.is_travelled { call.venue_id } else { leg.from_id }
 }
 
+pub spec fn stays_at(home_id: Int, calls: [Call], legs: [Leg]) -> Bool {
+  every at, leg in legs {
+    not leg.is_travelled or calls.get(at)?.venue_id == some(home_id)
+  }
+}
+
 // Follows `calls` in the order that they're given, which should be that of their throw-ins.
 pub fn rebuild(home_id: Int, calls: [Call], roads: Roads, day: Date) -> Journey {
   claim if succeeds { result.legs.size == calls.size }
@@ -108,12 +114,19 @@ pub fn rebuild(home_id: Int, calls: [Call], roads: Roads, day: Date) -> Journey 
       and result.km_home == road.km
   }
 
+  // An official who never has to leave home goes no distance.
+  claim if succeeds and stays_at(home_id, calls, result.legs) { result.km() == 0 }
+
   var legs = List<Leg>(), here = home_id
   for at, call in calls {
     invariant legs.size == at and here == whereabouts(home_id, calls, legs, at)
     invariant every earlier, made in legs {
       made.from_id == whereabouts(home_id, calls, legs, earlier)
         and is_right_leg(made, calls[earlier], roads, day)
+    }
+
+    invariant if stays_at(home_id, calls, legs) {
+      here == home_id and legs.sum(made => made.km.units) == 0
     }
 
     leg = leg_to(call, here, roads, day)

@@ -17,6 +17,9 @@ pub type DriveMinutes = Int where 0 <= it <= longest_drive_minutes
 
 pub data Road { km: RoadKm, minutes: DriveMinutes }
 
+// Two different places are always some way apart.
+pub type TableRoad = Road where it.km > 0
+
 pub type Duty = referee | linesman | umpire | sideline
 pub Duty is Json, Row
 
@@ -48,17 +51,19 @@ fn in_force<T: Plain + Equal>(history: [Dated<T>], day: Date) -> Dated<T>? {
 }
 
 // The table of distances between places, which are the same both ways.
-pub type Roads { by_ends: Map<(Int, Int), List<Dated<Road>>> }
+pub type Roads { by_ends: Map<(Int, Int), List<Dated<TableRoad>>> }
 
 pub fn Roads.new() -> Roads { Roads { by_ends: Map() } }
 
 fn ends(a: Int, b: Int) -> (Int, Int) { (min(a, b), max(a, b)) }
 
-pub fn Roads.add(edit self, a: Int, b: Int, road: Dated<Road>) {
+pub fn Roads.add(edit self, a: Int, b: Int, road: Dated<TableRoad>) {
   @by_ends.get_or_insert(ends(a, b), []).push(road)
 }
 
 pub fn Roads.between(self, a: Int, b: Int, day: Date) -> Road? {
+  claim if result is some(road) { (road.km == 0) == (a == b) }
+
   if a == b { return Road { km: 0, minutes: 0 } }
   in_force(try @by_ends.get(ends(a, b)), day)?.value
 }

@@ -1,0 +1,62 @@
+import ./county { ann, called_off, far, home, island, match_day, near, played }
+import ./journey { Notice, Reason }
+
+fn travel(calls: [Call]) -> Travel { of_day(ann, match_day, calls, county.figures()) }
+fn cents(calls: [Call]) -> List<Int> { travel(calls).shares.map(share => share.units) }
+
+test "a journey is shared by each ground's distance from home" {
+  calls = [played(1, near, "12:00"), played(2, far, "15:00")]
+  expect travel(calls).cost == 35.53
+  expect cents(calls) == [1184, 2369]
+}
+
+test "the odd cents go to the earlier matches" {
+  calls = [played(1, far, "12:00"), played(2, far, "14:00"), played(3, far, "16:00")]
+  expect cents(calls) == [1115, 1115, 1114]
+}
+
+test "a match at home, or one that was called off in time, bears nothing" {
+  expect cents([played(1, home, "12:00")]) == [0]
+  expect cents([played(1, home, "12:00"), played(2, far, "15:00")]) == [0, 3344]
+
+  off = called_off(played(1, near, "12:00"), :postponed, "09:00")
+  expect cents([off, played(2, far, "15:00")]) == [0, 3344]
+}
+
+test "a match whose throw-in was put back counts once" {
+  delayed = called_off(played(2, far, "14:00"), :postponed, "13:45")
+  expect cents([played(1, far, "12:00"), delayed, played(2, far, "14:30")]) == [1672, 1672, 0]
+}
+
+test "a missing figure is named" {
+  calls = [played(1, far, "12:00")]
+  expect of_day(ann + 1, match_day, calls, county.figures()) fails :home
+  expect of_day(ann, match_day, calls, Prices { ..county.figures(), rates: [] }) fails :mileage_rate
+  expect travel([played(1, island, "12:00")]) fails :distance(NoDistance { from_id: 1, to_id: 4 })
+}
+
+type Ground = Int where 1 <= it <= 3
+data Drawn { ground: Ground, reason: Reason?, minutes_of_notice: u8 }
+
+test "a day costs no more than separate trips, and no share is negative" (
+  first: Drawn,
+  rest: List<Drawn>,
+) {
+  var calls = List<Call>()
+  for at, drawn in [first] + rest {
+    throw_in = county.at("09:00") + 10m * at
+    notice = drawn.reason.map(reason => Notice {
+      reason,
+      notice_at: throw_in - 1m * drawn.minutes_of_notice,
+    })
+
+    calls.push(Call { fixture_id: at, venue_id: drawn.ground, throw_in, notice })
+  }
+
+  day = travel(calls)
+  for at, share in day.shares {
+    alone = travel([Call { ..calls[at], notice: none }]).cost
+    expect 0 <= share <= alone
+    expect day.journey.legs[at].is_travelled or share == 0
+  }
+}
