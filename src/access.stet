@@ -4,10 +4,12 @@
 import json { Json }
 import keys
 import sql { Everyone, Row, Rows, Writable }
+import time { Date }
 import server/auth
 import server/http { MaybeStaff, SignedIn, Staff }
 import server/tables
 import server/verbs
+import ./rules/prices { DriveMinutes, RoadKm }
 
 // ## Callers
 
@@ -57,6 +59,40 @@ pub fn sign_in(request: http.SignInRequest, admin_token: keys.Key) -> auth.SignI
     owner = Accounts.whole().find_by_token<TokenOwner>("token_hash", hash) else return :unknown
     :found("{owner.id}", Int(owner.role))
   })
+}
+
+// ## Tables that everyone may read
+
+pub type Places {}
+pub data Place is Json, Row { id: Int, name: Text }
+
+Places is tables.Unowned {
+  name = "place"
+  Public = Place
+}
+
+pub fn places() -> Rows<Place> { Places.readable() }
+pub fn places_to_edit(by: Secretary) -> Writable<Places, Everyone> { Places.whole().for_staff(by) }
+
+pub type Distances {}
+
+pub data Distance is Json, Row {
+  from_id: Int,
+  to_id: Int,
+  since: Date,
+  km: RoadKm,
+  minutes: DriveMinutes,
+}
+
+Distances is tables.Unowned {
+  name = "distance"
+  Public = Distance
+}
+
+pub fn distances() -> Rows<Distance> { Distances.readable() }
+
+pub fn distances_to_edit(by: Treasurer) -> Writable<Distances, Everyone> {
+  Distances.whole().for_staff(by.staff)
 }
 
 // ## Tables whose rows each belong to one person

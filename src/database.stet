@@ -23,5 +23,19 @@ pub Migrations is db.Schema {
         insert into account (name, role) values ('admin', 'treasurer')
         """,
     ),
+    db.step(
+      "create_place_and_distance",
+      """
+        create table place (id bigserial primary key, name text not null unique);
+        create table distance (
+          from_id bigint not null references place,
+          to_id bigint not null references place,
+          since date not null,
+          km numeric(5, 1) not null check (km > 0),
+          minutes integer not null check (minutes >= 0),
+          primary key (from_id, to_id, since),
+          check (from_id < to_id))
+        """,
+    ),
   ]
 }

@@ -32,3 +32,25 @@ pub fn add_person(name: Str, role: Str = "official") -> Person {
   token = treasurer().post("/accounts/{id}/token", "").text_at("token")
   Person { id, client: with_token(name, token) }
 }
+
+// ## A small county
+
+pub const home = 1
+pub const near = 2    // 20 km and 20 minutes from home
+pub const far = 3     // 40 from home, and 25 from near
+pub const island = 4  // It isn't in the table of distances.
+
+pub fn set_distance(from_id: Int, to_id: Int, km: Int, since: Str = "2026-01-01") -> Reply {
+  distance = object("'from_id':{from_id},'to_id':{to_id},'km':{km},'minutes':{km}")
+  treasurer().put("/distances/{since}", object("'distances':[{distance}]"))
+}
+
+pub fn add_places() {
+  for name in ["Home", "Near", "Far", "Island"] {
+    expect treasurer().post("/places", object("'name':'{name}'")).status() == 201
+  }
+
+  for (from_id, to_id, km) in [(home, near, 20), (home, far, 40), (far, near, 25)] {
+    expect set_distance(from_id, to_id, km).status() == 204
+  }
+}
