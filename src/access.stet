@@ -9,7 +9,7 @@ import server/auth
 import server/http { MaybeStaff, SignedIn, Staff }
 import server/tables
 import server/verbs
-import ./rules/prices { DriveMinutes, RoadKm }
+import ./rules/prices { DriveMinutes, Fees, PerKm, RoadKm }
 
 // ## Callers
 
@@ -95,6 +95,48 @@ pub fn distances_to_edit(by: Treasurer) -> Writable<Distances, Everyone> {
   Distances.whole().for_staff(by.staff)
 }
 
+pub type Competitions {}
+pub data Competition is Json, Row { id: Int, name: Text }
+
+Competitions is tables.Unowned {
+  name = "competition"
+  Public = Competition
+}
+
+pub fn competitions() -> Rows<Competition> { Competitions.readable() }
+
+pub fn competitions_to_edit(by: Secretary) -> Writable<Competitions, Everyone> {
+  Competitions.whole().for_staff(by)
+}
+
+pub type FeeScales {}
+pub data FeeScale is Json, Row { competition_id: Int, since: Date, fees: Fees }
+
+FeeScales is tables.Unowned {
+  name = "fee_scale"
+  Public = FeeScale
+}
+
+pub fn fee_scales() -> Rows<FeeScale> { FeeScales.readable() }
+
+pub fn fee_scales_to_edit(by: Treasurer) -> Writable<FeeScales, Everyone> {
+  FeeScales.whole().for_staff(by.staff)
+}
+
+pub type MileageRates {}
+pub data MileageRate is Json, Row { since: Date, per_km: PerKm }
+
+MileageRates is tables.Unowned {
+  name = "mileage_rate"
+  Public = MileageRate
+}
+
+pub fn mileage_rates() -> Rows<MileageRate> { MileageRates.readable() }
+
+pub fn mileage_rates_to_edit(by: Treasurer) -> Writable<MileageRates, Everyone> {
+  MileageRates.whole().for_staff(by.staff)
+}
+
 // ## Tables whose rows each belong to one person
 
 fn seen_by<T: tables.OfMember>(viewer: Viewer) -> Rows<T> {
@@ -113,4 +155,18 @@ pub fn accounts(viewer: Viewer) -> Rows<Accounts> { seen_by<Accounts>(viewer) }
 
 pub fn accounts_to_edit(by: Treasurer) -> Writable<Accounts, Everyone> {
   Accounts.whole().for_staff(by.staff)
+}
+
+pub type Homes {}
+pub data Home is Json, Row { official_id: Int, since: Date, place_id: Int }
+
+Homes is tables.OfMember {
+  name = "home"
+  member_column = "official_id"
+}
+
+pub fn homes(viewer: Viewer) -> Rows<Homes> { seen_by<Homes>(viewer) }
+
+pub fn homes_to_edit(by: Treasurer) -> Writable<Homes, Everyone> {
+  Homes.whole().for_staff(by.staff)
 }

@@ -37,5 +37,25 @@ pub Migrations is db.Schema {
           check (from_id < to_id))
         """,
     ),
+    db.step(
+      "create_competition_and_rates",
+      """
+        create table competition (id bigserial primary key, name text not null unique);
+        create table fee_scale (
+          competition_id bigint not null references competition,
+          since date not null,
+          referee numeric(7, 2) not null,
+          linesman numeric(7, 2) not null,
+          umpire numeric(7, 2) not null,
+          sideline numeric(7, 2) not null,
+          primary key (competition_id, since));
+        create table mileage_rate (since date primary key, per_km numeric(7, 4) not null);
+        create table home (
+          official_id bigint not null references account,
+          since date not null,
+          place_id bigint not null references place,
+          primary key (official_id, since))
+        """,
+    ),
   ]
 }

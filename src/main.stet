@@ -13,10 +13,12 @@ import ./access { Role }
 import ./accounts
 import ./database
 import ./places
+import ./rates
 
 fn add_routes(edit router: http.Router<Text>) {
   accounts.add_routes(edit router)
   places.add_routes(edit router)
+  rates.add_routes(edit router)
   router.health("/healthz", () => true)
 }
 

@@ -54,3 +54,39 @@ pub fn add_places() {
     expect set_distance(from_id, to_id, km).status() == 204
   }
 }
+
+pub const league = 1        // A referee gets 40, a linesman 20 and an umpire 10.
+pub const championship = 2  // A referee gets 60, and the others as in the league.
+
+pub fn set_fees(competition_id: Int, referee: Int, since: Str = "2026-01-01") -> Reply {
+  fees = object("'referee':{referee},'linesman':20,'umpire':10,'sideline':5")
+  treasurer().put("/competitions/{competition_id}/fees/{since}", fees)
+}
+
+pub fn set_rate(per_km: Str, since: Str = "2026-01-01") -> Reply {
+  treasurer().put("/mileage-rates/{since}", object("'per_km':{per_km}"))
+}
+
+pub fn set_home(official_id: Int, place_id: Int, since: Str = "2026-01-01") -> Reply {
+  treasurer().put("/accounts/{official_id}/homes/{since}", object("'place_id':{place_id}"))
+}
+
+// Runs a scene with the places, both competitions and a rate of 41.8 cents a kilometre.
+pub fn with_county(scene: fn()) {
+  with_server(() => {
+    add_places()
+    for (name, fee) in [("League", 40), ("Championship", 60)] {
+      id = treasurer().post("/competitions", object("'name':'{name}'")).int_at("id")
+      expect set_fees(id, fee).status() == 204
+    }
+
+    expect set_rate("0.418").status() == 204
+    scene()
+  })
+}
+
+pub fn add_official(name: Str) -> Person {
+  official = add_person(name)
+  expect set_home(official.id, home).status() == 204
+  official
+}
