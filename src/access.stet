@@ -137,6 +137,33 @@ pub fn mileage_rates_to_edit(by: Treasurer) -> Writable<MileageRates, Everyone> 
   MileageRates.whole().for_staff(by.staff)
 }
 
+pub type Status = scheduled | postponed | cancelled
+pub Status is Json, Row
+
+pub data Fixture is Json, Row {
+  id: Int,
+  competition_id: Int,
+  home_team: Text,
+  away_team: Text,
+  venue_id: Int,
+  throw_in: Moment,
+  day: Date,
+  status: Status,
+}
+
+pub type Fixtures {}
+
+Fixtures is tables.Unowned {
+  name = "fixture"
+  Public = Fixture
+}
+
+pub fn fixtures() -> Rows<Fixture> { Fixtures.readable() }
+
+pub fn fixtures_to_edit(by: Secretary) -> Writable<Fixtures, Everyone> {
+  Fixtures.whole().for_staff(by)
+}
+
 // ## Tables whose rows each belong to one person
 
 fn seen_by<T: tables.OfMember>(viewer: Viewer) -> Rows<T> {
@@ -169,4 +196,18 @@ pub fn homes(viewer: Viewer) -> Rows<Homes> { seen_by<Homes>(viewer) }
 
 pub fn homes_to_edit(by: Treasurer) -> Writable<Homes, Everyone> {
   Homes.whole().for_staff(by.staff)
+}
+
+pub type Appointments {}
+
+Appointments is tables.OfMember {
+  name = "appointment"
+  member_column = "official_id"
+  fixed = ["fixture_id", "official_id", "duty", "venue_id", "throw_in", "day"]
+}
+
+pub fn appointments(viewer: Viewer) -> Rows<Appointments> { seen_by<Appointments>(viewer) }
+
+pub fn appointments_to_edit(by: Secretary) -> Writable<Appointments, Everyone> {
+  Appointments.whole().for_staff(by)
 }

@@ -57,5 +57,37 @@ pub Migrations is db.Schema {
           primary key (official_id, since))
         """,
     ),
+    db.step(
+      "create_fixture_and_appointment",
+      """
+        create table fixture (
+          id bigserial primary key,
+          competition_id bigint not null references competition,
+          home_team text not null,
+          away_team text not null,
+          venue_id bigint not null references place,
+          throw_in timestamptz not null,
+          day date not null,
+          status text not null default 'scheduled');
+        create index fixture_by_time on fixture (throw_in, id);
+        create table appointment (
+          id bigserial primary key,
+          fixture_id bigint not null references fixture,
+          official_id bigint not null references account,
+          duty text not null,
+          venue_id bigint not null references place,
+          throw_in timestamptz not null,
+          day date not null,
+          reason text,
+          notice_at timestamptz,
+          unique (official_id, id),
+          check ((reason is null) = (notice_at is null)));
+        create index appointment_by_fixture on appointment (fixture_id);
+        create unique index one_referee on appointment (fixture_id)
+          where duty = 'referee' and reason is null;
+        create unique index one_match_at_a_time on appointment (official_id, throw_in)
+          where reason is null
+        """,
+    ),
   ]
 }

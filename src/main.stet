@@ -11,7 +11,9 @@ import server/db { Db, Tx }
 import server/http
 import ./access { Role }
 import ./accounts
+import ./appointments
 import ./database
+import ./fixtures
 import ./places
 import ./rates
 
@@ -19,6 +21,8 @@ fn add_routes(edit router: http.Router<Text>) {
   accounts.add_routes(edit router)
   places.add_routes(edit router)
   rates.add_routes(edit router)
+  fixtures.add_routes(edit router)
+  appointments.add_routes(edit router)
   router.health("/healthz", () => true)
 }
 

@@ -90,3 +90,28 @@ pub fn add_official(name: Str) -> Person {
   expect set_home(official.id, home).status() == 204
   official
 }
+
+// ## Fixtures
+// These are on a Saturday before the test's clock starts, so they can be reported and claimed.
+
+pub const saturday: Str = "2027-02-06"
+
+pub fn at(clock: Str, day: Str = saturday) -> Text { "{day}T{clock}:00Z" }
+
+pub fn add_fixture(
+  venue_id: Int,
+  throw_in: Str,
+  competition_id: Int = league,
+  home_team: Str = "Naomh Pádraig",
+) -> Int {
+  teams = "'home_team':'{home_team}','away_team':'Gaels'"
+  slot = "'venue_id':{venue_id},'throw_in':'{throw_in}'"
+  treasurer()
+    .post("/fixtures", object("'competition_id':{competition_id},{teams},{slot}"))
+    .int_at("id")
+}
+
+pub fn appoint(official: Person, fixture_id: Int, duty: Str = "referee") -> Reply {
+  posting = object("'official_id':{official.id},'duty':'{duty}'")
+  treasurer().post("/fixtures/{fixture_id}/appointments", posting)
+}
