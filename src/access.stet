@@ -208,6 +208,22 @@ Appointments is tables.OfMember {
 
 pub fn appointments(viewer: Viewer) -> Rows<Appointments> { seen_by<Appointments>(viewer) }
 
+pub fn own_appointments(me: Official) -> Rows<Appointments> { Appointments.readable(me.owner()) }
+
 pub fn appointments_to_edit(by: Secretary) -> Writable<Appointments, Everyone> {
   Appointments.whole().for_staff(by)
+}
+
+pub type Reports {}
+
+Reports is tables.OfMember {
+  name = "report"
+  member_column = "referee_id"
+}
+
+pub fn reports(viewer: Viewer) -> Rows<Reports> { seen_by<Reports>(viewer) }
+pub fn own_reports(me: Official) -> Writable<Reports> { Reports.writable(me.owner()) }
+
+pub fn reports_to_edit(by: Secretary) -> Writable<Reports, Everyone> {
+  Reports.whole().for_staff(by)
 }

@@ -1,5 +1,6 @@
 // The tables, and the rules that the database keeps whichever route writes to them.
 import server/db
+import server/db_rules
 import server/idempotency_sql
 
 pub type Migrations {}
@@ -88,6 +89,32 @@ pub Migrations is db.Schema {
         create unique index one_match_at_a_time on appointment (official_id, throw_in)
           where reason is null
         """,
+    ),
+    db.step(
+      "create_report",
+      """
+        create table report (
+          fixture_id bigint not null references fixture,
+          referee_id bigint not null references account,
+          filed_at timestamptz not null default now(),
+          home_goals integer not null,
+          home_points integer not null,
+          away_goals integer not null,
+          away_points integer not null,
+          remarks text not null,
+          primary key (fixture_id, referee_id))
+        """,
+    ),
+    db_rules.always(
+      "report_is_by_the_referee",
+      "report",
+      """
+        exists (
+          select 1 from appointment
+          where fixture_id = report.fixture_id and official_id = report.referee_id
+            and duty = 'referee' and reason is null and throw_in <= report.filed_at)
+        """,
+      message: "The referee has reported on that match. If that was a mistake, delete the report.",
     ),
   ]
 }

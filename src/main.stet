@@ -16,6 +16,7 @@ import ./database
 import ./fixtures
 import ./places
 import ./rates
+import ./reports
 
 fn add_routes(edit router: http.Router<Text>) {
   accounts.add_routes(edit router)
@@ -23,6 +24,7 @@ fn add_routes(edit router: http.Router<Text>) {
   rates.add_routes(edit router)
   fixtures.add_routes(edit router)
   appointments.add_routes(edit router)
+  reports.add_routes(edit router)
   router.health("/healthz", () => true)
 }
 

@@ -115,3 +115,8 @@ pub fn appoint(official: Person, fixture_id: Int, duty: Str = "referee") -> Repl
   posting = object("'official_id':{official.id},'duty':'{duty}'")
   treasurer().post("/fixtures/{fixture_id}/appointments", posting)
 }
+
+pub fn file_report(referee: Person, fixture_id: Int, remarks: Str = "") -> Reply {
+  score = "'home_goals':1,'home_points':12,'away_goals':0,'away_points':14"
+  referee.client.put("/fixtures/{fixture_id}/report", object("{score},'remarks':'{remarks}'"))
+}
