@@ -12,6 +12,7 @@ import server/http
 import ./access { Role }
 import ./accounts
 import ./appointments
+import ./changes
 import ./database
 import ./fixtures
 import ./places
@@ -25,6 +26,7 @@ fn add_routes(edit router: http.Router<Text>) {
   fixtures.add_routes(edit router)
   appointments.add_routes(edit router)
   reports.add_routes(edit router)
+  changes.add_routes(edit router)
   router.health("/healthz", () => true)
 }
 

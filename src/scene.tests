@@ -120,3 +120,25 @@ pub fn file_report(referee: Person, fixture_id: Int, remarks: Str = "") -> Reply
   score = "'home_goals':1,'home_points':12,'away_goals':0,'away_points':14"
   referee.client.put("/fixtures/{fixture_id}/report", object("{score},'remarks':'{remarks}'"))
 }
+
+// `how` is "postpone" or "cancel".
+pub fn call_off(fixture_id: Int, how: Str, told: Str) -> Reply {
+  treasurer().post("/fixtures/{fixture_id}/{how}", object("'notice_at':'{told}'"))
+}
+
+pub fn move_fixture(
+  fixture_id: Int,
+  venue_id: Int,
+  throw_in: Str,
+  told: Str,
+  keep: Bool = true,
+) -> Reply {
+  slot = "'venue_id':{venue_id},'throw_in':'{throw_in}'"
+  body = object("{slot},'notice_at':'{told}','keep_officials':{keep}")
+  treasurer().post("/fixtures/{fixture_id}/move", body)
+}
+
+pub fn replace_with(official: Person, appointment_id: Int, reason: Str, told: Str) -> Reply {
+  body = object("'official_id':{official.id},'reason':'{reason}','notice_at':'{told}'")
+  treasurer().post("/appointments/{appointment_id}/substitute", body)
+}
