@@ -1,0 +1,107 @@
+// Matches the lines of an official's claim to their appointments.
+import json { Json }
+import sql { Row }
+import text_search
+import time { Date }
+import unicode
+
+// A fixture, on one of the days that it was fixed for. That's what an official claims, once.
+pub data Outing is Row { fixture_id: Int, day: Date }
+
+// An outing that the official was appointed to, whether or not it went ahead.
+pub data Candidate { outing: Outing, home_team: Text, away_team: Text, has_begun: Bool }
+pub Candidate is Row
+
+// How a line names its match. All that it gives has to fit.
+pub data Description { day: Date, fixture_id: Int? = none, teams: List<Text> = [] }
+
+// "St. Pádraig's" and "st padraigs" are one team.
+fn team_key(name: Str) -> List<Char> {
+  text_search.fold(name).char_list().filter(c => unicode.is_letter(c) or c.is_digit())
+}
+
+fn Candidate.has_teams(self, teams: [Text]) -> Bool {
+  sides = [team_key(@home_team), team_key(@away_team)]
+  teams.all(team => sides.has(team_key(team)))
+}
+
+fn Candidate.fits(self, line: Description) -> Bool {
+  @outing.day == line.day
+    and (line.fixture_id is none or line.fixture_id == some(@outing.fixture_id))
+    and @has_teams(line.teams)
+}
+
+pub type Status = matched | already_claimed | too_early | ambiguous | no_appointment
+pub Status is Json, Row
+
+pub data Verdict { status: Status, outing: Outing? = none }
+
+fn judge(line: Description, candidates: [Candidate], claimed: Set<Outing>) -> Verdict {
+  claim if result.status == :matched {
+    result.outing is some(outing)
+      and outing.day == line.day
+      and not claimed.has(outing)
+      and candidates.any(one => one.outing == outing and one.has_begun)
+  }
+
+  fitting = candidates.filter(candidate => candidate.fits(line))
+  found = fitting.first() else return Verdict { status: :no_appointment }
+  if fitting.size > 1 { return Verdict { status: :ambiguous } }
+
+  outing = found.outing
+  if claimed.has(outing) { return Verdict { status: :already_claimed, outing } }
+  Verdict { status: if found.has_begun { :matched } else { :too_early }, outing }
+}
+
+// `earlier` is what the official's other claims have matched.
+pub fn judge_all(
+  lines: [Description],
+  candidates: [Candidate],
+  earlier: [Outing],
+) -> List<Verdict> {
+  claim result.size == lines.size
+
+  // A line only matches an appointment of that day which has begun, and which wasn't claimed
+  // before.
+  claim every at, verdict in result { is_sound(verdict, lines[at], candidates, earlier) }
+
+  // No two lines match the same one.
+  claim has_no_repeats(result)
+
+  var verdicts = List<Verdict>(), claimed = Set.of(earlier)
+  for at, line in lines {
+    invariant verdicts.size == at and has_no_repeats(verdicts)
+    invariant every outing in earlier { claimed.has(outing) }
+    invariant every done, made in verdicts { is_sound(made, lines[done], candidates, earlier) }
+    invariant every made in verdicts {
+      if made.status == :matched { made.outing is some(outing) and claimed.has(outing) }
+    }
+
+    verdict = judge(line, candidates, claimed)
+    if verdict.status == :matched and verdict.outing is some(outing) { claimed.add(outing) }
+    verdicts.push(verdict)
+  }
+
+  verdicts
+}
+
+spec fn is_sound(
+  verdict: Verdict,
+  line: Description,
+  candidates: [Candidate],
+  earlier: [Outing],
+) -> Bool {
+  if verdict.status != :matched { return true }
+  verdict.outing is some(outing)
+    and outing.day == line.day
+    and not earlier.has(outing)
+    and candidates.any(one => one.outing == outing and one.has_begun)
+}
+
+spec fn has_no_repeats(verdicts: [Verdict]) -> Bool {
+  every later in 0..verdicts.size {
+    every first in 0..later {
+      verdicts[first].status != :matched or verdicts[first] != verdicts[later]
+    }
+  }
+}
