@@ -227,3 +227,23 @@ pub fn own_reports(me: Official) -> Writable<Reports> { Reports.writable(me.owne
 pub fn reports_to_edit(by: Secretary) -> Writable<Reports, Everyone> {
   Reports.whole().for_staff(by)
 }
+
+pub type Claims {}
+
+Claims is tables.OfMember {
+  name = "claim"
+  member_column = "official_id"
+}
+
+pub fn claims(viewer: Viewer) -> Rows<Claims> { seen_by<Claims>(viewer) }
+pub fn own_claims(me: Official) -> Writable<Claims> { Claims.writable(me.owner()) }
+
+pub type ClaimLines {}
+
+ClaimLines is tables.OfMember {
+  name = "claim_line"
+  member_column = "official_id"
+}
+
+pub fn claim_lines(viewer: Viewer) -> Rows<ClaimLines> { seen_by<ClaimLines>(viewer) }
+pub fn own_claim_lines(me: Official) -> Writable<ClaimLines> { ClaimLines.writable(me.owner()) }

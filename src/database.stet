@@ -116,5 +116,32 @@ pub Migrations is db.Schema {
         """,
       message: "The referee has reported on that match. If that was a mistake, delete the report.",
     ),
+    db.step(
+      "create_claim",
+      """
+        create table claim (
+          id bigserial primary key,
+          official_id bigint not null references account,
+          month text not null,
+          submitted_at timestamptz not null default now(),
+          unique (official_id, id));
+        create table claim_line (
+          official_id bigint not null,
+          claim_id bigint not null,
+          number integer not null,
+          day date not null,
+          fixture_id bigint,
+          teams text[] not null,
+          fee numeric(7, 2) not null,
+          km numeric(5, 1) not null,
+          status text not null,
+          primary key (official_id, claim_id, number),
+          foreign key (official_id, claim_id) references claim (official_id, id),
+          check (status <> 'matched' or fixture_id is not null));
+        create index claim_line_by_claim on claim_line (claim_id);
+        create unique index claimed_once on claim_line (official_id, day, fixture_id)
+          where status = 'matched'
+        """,
+    ),
   ]
 }

@@ -13,6 +13,7 @@ import ./access { Role }
 import ./accounts
 import ./appointments
 import ./changes
+import ./claims
 import ./database
 import ./fixtures
 import ./places
@@ -27,6 +28,7 @@ fn add_routes(edit router: http.Router<Text>) {
   appointments.add_routes(edit router)
   reports.add_routes(edit router)
   changes.add_routes(edit router)
+  claims.add_routes(edit router)
   router.health("/healthz", () => true)
 }
 

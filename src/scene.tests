@@ -142,3 +142,13 @@ pub fn replace_with(official: Person, appointment_id: Int, reason: Str, told: St
   body = object("'official_id':{official.id},'reason':'{reason}','notice_at':'{told}'")
   treasurer().post("/appointments/{appointment_id}/substitute", body)
 }
+
+// ## Claims
+
+pub fn line_for(fixture_id: Int, day: Str = saturday) -> Text {
+  object("'day':'{day}','fixture_id':{fixture_id},'fee':50,'km':100")
+}
+
+pub fn send_claim(official: Person, lines: [Text], month: Str = "2027-02") -> Reply {
+  official.client.post("/claims", object("'month':'{month}','lines':[{lines.join(",")}]"))
+}

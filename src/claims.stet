@@ -1,0 +1,131 @@
+// Officials' monthly claims. A claim is never changed. To add a match or mend a line, an official
+// sends another for the same month, and the lines that matched before are marked as repeats.
+import error
+import format
+import json { Json }
+import sql { Row }
+import time { Date, YearMonth }
+import server/db { Page, Tx }
+import server/http { Created }
+import server/row
+import server/verbs { Verbs }
+import ./access { Official, Viewer }
+import ./api { Name, Paging }
+import ./rules/matching { Candidate, Description, Outing, Status, Verdict }
+import ./rules/prices { Fee, RoadKm }
+
+pub fn add_routes(edit router: http.Router<Text>) {
+  router.read("GET /claims", list_claims)
+  router.query("GET /claims/:id", show_claim)
+  router.change("POST /claims", submit)
+}
+
+const max_lines = 200
+const max_claims_a_day = 24
+
+type Teams = List<Name> where it.size <= 2
+
+data NewLine { day: Date, fixture_id: Int? = none, teams: Teams = [], fee: Fee, km: RoadKm }
+  where fixture_id is not none or not teams.is_empty(), "needs a fixture_id or teams"
+
+type NewLines = List<NewLine> where 1 <= it.size <= max_lines
+data NewClaim is Json { month: YearMonth, lines: NewLines }
+
+// `fixture_id` is the fixture that the line was found to be about, or else the one that it gave.
+pub data Line is Json, Row {
+  claim_id: Int,
+  number: Int,
+  day: Date,
+  fixture_id: Int?,
+  teams: List<Text>,
+  fee: Fee,
+  km: RoadKm,
+  status: Status,
+}
+
+data Outcome { number: Int, status: Status, fixture_id: Int? }
+data Submitted is Json { id: Int, lines: List<Outcome> }
+
+fn submit(me: Official, edit tx: Tx, new: NewClaim) -> Created<Submitted> {
+  is_in_month = new.lines.all(line => line.day.year_month() == new.month)
+  error.check(is_in_month, "Every line has to be in the claim's month.")
+  check_quota(edit tx, me)
+
+  verdicts = judge(edit tx, me, new)
+  claim_id = row.required(
+    tx.execute_one<Int>(
+      "insert into {access.own_claims(me)} (month) values ({new.month}) returning id"
+    )
+  )
+
+  lines = List.filled_by(new.lines.size, at => {
+    NewLine { day, fixture_id: given, teams, fee, km } = new.lines[at]
+    fixture_id = verdicts[at].outing?.fixture_id else given
+    Line { claim_id, number: at + 1, day, fixture_id, teams, fee, km, status: verdicts[at].status }
+  })
+
+  _ = tx.insert_all(access.own_claim_lines(me), lines)
+
+  outcomes = lines.map(line => Outcome {
+    number: line.number,
+    status: line.status,
+    fixture_id: line.fixture_id,
+  })
+
+  Created(Submitted { id: claim_id, lines: outcomes })
+}
+
+fn check_quota(edit tx: Tx, me: Official) {
+  recent = row.required(
+    tx.one<Int>("select count(*) from {access.own_claims(me)} where submitted_at > now() - {24h}")
+  )
+
+  if recent >= max_claims_a_day {
+    fail error.new(429, "That's too many claims for one day.", code: "over_quota")
+  }
+}
+
+fn judge(edit tx: Tx, me: Official, new: NewClaim) -> List<Verdict> {
+  (first, last) = (new.month.first_day(), new.month.last_day())
+
+  // A fixture that was moved within a day has several appointments, and one line covers them all.
+  candidates = tx.all<Candidate>("""
+    select fixture_id, appointment.day, home_team, away_team,
+      coalesce(bool_or(appointment.throw_in <= now()), false) as has_begun
+    from {access.own_appointments(me)} join {access.fixtures()} on fixture.id = fixture_id
+    where appointment.day between {first} and {last}
+    group by fixture_id, appointment.day, home_team, away_team
+    """)
+
+  earlier = tx.all<Outing>("""
+    select fixture_id, day from {access.own_claim_lines(me)}
+    where status = 'matched' and fixture_id is not null and day between {first} and {last}
+    """)
+
+  described = new.lines.map(line => Description {
+    day: line.day,
+    fixture_id: line.fixture_id,
+    teams: line.teams,
+  })
+
+  matching.judge_all(described, candidates, earlier)
+}
+
+data Summary is Json, Row { id: Int, official_id: Int, month: YearMonth, submitted_at: Moment }
+data Filter is http.Query { official_id: Int? = none, month: YearMonth? = none }
+
+fn list_claims(viewer: Viewer, filter: Filter, paging: Paging) -> Page<Summary> {
+  var rows = access.claims(viewer)
+  if filter.official_id is some(id) { rows = rows.where("official_id = {id}") }
+  if filter.month is some(month) { rows = rows.where("month = {month}") }
+  db.page<Summary>(rows, "id", paging.page())
+}
+
+data Detail is Json { summary: format.Flat<Summary>, lines: List<Line> }
+
+fn show_claim(viewer: Viewer, edit tx: Tx, id: Int) -> Detail {
+  summary = error.found(tx.find<Summary>(access.claims(viewer), id))
+  lines =
+    tx.all<Line>("select * from {access.claim_lines(viewer)} where claim_id = {id} order by number")
+  Detail { summary: format.Flat(summary), lines }
+}
