@@ -152,3 +152,7 @@ pub fn line_for(fixture_id: Int, day: Str = saturday) -> Text {
 pub fn send_claim(official: Person, lines: [Text], month: Str = "2027-02") -> Reply {
   official.client.post("/claims", object("'month':'{month}','lines':[{lines.join(",")}]"))
 }
+
+pub fn statement_of(official: Person, month: Str = "2027-02") -> Reply {
+  official.client.get("/accounts/{official.id}/statements/{month}")
+}

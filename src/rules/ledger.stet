@@ -19,7 +19,7 @@ pub data Appointment {
   paid_travel: Euro = 0,
 }
 
-pub fn Appointment.awaits_report(self) -> Bool {
+fn Appointment.awaits_report(self) -> Bool {
   @duty == :referee and @call.notice is none and not @has_report
 }
 
@@ -37,6 +37,8 @@ fn Balance.new(earned: Euro?, paid: Euro, is_held: Bool) -> Balance {
   amount = earned else return Balance { earned, paid, due: 0 }
   Balance { earned, paid, due: amount - paid }
 }
+
+fn Balance.cost(self) -> Euro { @paid + @due + @waiting }
 
 // What the official will have had in all, in cents, once what's due is paid.
 spec fn Balance.settles_at(self) -> Int { @paid.units + @due.units }
@@ -85,9 +87,40 @@ fn Entry.new(appointment: Appointment, share: Euro?, known: Prices) -> Entry {
   }
 }
 
-// An amount that can't be priced yet may well be worth claiming.
-pub fn Entry.lacks_claim(self) -> Bool {
-  not @appointment.is_claimed and not (@fee.earned == 0 and @travel.earned == 0)
+// What an entry may be waiting for.
+pub type Hold = claim_line | report | fee_price | travel_price
+pub Hold is Json { claim_line as "claim" }
+
+pub fn Entry.lacks(self, hold: Hold) -> Bool {
+  match hold {
+    // An amount that can't be priced yet may well be worth claiming.
+    :claim_line => not @appointment.is_claimed and not (@fee.earned == 0 and @travel.earned == 0)
+    :report => @appointment.awaits_report()
+    :fee_price => @fee.earned is none
+    :travel_price => @travel.earned is none
+  }
+}
+
+// The cost of some entries, by what it's for and by where it stands.
+pub type Totals {
+  pub readonly fees: Euro = 0,
+  pub readonly travel: Euro = 0,
+  pub readonly paid: Euro = 0,
+  pub readonly due: Euro = 0,
+  pub readonly waiting: Euro = 0,
+}
+  claim @fees.units + @travel.units == @paid.units + @due.units + @waiting.units
+
+pub Totals is Json
+
+pub fn Totals.new() -> Totals { Totals {} }
+
+pub fn Totals.add(edit self, entry: Entry) {
+  @fees += entry.fee.cost()
+  @travel += entry.travel.cost()
+  @paid += entry.fee.paid + entry.travel.paid
+  @due += entry.fee.due + entry.travel.due
+  @waiting += entry.fee.waiting + entry.travel.waiting
 }
 
 pub type Pricing = priced(Travel) | missing(Missing)

@@ -37,7 +37,7 @@ test "an unclaimed match keeps its share of the journey until it's claimed" {
   unclaimed = Appointment { ..claimed(played(2, far, "15:00"), :umpire), is_claimed: false }
   day = [unclaimed, claimed(played(1, near, "12:00"), :umpire)]
   expect due(day) == [(1000, 1184), (0, 0)]
-  expect entries(day).map(entry => entry.lacks_claim()) == [false, true]
+  expect entries(day).map(entry => entry.lacks(:claim_line)) == [false, true]
 }
 
 test "a match that's added to a paid day moves part of the journey's cost" {

@@ -1,0 +1,93 @@
+// Reads the facts that the ledger works from. Statements, payments and the treasurer's overviews
+// all come through here, so they can't disagree.
+import sql { Row }
+import time { Date }
+import server/db { Tx }
+import ./access { Distance, FeeScale, Home, MileageRate, Viewer }
+import ./api { Period }
+import ./rules/journey { Call, Notice, Reason }
+import ./rules/ledger { Appointment, Day }
+import ./rules/prices { Dated, Duty, Prices, Road }
+
+pub fn read_prices(edit tx: Tx, viewer: Viewer) -> Prices {
+  var known = Prices {}
+  for distance in tx.all<Distance>("select * from {access.distances()}") {
+    road = Road { km: distance.km, minutes: distance.minutes }
+    known.roads.add(distance.from_id, distance.to_id, Dated { since: distance.since, value: road })
+  }
+
+  for rate in tx.all<MileageRate>("select * from {access.mileage_rates()}") {
+    known.rates.push(Dated { since: rate.since, value: rate.per_km })
+  }
+
+  for scale in tx.all<FeeScale>("select * from {access.fee_scales()}") {
+    edit history = known.fees.get_or_insert(scale.competition_id, [])
+    history.push(Dated { since: scale.since, value: scale.fees })
+  }
+
+  for home in tx.all<Home>("select * from {access.homes(viewer)}") {
+    edit history = known.homes.get_or_insert(home.official_id, [])
+    history.push(Dated { since: home.since, value: home.place_id })
+  }
+
+  known
+}
+
+data Facts is Row {
+  id: Int,
+  fixture_id: Int,
+  competition_id: Int,
+  duty: Duty,
+  venue_id: Int,
+  throw_in: Moment,
+  day: Date,
+  reason: Reason?,
+  notice_at: Moment?,
+  is_claimed: Bool,
+  has_report: Bool,
+}
+
+fn Facts.appointment(self) -> Appointment {
+  notice = @reason.map(reason => Notice {
+    reason,
+    notice_at: @notice_at else panic("the table only has a reason with its time"),
+  })
+
+  Appointment {
+    id: @id,
+    competition_id: @competition_id,
+    day: @day,
+    duty: @duty,
+    call: Call { fixture_id: @fixture_id, venue_id: @venue_id, throw_in: @throw_in, notice },
+    is_claimed: @is_claimed,
+    has_report: @has_report,
+  }
+}
+
+// An appointment only counts once the time of its throw-in has come.
+pub fn days_of(
+  edit tx: Tx,
+  viewer: Viewer,
+  known: Prices,
+  official_id: Int,
+  period: Period,
+) -> List<Day> {
+  facts = tx.all<Facts>("""
+    select appointment.*, fixture.competition_id,
+      exists (
+        select 1 from {access.claim_lines(viewer)}
+        where claim_line.official_id = {official_id} and claim_line.status = 'matched'
+          and claim_line.day = appointment.day and claim_line.fixture_id = appointment.fixture_id
+      ) as is_claimed,
+      exists (
+        select 1 from {access.reports(viewer)}
+        where report.fixture_id = appointment.fixture_id and report.referee_id = {official_id}
+      ) as has_report
+    from {access.appointments(viewer)}
+    join {access.fixtures()} on fixture.id = appointment.fixture_id
+    where appointment.official_id = {official_id} and appointment.throw_in <= now()
+      and appointment.day between {period.from} and {period.to}
+    """)
+
+  ledger.settle(official_id, facts.map(one => one.appointment()), known)
+}

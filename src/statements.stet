@@ -1,0 +1,105 @@
+// An official's month: each day's journey, what they claimed for it, and what it earned and why.
+import error
+import json { Json }
+import sql { Row }
+import time { Date, YearMonth }
+import server/db { Tx }
+import server/http
+import server/verbs { Verbs }
+import ./access { Viewer }
+import ./api { Period }
+import ./books
+import ./rules/journey { Leg, Notice }
+import ./rules/ledger { Balance, Day, Entry, Hold, Totals }
+import ./rules/prices { Duty, Euro, Km, PerKm }
+import ./rules/travel { Missing }
+
+pub fn add_routes(edit router: http.Router<Text>) {
+  router.query("GET /accounts/:id/statements/:month", show_statement)
+}
+
+data EntryView {
+  id: Int,
+  fixture_id: Int,
+  competition_id: Int,
+  duty: Duty,
+  venue_id: Int,
+  throw_in: Moment,
+  notice: Notice?,
+  leg: Leg? = none,
+  fee: Balance,
+  travel: Balance,
+  waiting_for: List<Hold>,
+}
+
+fn view_entry(entry: Entry) -> EntryView {
+  appointment = entry.appointment
+  EntryView {
+    id: appointment.id,
+    fixture_id: appointment.call.fixture_id,
+    competition_id: appointment.competition_id,
+    duty: appointment.duty,
+    venue_id: appointment.call.venue_id,
+    throw_in: appointment.call.throw_in,
+    notice: appointment.call.notice,
+    fee: entry.fee,
+    travel: entry.travel,
+    waiting_for: Hold.all.filter(hold => entry.lacks(hold)),
+  }
+}
+
+// The sum of one day's matched lines.
+data Claimed { fees: Euro, km: Km }
+data ClaimedOn is Row { day: Date, claimed: Claimed }
+
+data JourneyView { home_id: Int, km: Km, km_home: Km, per_km: PerKm, cost: Euro }
+
+data DayView {
+  day: Date,
+  claimed: Claimed?,
+  journey: JourneyView? = none,
+  missing: Missing? = none,
+  appointments: List<EntryView>,
+}
+
+fn view_day(day: Day, claims: [ClaimedOn]) -> DayView {
+  claimed = claims.first_where(one => one.day == day.date)?.claimed
+  var view = DayView { day: day.date, claimed, appointments: day.entries.map(view_entry) }
+  match day.travel {
+    :missing(missing) => view.missing = missing
+    :priced(trip) => {
+      for at, leg in trip.journey.legs { view.appointments[at].leg = leg }
+      view.journey = JourneyView {
+        home_id: trip.home_id,
+        km: trip.journey.km(),
+        km_home: trip.journey.km_home,
+        per_km: trip.rate,
+        cost: trip.cost,
+      }
+    }
+  }
+
+  view
+}
+
+data Statement is Json { official_id: Int, month: YearMonth, totals: Totals, days: List<DayView> }
+
+fn show_statement(viewer: Viewer, edit tx: Tx, id: Int, month: YearMonth) -> Statement {
+  official_id = error.found(tx.one<Int>("select id from {access.accounts(viewer)} where id = {id}"))
+  period = Period { from: month.first_day(), to: month.last_day() }
+  known = books.read_prices(edit tx, viewer)
+  days = books.days_of(edit tx, viewer, known, official_id, period)
+  claims = tx.all<ClaimedOn>("""
+    select day, sum(fee) as fees, sum(km) as km from {access.claim_lines(viewer)}
+    where official_id = {official_id} and status = 'matched'
+      and day between {period.from} and {period.to}
+    group by day
+    """)
+
+  var totals = Totals()
+  for day in days {
+    for entry in day.entries { totals.add(entry) }
+  }
+
+  Statement { official_id, month, totals, days: days.map(day => view_day(day, claims)) }
+}
