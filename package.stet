@@ -7,4 +7,5 @@ limits src/main.stet
 
   // One file says which rows a statement can reach. Plain SQL can reach any.
   only src/access may use server/tables
+  only src/payments may use src/access.payments_to_add, src/access.payment_lines_to_add
   nobody may use db.unchecked

@@ -247,3 +247,38 @@ ClaimLines is tables.OfMember {
 
 pub fn claim_lines(viewer: Viewer) -> Rows<ClaimLines> { seen_by<ClaimLines>(viewer) }
 pub fn own_claim_lines(me: Official) -> Writable<ClaimLines> { ClaimLines.writable(me.owner()) }
+
+pub type Payments {}
+
+Payments is tables.OfMember {
+  name = "payment"
+  member_column = "official_id"
+}
+
+pub fn payments(viewer: Viewer) -> Rows<Payments> { seen_by<Payments>(viewer) }
+
+pub fn payments_to_add(by: Treasurer) -> Writable<Payments, Everyone> {
+  Payments.whole().for_staff(by.staff)
+}
+
+pub type PaymentLines {}
+
+PaymentLines is tables.OfMember {
+  name = "payment_line"
+  member_column = "official_id"
+}
+
+pub fn payment_lines(viewer: Viewer) -> Rows<PaymentLines> { seen_by<PaymentLines>(viewer) }
+
+pub fn payment_lines_to_add(by: Treasurer) -> Writable<PaymentLines, Everyone> {
+  PaymentLines.whole().for_staff(by.staff)
+}
+
+// ## The treasurer's own table
+
+pub type PaymentRuns {}
+PaymentRuns is tables.Unowned { name = "payment_run" }
+
+pub fn payment_runs(by: Treasurer) -> Writable<PaymentRuns, Everyone> {
+  PaymentRuns.whole().for_staff(by.staff)
+}

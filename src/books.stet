@@ -3,11 +3,12 @@
 import sql { Row }
 import time { Date }
 import server/db { Tx }
-import ./access { Distance, FeeScale, Home, MileageRate, Viewer }
+import server/http
+import ./access { Distance, FeeScale, Home, MileageRate, Treasurer, Viewer }
 import ./api { Period }
 import ./rules/journey { Call, Notice, Reason }
 import ./rules/ledger { Appointment, Day }
-import ./rules/prices { Dated, Duty, Prices, Road }
+import ./rules/prices { Dated, Duty, Euro, Prices, Road }
 
 pub fn read_prices(edit tx: Tx, viewer: Viewer) -> Prices {
   var known = Prices {}
@@ -45,6 +46,8 @@ data Facts is Row {
   notice_at: Moment?,
   is_claimed: Bool,
   has_report: Bool,
+  paid_fee: Euro,
+  paid_travel: Euro,
 }
 
 fn Facts.appointment(self) -> Appointment {
@@ -61,6 +64,8 @@ fn Facts.appointment(self) -> Appointment {
     call: Call { fixture_id: @fixture_id, venue_id: @venue_id, throw_in: @throw_in, notice },
     is_claimed: @is_claimed,
     has_report: @has_report,
+    paid_fee: @paid_fee,
+    paid_travel: @paid_travel,
   }
 }
 
@@ -74,6 +79,7 @@ pub fn days_of(
 ) -> List<Day> {
   facts = tx.all<Facts>("""
     select appointment.*, fixture.competition_id,
+      coalesce(paid.fee, 0) as paid_fee, coalesce(paid.travel, 0) as paid_travel,
       exists (
         select 1 from {access.claim_lines(viewer)}
         where claim_line.official_id = {official_id} and claim_line.status = 'matched'
@@ -85,9 +91,26 @@ pub fn days_of(
       ) as has_report
     from {access.appointments(viewer)}
     join {access.fixtures()} on fixture.id = appointment.fixture_id
+    left join (
+      select appointment_id, sum(fee) as fee, sum(travel) as travel
+      from {access.payment_lines(viewer)} where payment_line.official_id = {official_id}
+      group by appointment_id
+    ) paid on paid.appointment_id = appointment.id
     where appointment.official_id = {official_id} and appointment.throw_in <= now()
       and appointment.day between {period.from} and {period.to}
     """)
 
   ledger.settle(official_id, facts.map(one => one.appointment()), known)
+}
+
+// The limits for a route that calls `each_official`, which may go through many seasons.
+pub const room_for_everyone = http.Options { time_limit: 2m, cpu: 5s }
+
+pub data Person is Row { id: Int, name: Text }
+
+pub fn each_official(edit tx: Tx, by: Treasurer, period: Period, visit: fn(Person, [Day])) {
+  known = read_prices(edit tx, by.viewer)
+  for person in tx.all<Person>("select id, name from {access.accounts(by.viewer)} order by id") {
+    visit(person, days_of(edit tx, by.viewer, known, person.id, period))
+  }
 }

@@ -143,5 +143,41 @@ pub Migrations is db.Schema {
           where status = 'matched'
         """,
     ),
+    db.step(
+      "create_payment",
+      """
+        create table payment_run (
+          id bigserial primary key,
+          made_at timestamptz not null default now(),
+          made_by bigint not null references account,
+          total numeric(14, 2) not null);
+        create table payment (
+          run_id bigint not null references payment_run,
+          official_id bigint not null references account,
+          amount numeric(14, 2) not null check (amount > 0),
+          primary key (run_id, official_id));
+        create table payment_line (
+          run_id bigint not null,
+          official_id bigint not null,
+          appointment_id bigint not null,
+          fee numeric(14, 2) not null,
+          travel numeric(14, 2) not null,
+          primary key (run_id, official_id, appointment_id),
+          foreign key (run_id, official_id) references payment,
+          foreign key (official_id, appointment_id) references appointment (official_id, id));
+        create index payment_line_by_appointment on payment_line (official_id, appointment_id)
+        """,
+    ),
+    db_rules.always(
+      "payment_adds_up",
+      "payment",
+      """
+        amount = (
+          select sum(fee + travel) from payment_line
+          where run_id = payment.run_id and official_id = payment.official_id)
+        """,
+    ),
+    db_rules.on_update("payment_line_is_final", "payment_line", "false"),
+    db_rules.on_delete("payment_line_is_kept", "payment_line", "false"),
   ]
 }

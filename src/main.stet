@@ -16,6 +16,7 @@ import ./changes
 import ./claims
 import ./database
 import ./fixtures
+import ./payments
 import ./places
 import ./rates
 import ./reports
@@ -31,6 +32,7 @@ fn add_routes(edit router: http.Router<Text>) {
   changes.add_routes(edit router)
   claims.add_routes(edit router)
   statements.add_routes(edit router)
+  payments.add_routes(edit router)
   router.health("/healthz", () => true)
 }
 

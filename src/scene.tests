@@ -156,3 +156,8 @@ pub fn send_claim(official: Person, lines: [Text], month: Str = "2027-02") -> Re
 pub fn statement_of(official: Person, month: Str = "2027-02") -> Reply {
   official.client.get("/accounts/{official.id}/statements/{month}")
 }
+
+// ## Payments
+
+pub fn total_due() -> Text { treasurer().get("/payment-list").json_at("total") }
+pub fn pay(total: Str) -> Reply { treasurer().post("/payment-runs", object("'total':{total}")) }

@@ -1,0 +1,98 @@
+// The treasurer's payment list, and the runs that record it as paid.
+import error
+import json { Json }
+import sql { Row }
+import server/db { Page, Tx }
+import server/http { Created }
+import server/row
+import server/verbs { Verbs }
+import ./access { Treasurer, Viewer }
+import ./api { Paging, Period }
+import ./books
+import ./rules/payout { Line }
+import ./rules/prices { Euro }
+
+pub fn add_routes(edit router: http.Router<Text>) {
+  router.read("GET /payment-runs", list_runs)
+  router.query("GET /payment-runs/:id", show_run)
+  router.read("GET /payments", list_payments)
+  router.with(books.room_for_everyone, group => {
+    group.query("GET /payment-list", show_list)
+    group.change("POST /payment-runs", record_run)
+  })
+}
+
+data Payee is Row { official_id: Int, name: Text, amount: Euro }
+data PaymentList is Json { total: Euro = 0, payments: List<Payee> = [], overpaid: List<Payee> = [] }
+
+// Returns all that's due, and its lines, each with its official's id.
+fn draw_up(edit tx: Tx, by: Treasurer) -> (PaymentList, List<(Int, Line)>) {
+  var list = PaymentList {}, lines = List<(Int, Line)>()
+  books.each_official(edit tx, by, Period {}, (official, days) => {
+    (official_id, name) = (official.id, official.name[..])
+    match payout.of_entries(days.flat_map(day => day.entries)) {
+      :pay(payment) => {
+        list.total += payment.amount
+        list.payments.push(Payee { official_id, name, amount: payment.amount })
+        for line in payment.lines { lines.push((official_id, line)) }
+      }
+      :overpaid(amount) => list.overpaid.push(Payee { official_id, name, amount })
+      :settled => {}
+    }
+  })
+
+  (list, lines)
+}
+
+fn show_list(by: Treasurer, edit tx: Tx) -> PaymentList { draw_up(edit tx, by).0 }
+
+data Approval is Json { total: Euro }
+data Run is Json, Row { id: Int, made_at: Moment, made_by: Int, total: Euro }
+data Payment is Json, Row { run_id: Int, official_id: Int, amount: Euro }
+data PaidLine is Row { run_id: Int, official_id: Int, line: Line }
+
+// The treasurer sends the total that they saw, so a claim that has come in since isn't recorded as
+// paid without their knowing.
+fn record_run(by: Treasurer, edit tx: Tx, approved: Approval) -> Created<Run> {
+  (list, lines) = draw_up(edit tx, by)
+  if list.payments.is_empty() { fail error.conflict("Nothing is due.", code: "nothing_due") }
+  if list.total != approved.total {
+    fail error.conflict("That isn't the payment list's total now.", code: "list_changed")
+  }
+
+  run = row.required(tx.execute_one<Run>("""
+    insert into {access.payment_runs(by)} (made_by, total)
+    values ({by.viewer.caller.id}::bigint, {list.total}) returning *
+    """))
+
+  payments = list.payments.map(payee => Payment {
+    run_id: run.id,
+    official_id: payee.official_id,
+    amount: payee.amount,
+  })
+
+  paid_lines = lines.map(((official_id, line)) => PaidLine { run_id: run.id, official_id, line })
+  _ = tx.insert_all(access.payments_to_add(by), payments)
+  _ = tx.insert_all(access.payment_lines_to_add(by), paid_lines)
+  Created(run)
+}
+
+fn list_runs(by: Treasurer, paging: Paging) -> Page<Run> {
+  db.page<Run>(access.payment_runs(by), "id", paging.page())
+}
+
+data RunDetail is Json { run: Run, payments: List<Payee> }
+
+fn show_run(by: Treasurer, edit tx: Tx, id: Int) -> RunDetail {
+  run = error.found(tx.find<Run>(access.payment_runs(by), id))
+  payments = tx.all<Payee>("""
+    select official_id, name, amount
+    from {access.payments(by.viewer)} join {access.accounts(by.viewer)} on account.id = official_id
+    where run_id = {id} order by official_id
+    """)
+  RunDetail { run, payments }
+}
+
+fn list_payments(viewer: Viewer, paging: Paging) -> Page<Payment> {
+  db.page<Payment>(access.payments(viewer), "run_id, official_id", paging.page())
+}

@@ -1,0 +1,91 @@
+import keys
+import tasks
+import server/scenarios
+import server/test_db
+import ./scene {
+  Person, add_fixture, add_official, appoint, at, call_off, far, file_report, line_for, pay,
+  send_claim, statement_of, total_due, treasurer, with_county,
+}
+
+with scenarios
+with Keys, keys.KeyChecks = scene.fake_keys()
+
+// A referee's trip to the far ground earns 33.44, and 40.00 more with its report.
+fn claimed_match(referee: Person, day: Str = scene.saturday) -> Int {
+  fixture = add_fixture(far, at("15:00", day))
+  _ = (appoint(referee, fixture), send_claim(referee, [line_for(fixture, day)]))
+  fixture
+}
+
+test "travel is paid on the claim, the fee on the report, and neither twice" {
+  with_county(() => {
+    ann = add_official("ann")
+    fixture = claimed_match(ann)
+    listed = treasurer().get("/payment-list").json_at("payments")
+    expect listed == `[{"official_id":2,"name":"ann","amount":33.44}]`
+    expect treasurer().get("/payment-runs/{pay("33.44").int_at("id")}").json_at("payments")
+      == listed
+    expect pay("33.44").text_at("code") == "nothing_due"
+
+    _ = (file_report(ann, fixture), send_claim(ann, [line_for(fixture)]))
+    expect pay("33.44").text_at("code") == "list_changed"
+    expect pay("40").status() == 201 and total_due() == "0.00"
+    expect statement_of(ann).json_at("totals.paid") == "73.44"
+    expect ann.client.get("/payments").int_at("items.size") == 2
+  })
+}
+
+test "an overpayment comes off that official's next payment, and nobody else's" {
+  with_county(() => {
+    (ann, bo) = (add_official("ann"), add_official("bo"))
+    fixture = claimed_match(ann)
+    _ = (pay("33.44"), call_off(fixture, "postpone", at("09:00")), claimed_match(bo))
+    expect treasurer().get("/payment-list").json_at("overpaid.0.amount") == "33.44"
+    expect pay("33.44").status() == 201
+
+    _ = file_report(ann, claimed_match(ann, "2027-02-13"))
+    expect pay("40").status() == 201
+    expect treasurer().get("/payment-list").body == `{"total":0.00,"payments":[],"overpaid":[]}`
+    expect ann.client.get("/payments").json_at("items.0.amount") == "33.44"
+  })
+}
+
+test "two runs at once pay once" {
+  with_county(() => {
+    ann = add_official("ann")
+    _ = claimed_match(ann)
+    expect tasks.map_index(2, _ => pay("33.44").status()).sorted() == [201, 409]
+    expect statement_of(ann).json_at("totals.paid") == "33.44"
+  })
+}
+
+test "a run that's retried after any fault pays once" {
+  set_time_limit(5m)
+  with_county(() => {
+    ann = add_official("ann")
+    _ = claimed_match(ann)
+    keyed = treasurer().with_header("idempotency-key", "february")
+    _ = simulate(() => keyed.post("/payment-runs", `{"total":33.44}`))
+    expect keyed.post("/payment-runs", `{"total":33.44}`).status() == 201
+    expect statement_of(ann).json_at("totals.paid") == "33.44"
+  })
+}
+
+test "the database refuses to change a payment" {
+  with_county(() => {
+    _ = (claimed_match(add_official("ann")), pay("33.44"))
+    with db.Pool = db.new_pool(), db.Db = test_db.of_scene() {
+      expect db.transaction(tx => tx.execute("update payment set amount = 1")) fails _
+      expect db.transaction(
+        tx => tx.execute("update payment_line set fee = travel, travel = fee")
+      ) fails _
+      expect db.transaction(tx => {
+        tx.execute("delete from payment_line")
+        tx.execute("delete from payment")
+      }) fails _
+
+      // This connection can write, so it was the rules that refused those.
+      db.transaction(tx => tx.must_change("update payment set amount = amount"))
+    }
+  })
+}

@@ -1,0 +1,26 @@
+import ./county { ann, far, league, match_day, played }
+import ./ledger { Appointment }
+
+// An umpire's trip to the far ground earns 10.00 and 33.44.
+fn after_paying(paid_fee: Euro, paid_travel: Euro) -> Payout {
+  appointment = Appointment {
+    id: 1,
+    competition_id: league,
+    day: match_day,
+    duty: :umpire,
+    call: played(1, far, "15:00"),
+    is_claimed: true,
+    paid_fee,
+    paid_travel,
+  }
+
+  of_entries(ledger.settle(ann, [appointment], county.figures())[0].entries)
+}
+
+test "a payment makes up the difference, and is never zero or negative" {
+  expect after_paying(0, 40)
+    == :pay(Payment { amount: 3.44, lines: [Line { appointment_id: 1, fee: 10, travel: -6.56 }] })
+  expect after_paying(10, 33.44) == :settled
+  expect after_paying(10, 40) == :overpaid(6.56)
+  expect of_entries([]) == :settled
+}
