@@ -16,6 +16,7 @@ import ./changes
 import ./claims
 import ./database
 import ./fixtures
+import ./overview
 import ./payments
 import ./places
 import ./rates
@@ -33,6 +34,7 @@ fn add_routes(edit router: http.Router<Text>) {
   claims.add_routes(edit router)
   statements.add_routes(edit router)
   payments.add_routes(edit router)
+  overview.add_routes(edit router)
   router.health("/healthz", () => true)
 }
 

@@ -44,7 +44,7 @@ fn view_entry(entry: Entry) -> EntryView {
     notice: appointment.call.notice,
     fee: entry.fee,
     travel: entry.travel,
-    waiting_for: Hold.all.filter(hold => entry.lacks(hold)),
+    waiting_for: entry.waiting_for(),
   }
 }
 

@@ -91,7 +91,9 @@ fn Entry.new(appointment: Appointment, share: Euro?, known: Prices) -> Entry {
 pub type Hold = claim_line | report | fee_price | travel_price
 pub Hold is Json { claim_line as "claim" }
 
-pub fn Entry.lacks(self, hold: Hold) -> Bool {
+pub fn Entry.waiting_for(self) -> List<Hold> { Hold.all.filter(hold => @lacks(hold)) }
+
+fn Entry.lacks(self, hold: Hold) -> Bool {
   match hold {
     // An amount that can't be priced yet may well be worth claiming.
     :claim_line => not @appointment.is_claimed and not (@fee.earned == 0 and @travel.earned == 0)
