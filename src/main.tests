@@ -1,0 +1,65 @@
+import server/access_test { Customer }
+import server/scenarios
+import ./scene {
+  add_fixture, add_official, add_person, appoint, at, far, file_report, line_for, object, pay,
+  send_claim, statement_of, total_due, treasurer, with_county,
+}
+
+with scenarios
+with Keys, keys.KeyChecks = scene.fake_keys()
+
+const for_the_treasurer: [Str] = [
+  "POST PUT /accounts/*",
+  "PUT /distances/*",
+  "PUT /competitions/*",
+  "PUT /mileage-rates/*",
+  "/payment-list",
+  "/payment-runs/*",
+  "/costs",
+  "/outstanding",
+]
+
+const for_the_secretary: [Str] = [
+  "POST /places",
+  "POST /competitions",
+  "POST DELETE /fixtures/*",
+  "POST PUT /appointments/*",
+]
+
+fn set_up_official(name: Str) -> Customer {
+  (official, secretary) = (add_official(name), add_person("secretary", "secretary").client)
+  for clock in ["12:00", "15:00"] {
+    fixture = add_fixture(far, at(clock))
+    stray = object("'day':'2027-02-06','teams':['{name} rovers'],'fee':40,'km':80")
+    _ = (appoint(official, fixture), file_report(official, fixture, "remarks by {name}"))
+    _ = (send_claim(official, [line_for(fixture), stray]), pay(total_due()))
+  }
+
+  // The test can't make up requests like these by itself.
+  spare = appoint(add_person("spare"), add_fixture(far, at("19:00"))).int_at("id")
+  _ = scene.replace_with(official, spare, "withdrew", at("09:00"))
+  distances = [1, 2].map(id => object("'from_id':{id},'to_id':4,'km':9,'minutes':9"))
+  _ = treasurer().put("/distances/2026-01-01", object("'distances':[{distances.join(",")}]"))
+  _ = statement_of(official)
+
+  Customer {
+    people: [official.client],
+    staff: [treasurer(), secretary],
+    staff_only: (for_the_treasurer + for_the_secretary).map(route => copy route),
+    refused: for_the_treasurer.map(route => (secretary, copy route)),
+  }
+}
+
+// This finds each route by itself, and fails if one official can see or change another's data.
+test "each route keeps officials apart, and each role to its own work" {
+  set_time_limit(10m)
+  access_test.run(with_county, set_up_official, [
+    :shared("GET /places"),
+    :shared("GET /distances"),
+    :shared("GET /competitions"),
+    :shared("GET /fees"),
+    :shared("GET /mileage-rates"),
+    :shared("GET /fixtures"),
+    :shared("GET /fixtures/:id"),
+  ])
+}
