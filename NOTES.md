@@ -17,3 +17,18 @@ SPEC.md leaves these open. Each says what the service does until you decide othe
 4. A referee's fee isn't paid until the match report is in.
 5. A payment that's been made never changes. A correction shows up in a later one, and no payment is ever negative.
 6. No other official sees my claims or my pay, and only the treasurer sets prices or pays.
+
+## Other rules
+- An appointment counts toward pay, costs and statements only once its throw-in time has come.
+- One claim line covers all of an official's appointments to a fixture on its day. A wasted trip and the refixed match on another day need a line each.
+- A claim is never changed, and a line that didn't match isn't tried again. The official sends it in another claim for that month. There's no deadline.
+- Team names match in either order, ignoring case, fadas, spaces and punctuation. One team is enough.
+- An unclaimed match keeps its share of the day's journey, which waits for its claim.
+- Odd cents go to the shares that lost most in rounding, and on a tie to the earlier match. Half a cent of a journey's cost rounds up.
+- A late change of ground pays the way by the old ground. A fixture whose time is changed late counts once in the sharing.
+- A missing fee, rate, home or distance holds only the amounts that need it, and takes back nothing. Costs leave those amounts out until they can be priced. A distance is never guessed from others, and is the same both ways.
+- A figure that's corrected or backdated reprices matches that have been paid. An overpayment comes off that official's later payments.
+- Cancelling a fixture that's already postponed keeps the first notice. A fixture that's refixed after being off has no officials until they're appointed again.
+- A reported match can't be called off, lose its referee or move to a time after the report, until the report is deleted. Deleting it takes the fee back until another is filed.
+- A fixture has one referee. An official can't have two duties with the same throw-in, but other overlaps are left to the secretary.
+- A claim has up to 200 lines, and an official may send 24 claims in 24 hours.

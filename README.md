@@ -1,3 +1,89 @@
 # Referees' Match Claims
 
-A county board's HTTP service, on Postgres, that matches officials' fee and travel claims to fixtures.
+A county board's HTTP service, on Postgres, that matches officials' fee and travel claims to fixtures. The secretary records appointments and changes. Officials send match reports and monthly claims. The treasurer gets a payment list, costs by competition, and the fixtures that still lack a report or a claim.
+
+## What it pays
+- **A fee** for each appointment that went ahead, by competition and duty. A referee's waits for the match report.
+- **One journey a day:** from home, to each ground in order of throw-in, and home again. Its cost is rounded to the cent, and shared among the matches by each ground's distance from home.
+- **Travel, but no fee, for late notice** of a postponement, cancellation, move or being stood down. Notice is late if it came after the official needed to leave, from home or their previous ground, to arrive 30 minutes before throw-in. An official who withdrew earns nothing.
+- **Nothing until it's claimed.** A payment is what's been earned and claimed, less what's been paid, so a late report or a correction turns up in the next one.
+
+## Running it
+With Postgres 14 or later installed, this serves on 127.0.0.1:8080, on a development database:
+
+    export ADMIN_TOKEN=$(openssl rand -hex 16)
+    stet build
+    kit/bin/with-database tmp/main &
+
+To deploy, build with `stet release`, and set `DATABASE_URL`, `ADMIN_TOKEN`, `HOST`, `PORT` and `HOSTS` (the names that it answers to). `ADMIN_TOKEN` signs in the first treasurer. On an empty database, this pays Ann 73.44 for one match:
+
+    api() { curl -s -X "$1" "127.0.0.1:8080$2" -H "Authorization: Bearer ${TOKEN:-$ADMIN_TOKEN}" ${3:+--json "$3"}; echo; }
+    api POST /places '{"name": "Dingle"}'
+    api POST /places '{"name": "Castlemaine"}'
+    api PUT /distances/2026-01-01 '{"distances": [{"from_id": 1, "to_id": 2, "km": 40, "minutes": 45}]}'
+    api PUT /mileage-rates/2026-01-01 '{"per_km": 0.418}'
+    api POST /competitions '{"name": "County League"}'
+    api PUT /competitions/1/fees/2026-01-01 '{"referee": 40, "linesman": 20, "umpire": 10, "sideline": 10}'
+    api POST /accounts '{"name": "Ann", "role": "official"}'
+    api PUT /accounts/2/homes/2026-01-01 '{"place_id": 1}'
+    ann=$(api POST /accounts/2/token | cut -d '"' -f 4)
+
+    api POST /fixtures '{"competition_id": 1, "home_team": "Gaels", "away_team": "Harps", "venue_id": 2, "throw_in": "2026-06-06T15:00:00+01:00"}'
+    api POST /fixtures/1/appointments '{"official_id": 2, "duty": "referee"}'
+    TOKEN=$ann api PUT /fixtures/1/report '{"home_goals": 1, "home_points": 12, "away_goals": 0, "away_points": 14}'
+    TOKEN=$ann api POST /claims '{"month": "2026-06", "lines": [{"day": "2026-06-06", "teams": ["harps", "gaels"], "fee": 40, "km": 84}]}'
+
+    api GET /accounts/2/statements/2026-06
+    api GET /payment-list
+    api POST /payment-runs '{"total": 73.44}'
+
+## Routes
+Amounts are in euro, and times are RFC 3339. A list that has `items` is paged by `limit` and `after`, which takes its `next`. `from` and `to` are match days. A write may have an `idempotency-key` header. An unknown id gets 404 in a path, and 409 in a body.
+
+**An official** sees the board's lists, and only their own account, home, appointments, reports, claims and pay.
+
+| Route | Takes or gives |
+|-|-|
+| `PUT /fixtures/:id/report` | The score as above, and any `remarks`. Only its referee may send it |
+| `POST /claims` | `month`, and `lines` of `day`, `fee`, `km`, and `teams` or `fixture_id`. Each line comes back `matched`, `already_claimed`, `too_early`, `ambiguous` (give its `fixture_id`) or `no_appointment` |
+| `GET /accounts/:id/statements/:month` | Each day's journey beside what was claimed, and what each appointment has `earned`, been `paid`, is `due` and is `waiting_for` |
+| `GET /appointments` | Filter by `from`, `to`, `fixture_id`, `official_id` |
+| `GET /claims`, `/claims/:id` | Filter by `month`, `official_id` |
+| `GET /fixtures`, `/fixtures/:id`, `/fixtures/:id/report` | Filter by `from`, `to` |
+| `GET /payments`, `/accounts`, `/homes`, `/places`, `/distances`, `/competitions`, `/fees`, `/mileage-rates` | |
+
+**A secretary** sees all of those for everyone, and keeps the fixtures. `notice_at` is when the officials were told.
+
+| Route | Takes |
+|-|-|
+| `POST /places`, `/competitions`, `/fixtures` | As above |
+| `POST /fixtures/:id/appointments` | `official_id`, `duty` (`referee`, `linesman`, `umpire` or `sideline`) |
+| `POST /fixtures/:id/postpone`, `/fixtures/:id/cancel` | `notice_at` |
+| `POST /fixtures/:id/move` | `venue_id`, `throw_in`, `notice_at`, `keep_officials`. It also refixes a fixture that's off |
+| `POST /appointments/:id/substitute` | `official_id`, `reason` (`stood_down` or `withdrew`), `notice_at` |
+| `PUT /appointments/:id/notice` | `reason` (those, `postponed` or `cancelled`), `notice_at`. It ends one appointment, or corrects its notice |
+| `DELETE /fixtures/:id/report` | For a report that was filed in error |
+
+**A treasurer** may do all that a secretary may, and handles the money. A figure applies from the date `:since`.
+
+| Route | Takes or gives |
+|-|-|
+| `POST /accounts`, `/accounts/:id/token` | `name`, `role` (`official`, `secretary` or `treasurer`). A new token ends the last |
+| `PUT /distances/:since`, `/mileage-rates/:since`, `/competitions/:id/fees/:since`, `/accounts/:id/homes/:since` | As above |
+| `GET /payment-list` | What each official is due, and who has been `overpaid` |
+| `POST /payment-runs` | The list's `total`. It records the list as paid, or gets 409 if the total has changed |
+| `GET /payment-runs`, `/payment-runs/:id` | Earlier runs, and whom each paid |
+| `GET /costs` | Each competition's fees and travel, and how much is paid, due or waiting. Filter by `from`, `to` |
+| `GET /outstanding` | The fixtures that lack a report, a claim or a price. Filter by `from`, `to` |
+
+## What's proved, and what's tested
+**Proved,** of the calculations in src/rules, whenever they give an answer:
+- A claim's line only matches a fixture that the official was appointed to that day, that has begun and that wasn't claimed before. No two lines match the same one.
+- Each leg of a journey starts where the last one ended, at the table's distance. A match that's off is travelled to exactly when the official didn't withdraw and notice came after they needed to leave.
+- A journey's cost is right to the nearest cent, and its shares add up to it exactly. A match that isn't travelled to has no share.
+- Once what's due is paid, an appointment has had nothing if it's unclaimed, and no fee if it was called off or is a referee's with no report. Otherwise it has had exactly what it earned, unless a price is missing.
+- A payment is positive, and equals both the sum of its lines and all that the official is due.
+
+**Checked by the database** on every write: a fixture is claimed once by an official for each day, a report is by the match's referee, a payment equals its lines, and those lines are never changed or deleted.
+
+**Only tested:** that a line finds its match by the teams' names, sorting appointments into days, looking up each figure, the proportions of the shares, and passing the right facts from the database to each calculation and on to the replies. So are who may see and do what, and that two payment runs at once, or one that's retried after a crash, pay once. test/season.py compares a random season on the built server with a separate model.
