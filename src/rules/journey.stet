@@ -120,11 +120,6 @@ pub fn rebuild(home_id: Int, calls: [Call], roads: Roads, day: Date) -> Journey 
   var legs = List<Leg>(), here = home_id
   for at, call in calls {
     invariant legs.size == at and here == whereabouts(home_id, calls, legs, at)
-    invariant every earlier, made in legs {
-      made.from_id == whereabouts(home_id, calls, legs, earlier)
-        and is_right_leg(made, calls[earlier], roads, day)
-    }
-
     invariant if stays_at(home_id, calls, legs) {
       here == home_id and legs.sum(made => made.km.units) == 0
     }

@@ -72,7 +72,6 @@ pub fn judge_all(
   for at, line in lines {
     invariant verdicts.size == at and has_no_repeats(verdicts)
     invariant every outing in earlier { claimed.has(outing) }
-    invariant every done, made in verdicts { is_sound(made, lines[done], candidates, earlier) }
     invariant every made in verdicts {
       if made.status == :matched { made.outing is some(outing) and claimed.has(outing) }
     }

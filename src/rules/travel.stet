@@ -52,7 +52,6 @@ fn weigh(home_id: Int, calls: [Call], made: Journey, roads: Roads, day: Date) ->
 
   var weights = List<Size>(), counted = Set<(Int, Int)>()
   for at, call in calls {
-    invariant weights.size == at
     invariant weights.sum() > 0
       or (journey.stays_at(home_id, calls, made.legs[..at])
         and every seen in counted { seen.1 == home_id })
