@@ -27,8 +27,18 @@ fn Call.earns_travel(self, drive: DriveMinutes) -> Bool {
   }
 }
 
+// Whether the official withdrew, or was told in time for even the longest drive.
+pub spec fn Call.is_never_travelled(self) -> Bool {
+  @notice is some(notice)
+    and (notice.reason == :withdrew or notice.notice_at <= @throw_in - 30m - 12h)
+}
+
 // If this is false, the call earns no travel wherever the official was, so it needs no distance.
-pub fn Call.could_earn_travel(self) -> Bool { @earns_travel(longest_drive_minutes) }
+pub fn Call.could_earn_travel(self) -> Bool {
+  claim result == not @is_never_travelled()
+
+  @earns_travel(longest_drive_minutes)
+}
 
 // The way to one call's ground. If it isn't travelled, the official stays at `from_id`.
 pub data Leg is Json {
@@ -97,22 +107,34 @@ pub spec fn stays_at(home_id: Int, calls: [Call], legs: [Leg]) -> Bool {
   }
 }
 
+// Each leg begins where the last one ended, and the only trip home is at the end.
+pub spec fn Journey.follows(self, home_id: Int, calls: [Call], roads: Roads, day: Date) -> Bool {
+  @legs.size == calls.size
+    and (every at, leg in @legs {
+      leg.from_id == whereabouts(home_id, calls, @legs, at)
+        and is_right_leg(leg, calls[at], roads, day)
+    })
+    and roads.between(whereabouts(home_id, calls, @legs, calls.size), home_id, day) is some(road)
+    and @km_home == road.km
+}
+
+// Whether the official could have had to be at this place.
+pub spec fn is_stop(place_id: Int, home_id: Int, calls: [Call]) -> Bool {
+  place_id == home_id
+    or any call in calls { call.venue_id == place_id and not call.is_never_travelled() }
+}
+
+// Whether the table really lacks this distance, and it's between two of the day's stops.
+pub spec fn NoDistance.is_gap(self, home_id: Int, calls: [Call], roads: Roads, day: Date) -> Bool {
+  roads.between(@from_id, @to_id, day) is none
+    and is_stop(@from_id, home_id, calls)
+    and is_stop(@to_id, home_id, calls)
+}
+
 // Follows `calls` in the order that they're given, which should be that of their throw-ins.
 pub fn rebuild(home_id: Int, calls: [Call], roads: Roads, day: Date) -> Journey {
-  claim if succeeds { result.legs.size == calls.size }
-
-  // Each leg begins where the last one ended, and the only trip home is at the end.
-  claim if succeeds {
-    every at, leg in result.legs {
-      leg.from_id == whereabouts(home_id, calls, result.legs, at)
-        and is_right_leg(leg, calls[at], roads, day)
-    }
-  }
-
-  claim if succeeds {
-    roads.between(whereabouts(home_id, calls, result.legs, calls.size), home_id, day) is some(road)
-      and result.km_home == road.km
-  }
+  claim if succeeds { result.follows(home_id, calls, roads, day) }
+  claim if fails gap { gap.is_gap(home_id, calls, roads, day) }
 
   // An official who never has to leave home goes no distance.
   claim if succeeds and stays_at(home_id, calls, result.legs) { result.km() == 0 }
@@ -120,6 +142,7 @@ pub fn rebuild(home_id: Int, calls: [Call], roads: Roads, day: Date) -> Journey 
   var legs = List<Leg>(), here = home_id
   for at, call in calls {
     invariant legs.size == at and here == whereabouts(home_id, calls, legs, at)
+    invariant is_stop(here, home_id, calls)
     invariant if stays_at(home_id, calls, legs) {
       here == home_id and legs.sum(made => made.km.units) == 0
     }

@@ -1,7 +1,7 @@
 // Prices a day's journey, and shares its cost among the day's matches.
 import json { Json }
 import time { Date }
-import ./journey { Call, Journey, NoDistance }
+import ./journey { Call, Journey, Leg, NoDistance }
 import ./prices { Euro, PerKm, Prices, Roads }
 
 // `shares` has one for each of the journey's legs.
@@ -15,10 +15,23 @@ pub type Travel {
   claim @shares.size == @journey.legs.size
   claim @shares.sum(share => share.units) == @cost.units
   claim every at, share in @shares { @journey.legs[at].is_travelled or share == 0 }
+  claim every share in @shares { share >= 0 }
 
 // A figure that the treasurer has to enter before a day's travel can be priced.
 pub type Missing = home | mileage_rate | distance(NoDistance)
 pub Missing is Json { tag = :member("what") }
+
+// No share is a cent or more from its exact proportion.
+spec fn is_shared_by(cost: Euro, shares: [Euro], weights: [Int]) -> Bool {
+  whole = weights.sum()
+  shares.size == weights.size and every at, share in shares {
+    if whole > 0 {
+      -whole < share.units * whole - cost.units * weights[at] < whole
+    } else {
+      share == 0
+    }
+  }
+}
 
 fn share_out(cost: Euro, weights: [Size]) -> List<Euro> {
   proved require cost == 0 or weights.sum() > 0
@@ -28,22 +41,56 @@ fn share_out(cost: Euro, weights: [Size]) -> List<Euro> {
     if weights[at] == 0 { share == 0 }
   }
 
-  // No share is a cent or more from its exact proportion.
-  spec whole = weights.sum()
-  claim if whole > 0 {
-    every at, share in result {
-      -whole < share.units * whole - cost.units * weights[at] < whole
-    }
+  claim is_shared_by(cost, result, weights)
+  claim if cost >= 0 {
+    every share in result { share >= 0 }
   }
 
   if cost == 0 { return List.filled(weights.size, cost) }
   cost.split_by_weights(weights) else panic("some weight is positive")
 }
 
+// Whether call `at` takes the official to this match at this ground.
+spec fn is_visit(calls: [Call], legs: [Leg], at: Int, fixture_id: Int, venue_id: Int) -> Bool {
+  calls.get(at) is some(call)
+    and call.fixture_id == fixture_id
+    and call.venue_id == venue_id
+    and legs.get(at) is some(leg)
+    and leg.is_travelled
+}
+
+// The ground's distance from home for the first visit to a match there, and otherwise nothing.
+spec fn weight_of(
+  home_id: Int,
+  calls: [Call],
+  legs: [Leg],
+  roads: Roads,
+  day: Date,
+  at: Int,
+) -> Int {
+  call = calls.get(at) else return 0
+  is_first_visit = is_visit(calls, legs, at, call.fixture_id, call.venue_id)
+    and every earlier in 0..at {
+      not is_visit(calls, legs, earlier, call.fixture_id, call.venue_id)
+    }
+
+  if is_first_visit and roads.between(home_id, call.venue_id, day) is some(road) {
+    road.km.units
+  } else {
+    0
+  }
+}
+
+spec fn weights_of(home_id: Int, calls: [Call], legs: [Leg], roads: Roads, day: Date) -> [Int] {
+  range_list(0, calls.size).map(at => weight_of(home_id, calls, legs, roads, day, at))
+}
+
 // A match bears the cost by its ground's distance from home. One whose throw-in was put back has
 // two calls to the same ground, and counts once.
 fn weigh(home_id: Int, calls: [Call], made: Journey, roads: Roads, day: Date) -> List<Size> {
-  proved require made.legs.size == calls.size
+  proved require made.follows(home_id, calls, roads, day)
+  claim if succeeds { result == weights_of(home_id, calls, made.legs, roads, day) }
+  claim if fails gap { gap.is_gap(home_id, calls, roads, day) }
   claim if succeeds {
     result.size == calls.size
       and (result.sum() > 0 or journey.stays_at(home_id, calls, made.legs))
@@ -55,6 +102,13 @@ fn weigh(home_id: Int, calls: [Call], made: Journey, roads: Roads, day: Date) ->
     invariant weights.sum() > 0
       or (journey.stays_at(home_id, calls, made.legs[..at])
         and every seen in counted { seen.1 == home_id })
+    invariant every done, weight in weights {
+      weight == weight_of(home_id, calls, made.legs, roads, day, done)
+    }
+
+    invariant every seen: (Int, Int) {
+      counted.has(seen) == any done in 0..at { is_visit(calls, made.legs, done, seen.0, seen.1) }
+    }
 
     visit = (call.fixture_id, call.venue_id)
     if made.legs[at].is_travelled and not counted.has(visit) {
@@ -70,13 +124,35 @@ fn weigh(home_id: Int, calls: [Call], made: Journey, roads: Roads, day: Date) ->
   weights
 }
 
-pub fn of_day(official_id: Int, day: Date, calls: [Call], known: Prices) -> Travel {
-  claim if succeeds {
-    known.home(official_id, day) == some(result.home_id)
-      and known.rate(day) == some(result.rate)
-      and result.journey.legs.size == calls.size
-      and result.cost == prices.mileage(result.journey.km(), result.rate)
+// Whether this is the official's one journey to `calls`, at the figures that applied on `day`.
+pub spec fn Travel.is_for(self, official_id: Int, day: Date, calls: [Call], known: Prices) -> Bool {
+  tenths_of_a_km = @journey.legs.sum(leg => leg.km.units) + @journey.km_home.units
+  known.home(official_id, day) == some(@home_id)
+    and known.rate(day) == some(@rate)
+    and @journey.follows(@home_id, calls, known.roads, day)
+    and -500 < @cost.units * 1000 - tenths_of_a_km * @rate.units <= 500
+    and is_shared_by(@cost, @shares, weights_of(@home_id, calls, @journey.legs, known.roads, day))
+}
+
+// Whether the board really lacks this figure.
+pub spec fn Missing.is_gap(
+  self,
+  official_id: Int,
+  day: Date,
+  calls: [Call],
+  known: Prices,
+) -> Bool {
+  match self {
+    :home => known.home(official_id, day) is none
+    :mileage_rate => known.rate(day) is none
+    :distance(gap) =>
+      known.home(official_id, day) is some(home_id) and gap.is_gap(home_id, calls, known.roads, day)
   }
+}
+
+pub fn of_day(official_id: Int, day: Date, calls: [Call], known: Prices) -> Travel {
+  claim if succeeds { result.is_for(official_id, day, calls, known) }
+  claim if fails missing { missing.is_gap(official_id, day, calls, known) }
 
   home_id = known.home(official_id, day) else fail Missing.home
   rate = known.rate(day) else fail Missing.mileage_rate
