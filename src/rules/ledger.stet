@@ -65,14 +65,15 @@ pub type Entry {
     @fee.settles_at() == (@fee.earned else @fee.paid).units
   }
 
-spec fn is_entry_for(entry: Entry, appointment: Appointment, known: Prices) -> Bool {
+spec fn has_listed_fee(entry: Entry, known: Prices) -> Bool {
+  appointment = entry.appointment
   listed = known.fee(appointment.competition_id, appointment.duty, appointment.day)
-  entry.appointment == appointment
-    and (appointment.call.notice is not none or entry.fee.earned == listed)
+  if appointment.call.notice is none { entry.fee.earned == listed } else { entry.fee.earned == 0 }
 }
 
 fn Entry.new(appointment: Appointment, share: Euro?, known: Prices) -> Entry {
-  claim is_entry_for(result, appointment, known) and result.travel.earned == share
+  claim result.appointment == appointment
+  claim has_listed_fee(result, known) and result.travel.earned == share
 
   fee: Euro? = match appointment.call.notice {
     none => known.fee(appointment.competition_id, appointment.duty, appointment.day)
@@ -130,13 +131,30 @@ pub type Pricing = priced(Travel) | missing(Missing)
 // One official's appointments on one date, in the order that they travel to them.
 pub data Day { date: Date, travel: Pricing, entries: List<Entry> }
 
-fn settle_day(official_id: Int, date: Date, appointments: [Appointment], known: Prices) -> Day {
-  claim result.entries.size == appointments.size
-  claim every at, entry in result.entries { is_entry_for(entry, appointments[at], known) }
-  claim if result.travel is :priced(trip) {
-    trip.shares.size == result.entries.size
-      and every at, entry in result.entries { entry.travel.earned == some(trip.shares[at]) }
+spec fn Day.appointments(self) -> [Appointment] { @entries.map(entry => entry.appointment) }
+
+// Whether each entry has earned its fee, and its share of the one journey to them all. Without some
+// figure that the journey needs, only those that can't have earned any travel have an amount.
+spec fn Day.is_priced_right(self, official_id: Int, known: Prices) -> Bool {
+  calls = @appointments().map(appointment => appointment.call)
+  (every entry in @entries { has_listed_fee(entry, known) }) and match @travel {
+    :priced(trip) => trip.is_for(official_id, @date, calls, known)
+      and trip.shares.size == @entries.size
+      and every at, entry in @entries { entry.travel.earned == some(trip.shares[at]) }
+    :missing(missing) => missing.is_gap(official_id, @date, calls, known)
+      and every entry in @entries {
+        if entry.appointment.call.is_never_travelled() {
+          entry.travel.earned == 0
+        } else {
+          entry.travel.earned is none
+        }
+      }
   }
+}
+
+fn settle_day(official_id: Int, date: Date, appointments: [Appointment], known: Prices) -> Day {
+  claim result.date == date and result.appointments() == appointments
+  claim result.is_priced_right(official_id, known)
 
   calls = appointments.map(appointment => appointment.call)
   trip = travel.of_day(official_id, date, calls, known) catch missing {
@@ -152,10 +170,71 @@ fn share_if_unpriced(call: Call) -> Euro? {
   if call.could_earn_travel() { none } else { Euro.units(0) }
 }
 
+// By throw-in, and on a tie, in the order that they were made.
+spec fn is_in_order(appointments: [Appointment]) -> Bool {
+  every later in 0..appointments.size {
+    every first in 0..later {
+      (a, b) = (appointments[first], appointments[later])
+      a.call.throw_in < b.call.throw_in or (a.call.throw_in == b.call.throw_in and a.id <= b.id)
+    }
+  }
+}
+
 // Settles one official's appointments, which may be in any order, but have to be whole days.
 pub fn settle(official_id: Int, appointments: [Appointment], known: Prices) -> List<Day> {
+  // Each appointment is settled once.
+  claim every one: Appointment {
+    result.sum(day => day.appointments().count_of(one)) == appointments.count_of(one)
+  }
+
+  // A date has one journey, which goes to that date's appointments in order of throw-in.
+  claim every later in 0..result.size {
+    every first in 0..later { result[first].date != result[later].date }
+  }
+
+  claim every day in result {
+    every entry in day.entries { entry.appointment.day == day.date }
+  }
+
+  claim every day in result { is_in_order(day.appointments()) }
+  claim every day in result { day.is_priced_right(official_id, known) }
+
   in_order = appointments.sorted_by(one => (one.call.throw_in, one.id))
-  in_order
-    .group_by(one => one.day)
-    .map((date, of_day) => settle_day(official_id, date, of_day, known))
+  by_date = in_order.group_by(one => one.day)
+  prove is_in_order(in_order)
+  prove every date, of_day in by_date { is_in_order(of_day) } by { keeps_order(in_order, date) }
+  prove every one: Appointment {
+    by_date.entry_list().sum(group => group.value.count_of(one)) == appointments.count_of(one)
+  } by {
+    counted_by_date(in_order, by_date, one)
+    permutation_count_of(in_order, appointments, one)
+  }
+
+  days = by_date.map((date, of_day) => settle_day(official_id, date, of_day, known))
+  prove every at, day in days {
+    identical(day.appointments(), by_date.entry_list()[at].value)
+  }
+
+  days
+}
+
+proof fn keeps_order(appointments: [Appointment], date: Date) {
+  require is_in_order(appointments)
+  claim is_in_order(appointments.filter(one => one.day == date))
+}
+
+proof fn counted_by_date(
+  appointments: [Appointment],
+  by_date: Map<Date, List<Appointment>>,
+  wanted: Appointment,
+) {
+  require every one in appointments { by_date.has(one.day) }
+  require every date, of_day in by_date {
+    identical(of_day, appointments.filter(one => one.day == date))
+  }
+
+  claim by_date.entry_list().sum(group => group.value.count_of(wanted))
+    == appointments.count_of(wanted)
+
+  sum_by_groups(appointments, one => one.day, by_date, one => if one == wanted { 1 } else { 0 })
 }
