@@ -88,6 +88,18 @@ fn Entry.new(appointment: Appointment, share: Euro?, known: Prices) -> Entry {
   }
 }
 
+// Once an appointment has been paid what was due, the same facts leave nothing due.
+pub proof fn is_paid_once(before: Entry, after: Entry) {
+  require after.fee.earned == before.fee.earned and after.travel.earned == before.travel.earned
+  require after.appointment.call == before.appointment.call
+    and after.appointment.duty == before.appointment.duty
+  require after.appointment.is_claimed == before.appointment.is_claimed
+    and after.appointment.has_report == before.appointment.has_report
+  require after.appointment.paid_fee.units == before.fee.settles_at()
+  require after.appointment.paid_travel.units == before.travel.settles_at()
+  claim after.fee.due == 0 and after.travel.due == 0
+}
+
 // What an entry may be waiting for.
 pub type Hold = claim_line | report | fee_price | travel_price
 pub Hold is Json { claim_line as "claim" }

@@ -25,6 +25,29 @@ pub fn of_entries(entries: [Entry]) -> Payout {
     :overpaid(excess) => cents_due < 0 and excess.units == -cents_due
   }
 
+  // Each appointment's lines have just its own fee and its own travel that are due.
+  claim if result is :pay(payment) {
+    every id: Int {
+      payment.lines.sum(line => if line.appointment_id == id { line.fee.units } else { 0 })
+          == entries.sum(entry => if entry.appointment.id == id { entry.fee.due.units } else { 0 })
+        and payment.lines.sum(line => if line.appointment_id == id { line.travel.units } else { 0 })
+          == entries.sum(entry => if entry.appointment.id == id {
+            entry.travel.due.units
+          } else {
+            0
+          })
+    }
+  }
+
+  // There's no line for anything else, and no appointment has more lines than entries.
+  claim if result is :pay(payment) {
+    every id: Int {
+      payment.lines.count(line => line.appointment_id == id) == entries.count(
+        entry => entry.appointment.id == id and (entry.fee.due != 0 or entry.travel.due != 0)
+      )
+    }
+  }
+
   lines = entries.filter(entry => entry.fee.due != 0 or entry.travel.due != 0).map(line_for)
   amount = Euro.units(lines.sum(line => line.fee.units + line.travel.units))
   if amount > 0 { return :pay(Payment { amount, lines }) }
