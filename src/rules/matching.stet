@@ -25,7 +25,18 @@ fn Candidate.has_teams(self, teams: [Text]) -> Bool {
   teams.all(team => sides.has(team_key(team)))
 }
 
+// How two spellings of a team compare is left to `team_key`, which is only tested.
+spec fn Description.names(self, one: Candidate) -> Bool {
+  @day == one.outing.day
+    and (if @fixture_id is some(id) { id == one.outing.fixture_id })
+    and every team in @teams {
+      team_key(team) == team_key(one.home_team) or team_key(team) == team_key(one.away_team)
+    }
+}
+
 fn Candidate.fits(self, line: Description) -> Bool {
+  claim result == line.names(self)
+
   @outing.day == line.day
     and (line.fixture_id is none or line.fixture_id == some(@outing.fixture_id))
     and @has_teams(line.teams)
@@ -36,7 +47,28 @@ pub Status is Json, Row
 
 pub data Verdict { status: Status, outing: Outing? = none }
 
+// Whether the verdict is about the one candidate that the line names, or says why there isn't one.
+spec fn is_about(verdict: Verdict, line: Description, candidates: [Candidate]) -> Bool {
+  named = candidates.count(one => line.names(one))
+  match verdict.status {
+    :no_appointment => named == 0 and verdict.outing is none
+    :ambiguous => named > 1 and verdict.outing is none
+    :already_claimed => named == 1
+      and any one in candidates { line.names(one) and verdict.outing == some(one.outing) }
+    :matched | :too_early => named == 1 and any one in candidates {
+      line.names(one)
+        and verdict.outing == some(one.outing)
+        and one.has_begun == (verdict.status == :matched)
+    }
+  }
+}
+
 fn judge(line: Description, candidates: [Candidate], claimed: Set<Outing>) -> Verdict {
+  claim is_about(result, line, candidates)
+  claim if result.outing is some(outing) {
+    (result.status == :already_claimed) == claimed.has(outing)
+  }
+
   claim if result.status == :matched {
     result.outing is some(outing)
       and outing.day == line.day
@@ -45,6 +77,11 @@ fn judge(line: Description, candidates: [Candidate], claimed: Set<Outing>) -> Ve
   }
 
   fitting = candidates.filter(candidate => candidate.fits(line))
+  prove fitting.size == candidates.count(one => line.names(one)) by {
+    prove every one in candidates { one.fits(line) == line.names(one) }
+    count_same(candidates, one => one.fits(line), one => line.names(one))
+  }
+
   found = fitting.first() else return Verdict { status: :no_appointment }
   if fitting.size > 1 { return Verdict { status: :ambiguous } }
 
@@ -68,12 +105,27 @@ pub fn judge_all(
   // No two lines match the same one.
   claim has_no_repeats(result)
 
+  // A line that names just one appointment is matched to it, unless it's a repeat or too early.
+  claim every at, verdict in result { is_about(verdict, lines[at], candidates) }
+  claim every at, verdict in result {
+    if verdict.outing is some(outing) {
+      (verdict.status == :already_claimed) == is_taken(outing, earlier, result[..at])
+    }
+  }
+
   var verdicts = List<Verdict>(), claimed = Set.of(earlier)
   for at, line in lines {
     invariant verdicts.size == at and has_no_repeats(verdicts)
     invariant every outing in earlier { claimed.has(outing) }
     invariant every made in verdicts {
       if made.status == :matched { made.outing is some(outing) and claimed.has(outing) }
+    }
+
+    invariant every outing: Outing { claimed.has(outing) == is_taken(outing, earlier, verdicts) }
+    invariant every done, made in verdicts {
+      if made.outing is some(outing) {
+        (made.status == :already_claimed) == is_taken(outing, earlier, verdicts[..done])
+      }
     }
 
     verdict = judge(line, candidates, claimed)
@@ -95,6 +147,12 @@ spec fn is_sound(
     and outing.day == line.day
     and not earlier.has(outing)
     and candidates.any(one => one.outing == outing and one.has_begun)
+}
+
+spec fn is_taken(outing: Outing, earlier: [Outing], above: [Verdict]) -> Bool {
+  earlier.has(outing) or any verdict in above {
+    verdict.status == :matched and verdict.outing == some(outing)
+  }
 }
 
 spec fn has_no_repeats(verdicts: [Verdict]) -> Bool {

@@ -40,3 +40,8 @@ test "a match is claimed once, and not before it begins" {
   expect statuses([naming([], 1)], [Outing { fixture_id: 1, day: match_day }]) == [:already_claimed]
   expect statuses([naming(["Emmets"])]) == [:too_early]
 }
+
+test "names that are typed differently are one team, and different teams stay apart" {
+  expect team_key("St. Pádraig's") == team_key(each("ST PÁDRAIG’S", "St Pa\u{301}draigs"))
+  expect team_key("Gaels") != team_key(each("Gaels 2", "Gaels B", "Geals", "Gael", "?"))
+}
