@@ -43,18 +43,30 @@ fn Balance.cost(self) -> Euro { @paid + @due + @waiting }
 // What the official will have had in all, in cents, once what's due is paid.
 spec fn Balance.settles_at(self) -> Int { @paid.units + @due.units }
 
+// Whether all that's been earned is paid, due or waiting.
+spec fn Balance.adds_up(self) -> Bool {
+  match @earned {
+    some(amount) => @settles_at() + @waiting.units == amount.units
+    none => @waiting == 0
+  }
+}
+
+// What it costs the board, in cents. Until it's priced, that's only what has been paid and is kept.
+spec fn Balance.costs(self) -> Int { @earned?.units else @settles_at() }
+
 pub type Entry {
   pub readonly appointment: Appointment,
   pub readonly fee: Balance,
   pub readonly travel: Balance,
 }
   claim @fee.paid == @appointment.paid_fee and @travel.paid == @appointment.paid_travel
+  claim @fee.adds_up() and @travel.adds_up()
 
   // Nothing is paid without a claim.
   claim @appointment.is_claimed or (@fee.settles_at() == 0 and @travel.settles_at() == 0)
 
   // No fee is paid for an appointment that was called off, or to a referee who hasn't reported.
-  claim if @appointment.call.notice is not none { @fee.settles_at() == 0 }
+  claim if @appointment.call.notice is not none { @fee.earned == 0 and @fee.settles_at() == 0 }
   claim if @appointment.duty == :referee and not @appointment.has_report { @fee.settles_at() == 0 }
 
   // Otherwise the official ends up with just what they earned, whatever they've had already.
@@ -104,7 +116,22 @@ pub proof fn is_paid_once(before: Entry, after: Entry) {
 pub type Hold = claim_line | report | fee_price | travel_price
 pub Hold is Json { claim_line as "claim" }
 
-pub fn Entry.waiting_for(self) -> List<Hold> { Hold.all.filter(hold => @lacks(hold)) }
+pub fn Entry.waiting_for(self) -> List<Hold> {
+  // No money is held back without a reason being given.
+  claim if result.is_empty() {
+    @fee.earned?.units == some(@fee.settles_at())
+      and @travel.earned?.units == some(@travel.settles_at())
+  }
+
+  // Nobody is chased for a claim or a report that's in.
+  claim if @appointment.is_claimed { not result.has(:claim_line) }
+  claim result.has(:report)
+    == (@appointment.duty == :referee
+      and @appointment.call.notice is none
+      and not @appointment.has_report)
+
+  Hold.all.filter(hold => @lacks(hold))
+}
 
 fn Entry.lacks(self, hold: Hold) -> Bool {
   match hold {
@@ -131,6 +158,11 @@ pub Totals is Json
 pub fn Totals.new() -> Totals { Totals {} }
 
 pub fn Totals.add(edit self, entry: Entry) {
+  claim @fees.units == (old @fees).units + entry.fee.costs()
+  claim @travel.units == (old @travel).units + entry.travel.costs()
+  claim @paid.units == (old @paid).units + entry.fee.paid.units + entry.travel.paid.units
+  claim @due.units == (old @due).units + entry.fee.due.units + entry.travel.due.units
+
   @fees += entry.fee.cost()
   @travel += entry.travel.cost()
   @paid += entry.fee.paid + entry.travel.paid
