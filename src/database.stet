@@ -179,5 +179,20 @@ pub Migrations is db.Schema {
     ),
     db_rules.on_update("payment_line_is_final", "payment_line", "false"),
     db_rules.on_delete("payment_line_is_kept", "payment_line", "false"),
+    db_rules.always(
+      "run_adds_up",
+      "payment_run",
+      "total = (select sum(amount) from payment where run_id = payment_run.id)",
+    ),
+    db_rules.on_update("run_is_final", "payment_run", "false"),
+    db_rules.on_update("payment_is_final", "payment", "false"),
+
+    // The sums alone would let in a line whose fee and travel cancel out. `now()` is when the
+    // transaction began, so it's only the run's time in the transaction that made the run.
+    db_rules.on_insert(
+      "payment_line_comes_with_its_run",
+      "payment_line",
+      "exists (select 1 from payment_run where id = new.run_id and made_at = now())",
+    ),
   ]
 }

@@ -1,7 +1,6 @@
 import keys
 import tasks
 import server/scenarios
-import server/test_db
 import ./scene {
   Person, add_fixture, add_official, appoint, at, call_off, far, file_report, line_for, pay,
   send_claim, statement_of, total_due, treasurer, with_county,
@@ -68,24 +67,5 @@ test "a run that's retried after any fault pays once" {
     _ = simulate(() => keyed.post("/payment-runs", `{"total":33.44}`))
     expect keyed.post("/payment-runs", `{"total":33.44}`).status() == 201
     expect statement_of(ann).json_at("totals.paid") == "33.44"
-  })
-}
-
-test "the database refuses to change a payment" {
-  with_county(() => {
-    _ = (claimed_match(add_official("ann")), pay("33.44"))
-    with db.Pool = db.new_pool(), db.Db = test_db.of_scene() {
-      expect db.transaction(tx => tx.execute("update payment set amount = 1")) fails _
-      expect db.transaction(
-        tx => tx.execute("update payment_line set fee = travel, travel = fee")
-      ) fails _
-      expect db.transaction(tx => {
-        tx.execute("delete from payment_line")
-        tx.execute("delete from payment")
-      }) fails _
-
-      // This connection can write, so it was the rules that refused those.
-      db.transaction(tx => tx.must_change("update payment set amount = amount"))
-    }
   })
 }

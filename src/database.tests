@@ -1,0 +1,88 @@
+// These write straight to the database, as a faulty route or a person at psql might.
+import keys
+import sql
+import server/scenarios { wait }
+import server/test_db
+import ./scene {
+  add_fixture, add_official, appoint, at, far, line_for, near, pay, send_claim, with_county,
+}
+
+with scenarios
+with Keys, keys.KeyChecks = scene.fake_keys()
+
+// Sends the statements as one transaction, and returns why it was refused.
+fn refusal(statements: [sql.Statement]) -> Text {
+  with db.Pool = db.new_pool(), db.Db = test_db.of_scene() {
+    db.transaction(tx => for statement in statements { tx.execute(statement) }) catch e {
+      return "{e}"
+    }
+  }
+
+  "accepted"
+}
+
+fn broke(rule: Str) -> Text { "it broke the rule {rule}" }
+
+// Run 1 has paid Ann, who is official 2, her travel of 33.44 for appointment 1. Bo is official 3.
+// She has claimed appointment 2 since then, and he has claimed appointment 3.
+fn with_a_run(scene: fn()) {
+  with_county(() => {
+    (ann, bo, first) = (add_official("ann"), add_official("bo"), add_fixture(far, at("15:00")))
+    _ = (appoint(ann, first), send_claim(ann, [line_for(first)]))
+    expect pay("33.44").status() == 201
+
+    second = add_fixture(near, at("19:00"))
+    for official in [ann, bo] {
+      _ = (appoint(official, second, "umpire"), send_claim(official, [line_for(second)]))
+    }
+
+    wait(1s)
+    scene()
+  })
+}
+
+test "a payment that's been made can't be changed or deleted" {
+  with_a_run(() => {
+    expect refusal(["update payment set amount = 1"]) == broke("payment_adds_up")
+    expect refusal(["update payment set amount = amount"]) == broke("payment_is_final")
+    expect refusal(["update payment_line set fee = travel, travel = fee"])
+      == broke("payment_line_is_final")
+    expect refusal(["update payment_run set made_by = 2"]) == broke("run_is_final")
+    expect refusal(["delete from payment_line", "delete from payment", "delete from payment_run"])
+      == broke("payment_line_is_kept")
+  })
+}
+
+test "nothing can be added to an old run, even if the sums are made to suit" {
+  with_a_run(() => {
+    expect refusal(["insert into payment_line values (1, 2, 2, 5, -5)"])
+      == broke("payment_line_comes_with_its_run")
+    expect refusal([
+      "insert into payment_line values (1, 2, 2, 10, 0)",
+      "update payment set amount = 43.44",
+      "update payment_run set total = 43.44",
+    ]) == broke("run_is_final")
+    expect refusal([
+      "insert into payment values (1, 3, 10)",
+      "insert into payment_line values (1, 3, 3, 10, 0)",
+    ]) == broke("run_adds_up")
+  })
+}
+
+// Records a second run, which pays one official for one appointment.
+fn second_run(total: Int, official_id: Int, appointment_id: Int, fee: Int, travel: Int) -> Text {
+  refusal([
+    "insert into payment_run (id, made_by, total) values (2, 1, {total})",
+    "insert into payment values (2, {official_id}, {fee + travel})",
+    "insert into payment_line values (2, {official_id}, {appointment_id}, {fee}, {travel})",
+  ])
+}
+
+test "a run's total equals its payments" {
+  with_a_run(() => {
+    expect refusal(["insert into payment_run (made_by, total) values (1, 0)"])
+      == broke("run_adds_up")
+    expect second_run(each(9, 11), 3, 3, fee: 10, travel: 0) == broke("run_adds_up")
+    expect second_run(10, 3, 3, fee: 10, travel: 0) == "accepted"
+  })
+}
