@@ -194,5 +194,45 @@ pub Migrations is db.Schema {
       "payment_line",
       "exists (select 1 from payment_run where id = new.run_id and made_at = now())",
     ),
+
+    // The ledger's claims trust the facts that it's given, so these look at the facts themselves.
+    // A line that only takes money back needs nothing.
+    db_rules.on_insert(
+      "pay_needs_a_claim",
+      "payment_line",
+      """
+        (new.fee <= 0 and new.travel <= 0) or exists (
+          select 1 from appointment
+          join claim_line on claim_line.official_id = appointment.official_id
+            and claim_line.day = appointment.day and claim_line.fixture_id = appointment.fixture_id
+          where appointment.id = new.appointment_id and claim_line.status = 'matched')
+        """,
+    ),
+    db_rules.on_insert(
+      "fee_needs_a_played_match",
+      "payment_line",
+      """
+        new.fee <= 0 or exists (
+          select 1 from appointment
+          where id = new.appointment_id and reason is null and (duty <> 'referee' or exists (
+            select 1 from report
+            where fixture_id = appointment.fixture_id and referee_id = appointment.official_id)))
+        """,
+    ),
+    db_rules.on_update("claim_line_is_final", "claim_line", "false"),
+    db_rules.on_delete("claim_line_is_kept", "claim_line", "false"),
+
+    // With one_match_at_a_time, this leaves an official one fee to earn for a fixture.
+    db_rules.always(
+      "appointment_follows_its_fixture",
+      "appointment",
+      """
+        reason is not null or exists (
+          select 1 from fixture
+          where id = appointment.fixture_id and status = 'scheduled'
+            and (venue_id, throw_in, day)
+              = (appointment.venue_id, appointment.throw_in, appointment.day))
+        """,
+    ),
   ]
 }

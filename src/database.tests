@@ -4,7 +4,8 @@ import sql
 import server/scenarios { wait }
 import server/test_db
 import ./scene {
-  add_fixture, add_official, appoint, at, far, line_for, near, pay, send_claim, with_county,
+  Person, add_fixture, add_official, appoint, at, call_off, far, file_report, line_for,
+  move_fixture, near, pay, send_claim, with_county,
 }
 
 with scenarios
@@ -25,7 +26,7 @@ fn broke(rule: Str) -> Text { "it broke the rule {rule}" }
 
 // Run 1 has paid Ann, who is official 2, her travel of 33.44 for appointment 1. Bo is official 3.
 // She has claimed appointment 2 since then, and he has claimed appointment 3.
-fn with_a_run(scene: fn()) {
+fn with_a_run(scene: fn(Person)) {
   with_county(() => {
     (ann, bo, first) = (add_official("ann"), add_official("bo"), add_fixture(far, at("15:00")))
     _ = (appoint(ann, first), send_claim(ann, [line_for(first)]))
@@ -37,12 +38,12 @@ fn with_a_run(scene: fn()) {
     }
 
     wait(1s)
-    scene()
+    scene(ann)
   })
 }
 
 test "a payment that's been made can't be changed or deleted" {
-  with_a_run(() => {
+  with_a_run(_ => {
     expect refusal(["update payment set amount = 1"]) == broke("payment_adds_up")
     expect refusal(["update payment set amount = amount"]) == broke("payment_is_final")
     expect refusal(["update payment_line set fee = travel, travel = fee"])
@@ -54,7 +55,7 @@ test "a payment that's been made can't be changed or deleted" {
 }
 
 test "nothing can be added to an old run, even if the sums are made to suit" {
-  with_a_run(() => {
+  with_a_run(_ => {
     expect refusal(["insert into payment_line values (1, 2, 2, 5, -5)"])
       == broke("payment_line_comes_with_its_run")
     expect refusal([
@@ -79,10 +80,55 @@ fn second_run(total: Int, official_id: Int, appointment_id: Int, fee: Int, trave
 }
 
 test "a run's total equals its payments" {
-  with_a_run(() => {
+  with_a_run(_ => {
     expect refusal(["insert into payment_run (made_by, total) values (1, 0)"])
       == broke("run_adds_up")
     expect second_run(each(9, 11), 3, 3, fee: 10, travel: 0) == broke("run_adds_up")
     expect second_run(10, 3, 3, fee: 10, travel: 0) == "accepted"
+  })
+}
+
+test "nothing is paid for an appointment that's someone else's, or that isn't claimed" {
+  with_a_run(ann => {
+    expect second_run(10, 2, 3, fee: 10, travel: 0)
+      == "a link to another record doesn't allow this change"
+
+    // Her claims for the same fixture on another day, and for others that day, don't count.
+    (fixture, sunday) = (add_fixture(far, at("12:00", "2027-02-07")), "2027-02-07")
+    _ = (appoint(ann, fixture, "umpire"), send_claim(ann, [line_for(fixture, sunday)]))
+    _ = (send_claim(ann, [line_for(fixture)]), move_fixture(fixture, far, at("12:00"), at("09:00")))
+    (fee, travel) = each((10, 0), (0, 10))
+    expect second_run(10, 2, 5, fee, travel) == broke("pay_needs_a_claim")
+
+    _ = send_claim(ann, [line_for(fixture)])
+    expect second_run(10, 2, 5, fee, travel) == "accepted"
+  })
+}
+
+test "no fee is paid before the referee's report, or for a match that's off" {
+  with_a_run(ann => {
+    expect second_run(40, 2, 1, fee: 40, travel: 0) == broke("fee_needs_a_played_match")
+    expect call_off(2, "cancel", at("18:50")).status() == 204
+    expect second_run(10, 3, 3, fee: 10, travel: 0) == broke("fee_needs_a_played_match")
+
+    _ = file_report(ann, 1)
+    expect second_run(40, 2, 1, fee: 40, travel: 0) == "accepted"
+  })
+}
+
+test "a claim's line can't be changed or deleted" {
+  with_a_run(_ => {
+    expect refusal(["update claim_line set km = 1"]) == broke("claim_line_is_final")
+    expect refusal(["delete from claim_line"]) == broke("claim_line_is_kept")
+  })
+}
+
+test "a fixture can't be moved or called off without notice to its officials" {
+  with_a_run(_ => {
+    rule = broke("appointment_follows_its_fixture")
+    expect refusal(["update fixture set status = 'postponed'"]) == rule
+    expect refusal(["update fixture set venue_id = 1"]) == rule
+    expect refusal(["update fixture set throw_in = throw_in + interval '1 hour'"]) == rule
+    expect refusal(["update fixture set day = day + 1"]) == rule
   })
 }
