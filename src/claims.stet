@@ -1,5 +1,6 @@
 // Officials' monthly claims. A claim is never changed. To add a match or mend a line, an official
 // sends another for the same month, and the lines that matched before are marked as repeats.
+import clock
 import error
 import format
 import json { Json }
@@ -52,11 +53,8 @@ fn submit(me: Official, edit tx: Tx, new: NewClaim) -> Created<Submitted> {
   check_quota(edit tx, me)
 
   verdicts = judge(edit tx, me, new)
-  claim_id = row.required(
-    tx.execute_one<Int>(
-      "insert into {access.own_claims(me)} (month) values ({new.month}) returning id"
-    )
-  )
+  claim_id = new_id()
+  tx.execute("insert into {access.own_claims(me)} (id, month) values ({claim_id}, {new.month})")
 
   lines = List.filled_by(new.lines.size, at => {
     NewLine { day, fixture_id: given, teams, fee, km } = new.lines[at]
@@ -74,6 +72,10 @@ fn submit(me: Official, edit tx: Tx, new: NewClaim) -> Created<Submitted> {
 
   Created(Submitted { id: claim_id, lines: outcomes })
 }
+
+// An id from a counter would tell an official how many claims the others had sent. JavaScript
+// reads 15 digits exactly.
+fn new_id() -> Int { 1 + clock.random_id(999_999_999_999_999) }
 
 fn check_quota(edit tx: Tx, me: Official) {
   recent = row.required(
@@ -118,7 +120,7 @@ fn list_claims(viewer: Viewer, filter: Filter, paging: Paging) -> Page<Summary> 
   var rows = access.claims(viewer)
   if filter.official_id is some(id) { rows = rows.where("official_id = {id}") }
   if filter.month is some(month) { rows = rows.where("month = {month}") }
-  db.page<Summary>(rows, "id", paging.page())
+  db.page<Summary>(rows, "submitted_at, id", paging.page())
 }
 
 data Detail is Json { summary: format.Flat<Summary>, lines: List<Line> }

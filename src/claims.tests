@@ -61,3 +61,17 @@ test "a claim that's malformed or over the quota is refused" {
     expect send_claim(ann, [line_for(1)]).status() == 429
   })
 }
+
+test "claims are listed in the order that they were sent, across pages" {
+  with_county(() => {
+    ann = add_official("ann")
+    sent = List.filled_by(6, _ => {
+      wait(1s)
+      send_claim(ann, [line_for(1)]).int_at("id")
+    })
+
+    first = ann.client.get("/claims?limit=3")
+    pages = [first, ann.client.get("/claims?limit=3&after={first.text_at("next")}")]
+    expect pages.flat_map(page => List.filled_by(3, i => page.int_at("items.{i}.id"))) == sent
+  })
+}

@@ -234,5 +234,9 @@ pub Migrations is db.Schema {
               = (appointment.venue_id, appointment.throw_in, appointment.day))
         """,
     ),
+    db.step(
+      "index_claim_by_time",
+      "create index concurrently if not exists claim_by_time on claim (submitted_at, id)",
+    ),
   ]
 }

@@ -1,7 +1,8 @@
 import server/access_test { Customer }
 import server/scenarios
+import server/two_worlds
 import ./scene {
-  add_fixture, add_official, add_person, appoint, at, far, file_report, line_for, object, pay,
+  add_fixture, add_official, add_person, appoint, at, far, file_report, line_for, near, object, pay,
   send_claim, statement_of, total_due, treasurer, with_county,
 }
 
@@ -62,4 +63,21 @@ test "each route keeps officials apart, and each role to its own work" {
     :shared("GET /fixtures"),
     :shared("GET /fixtures/:id"),
   ])
+}
+
+// This plays the scene with and without Ann's claim, and compares every reply that Bo can get.
+test "Bo can't tell what Ann has claimed or been paid, even for a match that they shared" {
+  set_time_limit(10m)
+  two_worlds.run(with_county, worlds => {
+    (ann, bo, fixture) = (add_official("ann"), add_official("bo"), add_fixture(far, at("15:00")))
+    _ = (appoint(ann, fixture), appoint(bo, fixture, "umpire"))
+    _ = worlds.secretly(owner: ann.client, outsiders: [bo.client], () => {
+      _ = (scene.set_home(ann.id, near), file_report(ann, fixture))
+      send_claim(ann, [line_for(fixture)])
+    })
+
+    _ = send_claim(bo, [line_for(fixture)])
+    expect pay(total_due()).status() == 201
+    _ = (statement_of(bo), bo.client.get("/accounts/{ann.id}/statements/2027-02"))
+  })
 }
