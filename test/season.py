@@ -1,27 +1,43 @@
 #!/usr/bin/env python3
 # Plays a random season through the built server, and checks each official's pay and each
 # competition's costs against a model that's written from README.md's rules. Then it sends the
-# largest requests that the limits allow. FIXTURES and OFFICIALS set the season's size.
+# largest requests that the limits allow. FIXTURES and OFFICIALS set the season's size, and SEED
+# picks another.
 import http.client
 import itertools
 import json
 import os
 import random
+import re
 import subprocess
 import time
 from collections import Counter, defaultdict
 from concurrent.futures import ThreadPoolExecutor
 from dataclasses import dataclass
-from datetime import datetime, timedelta, timezone
+from datetime import date, datetime, timedelta, timezone
 from decimal import Decimal
 
 FIXTURES = int(os.environ.get("FIXTURES", 600))
 OFFICIALS = int(os.environ.get("OFFICIALS", 40))
 TREASURER = "the-treasurer's-token-for-this-test"
-SINCE = "2020-01-01"
+SINCE = date(2020, 1, 1)
 DUTIES = ["referee", "linesman", "umpire", "sideline"]
-rng = random.Random(1)
+
+# Each team as the board spells it, and as an official might.
+TEAMS = {"Naomh Pádraig": "naomh padraig", "St. Mary's": "ST MARYS", "Gaels": "gaels",
+         "Gaels 2": "Gaels-2", "Na Piarsaigh": "NaPiarsaigh", "Éire Óg": "Eire Og"}
+
+# These take in both changes of the clocks, and the last night of August. They span six months, so
+# three rounds of claims fit in an official's quota.
+SATURDAYS = [datetime(2024, month, first, tzinfo=timezone.utc) + timedelta(weeks=week)
+             for month, first, weeks in [(3, 2, 9), (8, 3, 17)] for week in range(weeks)]
+
+rng = random.Random(int(os.environ.get("SEED", 1)))
 slowest = defaultdict(float)
+met = Counter()  # how often the season came to each case in CASES
+CASES = ["a throw-in that's on the next day in summer time", "a move that keeps its officials",
+         "a second call to the same match and ground", "a line that names teams",
+         "matched", "already_claimed", "ambiguous", "no_appointment"]
 
 
 def call(method, path, body=None, token=TREASURER):
@@ -34,13 +50,22 @@ def call(method, path, body=None, token=TREASURER):
     text = reply.read()
     connection.close()
     assert reply.status < 300, (method, path, reply.status, text)
-    route = f"{method} /{path.split('/')[1]}"
+    route = f"{method} /{re.split('[/?]', path)[1]}"
     slowest[route] = max(slowest[route], time.monotonic() - began)
     return json.loads(text, parse_float=Decimal) if text else None
 
 
 def add(path, **body):
     return call("POST", path, body)["id"]
+
+
+def irish_day(moment):
+    begins, ends = (datetime(2024, *day, 1, tzinfo=timezone.utc) for day in [(3, 31), (10, 27)])
+    return (moment + timedelta(hours=begins <= moment < ends)).date()
+
+
+def some_match_day():
+    return rng.choice(SATURDAYS).date() + timedelta(days=rng.randint(0, 1))
 
 
 @dataclass
@@ -55,31 +80,85 @@ class Appointment:
     reason: str = None
     notice_at: datetime = None
 
+    @property
+    def day(self):
+        return irish_day(self.throw_in)
+
+
+class Figures:
+    """The board's figures, which are set both here and on the server."""
+
+    def __init__(self):
+        self.histories = defaultdict(dict)
+
+    def on(self, day, *key):
+        history = self.histories[key]
+        return history.get(max((since for since in history if since <= day), default=None))
+
+    def road(self, day, a, b):
+        """Returns tenths of a km, and minutes."""
+        return (0, 0) if a == b else self.on(day, "road", min(a, b), max(a, b))
+
+    def set_roads(self, since, pairs):
+        rows = []
+        for a, b in pairs:
+            tenths, minutes = rng.randint(1, 900), rng.randint(1, 90)
+            self.histories["road", a, b][since] = (tenths, minutes)
+            rows.append({"from_id": b, "to_id": a, "km": tenths / 10, "minutes": minutes})
+        for at in range(0, len(rows), 4000):
+            call("PUT", f"/distances/{since}", {"distances": rows[at:at + 4000]})
+
+    def set_rate(self, since, tenths_of_a_cent):
+        self.histories["rate",][since] = tenths_of_a_cent
+        call("PUT", f"/mileage-rates/{since}", {"per_km": tenths_of_a_cent / 1000})
+
+    def set_fees(self, since, competition):
+        fees = self.histories["fees", competition][since] = {d: rng.randint(5, 60) for d in DUTIES}
+        call("PUT", f"/competitions/{competition}/fees/{since}", fees)
+
+    def set_home(self, since, official, place):
+        self.histories["home", official][since] = place
+        call("PUT", f"/accounts/{official}/homes/{since}", {"place_id": place})
+
 
 class County:
     def __init__(self):
         self.places = [add("/places", name=f"Place {n}") for n in range(150)]
-        self.roads = {(place, place): (0, 0) for place in self.places}  # tenths of a km, minutes
-        rows = []
-        for a, b in itertools.combinations(self.places, 2):
-            tenths, minutes = rng.randint(1, 900), rng.randint(1, 90)
-            self.roads[a, b] = self.roads[b, a] = (tenths, minutes)
-            rows.append({"from_id": b, "to_id": a, "km": tenths / 10, "minutes": minutes})
-        for at in range(0, len(rows), 4000):
-            call("PUT", f"/distances/{SINCE}", {"distances": rows[at:at + 4000]})
-        call("PUT", f"/mileage-rates/{SINCE}", {"per_km": 0.418})
+        self.competitions = [add("/competitions", name=f"Competition {n}") for n in range(8)]
+        self.officials = [add("/accounts", name=f"Official {n}", role="official")
+                          for n in range(OFFICIALS)]
+        self.tokens = {id: call("POST", f"/accounts/{id}/token")["token"] for id in self.officials}
+        self.appointments, self.teams, self.throw_ins = [], {}, set()
+        self.reported, self.claimed = set(), set()
 
-        self.fees, self.homes, self.tokens = {}, {}, {}
-        for n in range(8):
-            competition = add("/competitions", name=f"Competition {n}")
-            self.fees[competition] = {duty: rng.randint(5, 60) for duty in DUTIES}
-            call("PUT", f"/competitions/{competition}/fees/{SINCE}", self.fees[competition])
-        for n in range(OFFICIALS):
-            official = add("/accounts", name=f"Official {n}", role="official")
-            self.homes[official] = rng.choice(self.places)
-            self.tokens[official] = call("POST", f"/accounts/{official}/token")["token"]
-            call("PUT", f"/accounts/{official}/homes/{SINCE}", {"place_id": self.homes[official]})
-        self.appointments, self.reported, self.claimed = [], set(), set()
+        self.figures, self.pairs = Figures(), list(itertools.combinations(self.places, 2))
+        self.figures.set_roads(SINCE, self.pairs)
+        self.figures.set_rate(SINCE, 418)
+        for competition in self.competitions:
+            self.figures.set_fees(SINCE, competition)
+        for official in self.officials:
+            self.figures.set_home(SINCE, official, rng.choice(self.places))
+        self.change_figures()
+
+    def change_figures(self):
+        """Changes some figures of each kind, from dates in the season."""
+        self.figures.set_roads(some_match_day(), rng.sample(self.pairs, 3000))
+        self.figures.set_rate(some_match_day(), rng.randint(300, 500))
+        for competition in rng.sample(self.competitions, 3):
+            self.figures.set_fees(some_match_day(), competition)
+        for official in rng.sample(self.officials, OFFICIALS // 3):
+            self.figures.set_home(some_match_day(), official, rng.choice(self.places))
+
+    def free_time(self, wanted=None):
+        """Returns a throw-in that no other match has. A quarter are near midnight."""
+        if not wanted:
+            minutes = rng.randint(660, 1200) if rng.random() < 0.75 else rng.randint(1350, 1470)
+            wanted = rng.choice(SATURDAYS) + timedelta(minutes=minutes)
+        while wanted in self.throw_ins:
+            wanted += timedelta(seconds=1)
+        self.throw_ins.add(wanted)
+        met["a throw-in that's on the next day in summer time"] += irish_day(wanted) > wanted.date()
+        return wanted
 
     def appoint(self, official, duty, *slot, path=None, **more):
         path = path or f"/fixtures/{slot[0]}/appointments"
@@ -87,15 +166,17 @@ class County:
         self.appointments.append(Appointment(id, official, duty, *slot))
         return self.appointments[-1]
 
-    def fix_match(self, throw_in, other_time):
-        competition, venue = rng.choice(list(self.fees)), rng.choice(self.places)
+    def fix_match(self):
+        competition, venue = rng.choice(self.competitions), rng.choice(self.places)
+        throw_in, teams = self.free_time(), rng.sample(list(TEAMS), 2)
         fixture = add("/fixtures", competition_id=competition, venue_id=venue, throw_in=throw_in,
-                      home_team="Gaels", away_team="Harps")
+                      home_team=teams[0], away_team=teams[1])
+        self.teams[fixture] = set(teams)
         slot = (fixture, competition, venue, throw_in)
-        spare, *officials = rng.sample(list(self.homes), 4)
+        spare, *officials = rng.sample(self.officials, 4)
         crew = [self.appoint(official, duty, *slot) for official, duty in zip(officials, DUTIES)]
 
-        fate = rng.choice(["play", "play", "move", "cancel", "stood_down", "withdrew"])
+        fate = rng.choice(["play", "play", "move", "move", "cancel", "stood_down", "withdrew"])
         told = throw_in - timedelta(minutes=rng.randint(0, 150))
         if fate in ("stood_down", "withdrew"):
             old = rng.choice(crew)
@@ -105,45 +186,96 @@ class County:
         if fate == "cancel":
             call("POST", f"/fixtures/{fixture}/cancel", {"notice_at": told})
         if fate == "move":
-            ground = rng.choice(self.places)
-            call("POST", f"/fixtures/{fixture}/move",
-                 dict(venue_id=ground, throw_in=other_time, notice_at=told, keep_officials=False))
-            for old in crew:
-                self.appoint(old.official, old.duty, fixture, competition, ground, other_time)
+            self.move(crew, told)
         if fate in ("cancel", "move"):
             for old in crew:
                 old.reason, old.notice_at = fate, told
 
+    def move(self, crew, told):
+        was, keeps = crew[0], rng.random() < 0.5
+        ground = rng.choice([place for place in self.places if place != was.venue])
+        change = rng.choice(["ground", "time", "both"])
+        if change == "ground":
+            throw_in = was.throw_in
+        if change == "time":
+            ground, throw_in = was.venue, self.free_time(was.throw_in + timedelta(minutes=45))
+        if change == "both":
+            throw_in = self.free_time()
+        call("POST", f"/fixtures/{was.fixture}/move",
+             dict(venue_id=ground, throw_in=throw_in, notice_at=told, keep_officials=keeps))
+
+        slot = (was.fixture, was.competition, ground, throw_in)
+        if keeps:
+            met["a move that keeps its officials"] += 1
+            listed = call("GET", f"/appointments?fixture_id={was.fixture}")["items"]
+            ids = {one["official_id"]: one["id"] for one in listed if "reason" not in one}
+            self.appointments += [Appointment(ids[old.official], old.official, old.duty, *slot)
+                                  for old in crew]
+        else:
+            for old in crew:
+                self.appoint(old.official, old.duty, *slot)
+
+    def days(self):
+        """Returns the appointments by official and date, each day's in order of throw-in."""
+        days = defaultdict(list)
+        for one in sorted(self.appointments, key=lambda one: (one.throw_in, one.id)):
+            days[one.official, one.day].append(one)
+        return days
+
+    def write_line(self, one, day):
+        """Returns a claim's line for one of the day's appointments, and its right status."""
+        line = {"day": one.day, "fee": 99, "km": 999}
+        if rng.random() < 0.5:
+            line["fixture_id"], named = one.fixture, {one.fixture}
+        else:
+            met["a line that names teams"] += 1
+            choices = list(TEAMS) if rng.random() < 0.1 else sorted(self.teams[one.fixture])
+            teams = rng.sample(choices, rng.randint(1, 2))
+            line["teams"] = [TEAMS[team] for team in teams]
+            named = {other.fixture for other in day if self.teams[other.fixture].issuperset(teams)}
+
+        if len(named) != 1:
+            return line, "ambiguous" if named else "no_appointment"
+        outing = (one.official, named.pop(), one.day)
+        status = "already_claimed" if outing in self.claimed else "matched"
+        self.claimed.add(outing)
+        return line, status
+
     def do_most_paperwork(self):
         claims = defaultdict(list)
-        for one in self.appointments:
-            if one.duty == "referee" and not one.reason and rng.random() < 0.6:
-                score = {"home_goals": 1, "home_points": 9, "away_goals": 0, "away_points": 11}
-                call("PUT", f"/fixtures/{one.fixture}/report", score, self.tokens[one.official])
-                self.reported.add(one.fixture)
-            if rng.random() < 0.7:
-                day = one.throw_in.date()
-                line = {"day": day, "fixture_id": one.fixture, "fee": 99, "km": 999}
-                claims[f"{day:%Y-%m}", one.official].append(line)
-                self.claimed.add((one.official, one.fixture, day))
+        for day in self.days().values():
+            for one in day:
+                if one.duty == "referee" and not one.reason and rng.random() < 0.6:
+                    score = {"home_goals": 1, "home_points": 9, "away_goals": 0, "away_points": 11}
+                    call("PUT", f"/fixtures/{one.fixture}/report", score, self.tokens[one.official])
+                    self.reported.add(one.fixture)
+                if rng.random() < 0.7:
+                    claims[f"{one.day:%Y-%m}", one.official].append(self.write_line(one, day))
 
         def send(key):
-            call("POST", "/claims", {"month": key[0], "lines": claims[key]}, self.tokens[key[1]])
+            lines, statuses = zip(*claims[key])
+            sent = call("POST", "/claims", {"month": key[0], "lines": lines}, self.tokens[key[1]])
+            assert tuple(line["status"] for line in sent["lines"]) == statuses, (lines, sent)
 
+        met.update(status for claim in claims.values() for _, status in claim)
         with ThreadPoolExecutor(8) as pool:
             list(pool.map(send, sorted(claims)))
 
-    def travel_shares(self, official, day):
+    def travel_shares(self, official, on, day):
         """Returns each of the day's appointments' travel in cents, by its id."""
-        home = here = self.homes[official]
+        def road(a, b):
+            return self.figures.road(on, a, b)
+
+        home = here = self.figures.on(on, "home", official)
         tenths, weights = 0, {}
-        for one in sorted(day, key=lambda one: (one.throw_in, one.id)):
-            length, minutes = self.roads[here, one.venue]
+        for one in day:
+            length, minutes = road(here, one.venue)
             leave = one.throw_in - timedelta(minutes=30 + minutes)
             if not one.reason or (one.reason != "withdrew" and one.notice_at > leave):
                 tenths, here = tenths + length, one.venue
-                weights.setdefault((one.fixture, here), (one.id, self.roads[home, here][0]))
-        cost = ((tenths + self.roads[here, home][0]) * 418 + 50) // 100
+                met["a second call to the same match and ground"] += (one.fixture, here) in weights
+                weights.setdefault((one.fixture, here), (one.id, road(home, here)[0]))
+        cost = ((tenths + road(here, home)[0]) * self.figures.on(on, "rate") + 50) // 100
         whole = sum(weight for _, weight in weights.values()) or 1
         shares = Counter({id: cost * weight // whole for id, weight in weights.values()})
         by_remainder = sorted(weights.values(), key=lambda pair: -(cost * pair[1] % whole))
@@ -152,16 +284,14 @@ class County:
 
     def expected_pay(self):
         """Returns what should have been paid by now in cents, by official and by competition."""
-        days, by_official, by_competition = defaultdict(list), Counter(), Counter()
-        for one in self.appointments:
-            days[one.official, one.throw_in.date()].append(one)
-        for (official, date), day in days.items():
-            shares = self.travel_shares(official, day)
+        by_official, by_competition = Counter(), Counter()
+        for (official, on), day in self.days().items():
+            shares = self.travel_shares(official, on, day)
             for one in day:
-                if (official, one.fixture, date) in self.claimed:
+                if (official, one.fixture, on) in self.claimed:
                     cents = shares[one.id]
                     if not one.reason and (one.duty != "referee" or one.fixture in self.reported):
-                        cents += self.fees[one.competition][one.duty] * 100
+                        cents += self.figures.on(on, "fees", one.competition)[one.duty] * 100
                     by_official[official] += cents
                     by_competition[one.competition] += cents
         return by_official, by_competition
@@ -176,15 +306,11 @@ def pay(paid):
 
 
 def play_season(county):
-    first = datetime(2024, 3, 2, 11, tzinfo=timezone.utc)
-    slots = [first + timedelta(weeks=n % 30, seconds=n // 30 * 15) for n in range(60_000)]
-    times = iter(rng.sample(slots, 2 * FIXTURES))
-
     # The second round adds matches to days that the first has paid for.
     paid = Counter()
     for _ in range(2):
         for _ in range(FIXTURES // 2):
-            county.fix_match(next(times), next(times))
+            county.fix_match()
         county.do_most_paperwork()
         pay(paid)
 
@@ -198,12 +324,13 @@ def play_season(county):
     listed = call("GET", "/outstanding")["fixtures"]
     unreported = {one["fixture"]["id"] for one in listed if one["lacks_report"]}
     assert unreported == played - county.reported
+    assert all(met[case] for case in CASES), met
 
 
 def send_largest_requests(county):
     one = next(one for one in county.appointments if one.duty == "referee" and not one.reason)
-    token, month = county.tokens[one.official], f"{one.throw_in:%Y-%m}"
-    line = {"day": one.throw_in.date(), "teams": ["🏐" * 100] * 2, "fee": 10_000, "km": 2_000}
+    token, month = county.tokens[one.official], f"{one.day:%Y-%m}"
+    line = {"day": one.day, "teams": ["🏐" * 100] * 2, "fee": 10_000, "km": 2_000}
     claim = call("POST", "/claims", {"month": month, "lines": [line] * 200}, token)
     assert len(call("GET", f"/claims/{claim['id']}", token=token)["lines"]) == 200
     score = dict.fromkeys(["home_goals", "home_points", "away_goals", "away_points"], 999)
