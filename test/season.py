@@ -1,8 +1,8 @@
 #!/usr/bin/env python3
-# Plays a random season through the built server, and checks each official's pay and each
-# competition's costs against a model that's written from README.md's rules. Then it sends the
-# largest requests that the limits allow. FIXTURES and OFFICIALS set the season's size, and SEED
-# picks another.
+# Plays a random season through the built server. At each payment run, it checks the statements,
+# the costs, what's outstanding and the payment list against a model that's written from the rules
+# in README.md and NOTES.md. Then it sends the largest requests that the limits allow. FIXTURES and
+# OFFICIALS set the season's size, and SEED picks another.
 import http.client
 import itertools
 import json
@@ -21,6 +21,7 @@ FIXTURES = int(os.environ.get("FIXTURES", 600))
 OFFICIALS = int(os.environ.get("OFFICIALS", 40))
 TREASURER = "the-treasurer's-token-for-this-test"
 SINCE = date(2020, 1, 1)
+LONGEST_DRIVE = 720
 DUTIES = ["referee", "linesman", "umpire", "sideline"]
 
 # Each team as the board spells it, and as an official might.
@@ -37,7 +38,11 @@ slowest = defaultdict(float)
 met = Counter()  # how often the season came to each case in CASES
 CASES = ["a throw-in that's on the next day in summer time", "a move that keeps its officials",
          "a second call to the same match and ground", "a line that names teams",
-         "matched", "already_claimed", "ambiguous", "no_appointment"]
+         "matched", "already_claimed", "ambiguous", "no_appointment",
+         "no home", "no rate", "no distance", "no fees", "paid travel that can't be priced now",
+         "a paid fee that's repriced", "paid travel that's repriced",
+         "a paid fee whose report is deleted", "a paid fee for a match that's now off",
+         "an overpaid official", "a payment that takes back an overpayment"]
 
 
 def call(method, path, body=None, token=TREASURER):
@@ -68,6 +73,10 @@ def some_match_day():
     return rng.choice(SATURDAYS).date() + timedelta(days=rng.randint(0, 1))
 
 
+def some_notice(throw_in):
+    return throw_in - timedelta(minutes=rng.randint(0, 150 if rng.random() < 0.9 else 1500))
+
+
 @dataclass
 class Appointment:
     id: int
@@ -79,10 +88,55 @@ class Appointment:
     throw_in: datetime
     reason: str = None
     notice_at: datetime = None
+    paid_fee: int = 0
+    paid_travel: int = 0
 
     @property
     def day(self):
         return irish_day(self.throw_in)
+
+    def sets_out(self, drive):
+        leave = self.throw_in - timedelta(minutes=30 + drive)
+        return not self.reason or (self.reason != "withdrew" and self.notice_at > leave)
+
+
+def balance(earned, paid, is_held):
+    """Returns a fee or travel as a statement shows it, in cents."""
+    deserved = 0 if is_held else paid if earned is None else earned
+    waiting = (earned or 0) if is_held else 0
+    return {"earned": earned, "paid": paid, "due": deserved - paid, "waiting": waiting}
+
+
+def in_cents(amounts):
+    return {name: euro and int(euro * 100) for name, euro in amounts.items()}
+
+
+@dataclass
+class Entry:
+    appointment: Appointment
+    fee: dict
+    travel: dict
+    waiting_for: list
+
+
+def totals(entries):
+    sums = dict.fromkeys(["fees", "travel", "paid", "due", "waiting"], 0)
+    for entry, state in itertools.product(entries, ["paid", "due", "waiting"]):
+        sums["fees"] += entry.fee[state]
+        sums["travel"] += entry.travel[state]
+        sums[state] += entry.fee[state] + entry.travel[state]
+    return sums
+
+
+def grouped(entries, key):
+    groups = defaultdict(list)
+    for entry in entries:
+        groups[key(entry.appointment)].append(entry)
+    return groups
+
+
+class Missing(Exception):
+    pass
 
 
 class Figures:
@@ -93,17 +147,21 @@ class Figures:
 
     def on(self, day, *key):
         history = self.histories[key]
-        return history.get(max((since for since in history if since <= day), default=None))
+        begun = [since for since in history if since <= day]
+        if not begun:
+            met[f"no {key[0]}"] += 1
+            raise Missing
+        return history[max(begun)]
 
     def road(self, day, a, b):
         """Returns tenths of a km, and minutes."""
-        return (0, 0) if a == b else self.on(day, "road", min(a, b), max(a, b))
+        return (0, 0) if a == b else self.on(day, "distance", min(a, b), max(a, b))
 
     def set_roads(self, since, pairs):
         rows = []
         for a, b in pairs:
             tenths, minutes = rng.randint(1, 900), rng.randint(1, 90)
-            self.histories["road", a, b][since] = (tenths, minutes)
+            self.histories["distance", a, b][since] = (tenths, minutes)
             rows.append({"from_id": b, "to_id": a, "km": tenths / 10, "minutes": minutes})
         for at in range(0, len(rows), 4000):
             call("PUT", f"/distances/{since}", {"distances": rows[at:at + 4000]})
@@ -132,13 +190,23 @@ class County:
         self.reported, self.claimed = set(), set()
 
         self.figures, self.pairs = Figures(), list(itertools.combinations(self.places, 2))
-        self.figures.set_roads(SINCE, self.pairs)
-        self.figures.set_rate(SINCE, 418)
-        for competition in self.competitions:
-            self.figures.set_fees(SINCE, competition)
-        for official in self.officials:
-            self.figures.set_home(SINCE, official, rng.choice(self.places))
+        rng.shuffle(self.pairs)
+
+        # The first week has no rate, and a few of each other kind of figure are left until later.
+        self.figures.set_rate(SATURDAYS[1].date(), 418)
+        self.set_figures(self.pairs[500:], self.competitions[1:], self.officials[2:])
         self.change_figures()
+
+    def set_figures(self, pairs, competitions, officials):
+        self.figures.set_roads(SINCE, pairs)
+        for competition in competitions:
+            self.figures.set_fees(SINCE, competition)
+        for official in officials:
+            self.figures.set_home(SINCE, official, rng.choice(self.places))
+
+    def set_missing_figures(self):
+        self.figures.set_rate(SINCE, 400)
+        self.set_figures(self.pairs[:500], self.competitions[:1], self.officials[:2])
 
     def change_figures(self):
         """Changes some figures of each kind, from dates in the season."""
@@ -177,7 +245,7 @@ class County:
         crew = [self.appoint(official, duty, *slot) for official, duty in zip(officials, DUTIES)]
 
         fate = rng.choice(["play", "play", "move", "move", "cancel", "stood_down", "withdrew"])
-        told = throw_in - timedelta(minutes=rng.randint(0, 150))
+        told = some_notice(throw_in)
         if fate in ("stood_down", "withdrew"):
             old = rng.choice(crew)
             old.reason, old.notice_at = fate, told
@@ -214,6 +282,25 @@ class County:
         else:
             for old in crew:
                 self.appoint(old.official, old.duty, *slot)
+
+    def correct_mistakes(self):
+        """Deletes some reports, cancels some of those matches, and corrects some notices."""
+        for fixture in rng.sample(sorted(self.reported), len(self.reported) // 3):
+            call("DELETE", f"/fixtures/{fixture}/report")
+            self.reported.remove(fixture)
+            if rng.random() < 0.5:
+                crew = [one for one in self.appointments if one.fixture == fixture]
+                told = some_notice(crew[-1].throw_in)
+                call("POST", f"/fixtures/{fixture}/cancel", {"notice_at": told})
+                for one in crew:
+                    if not one.reason:
+                        one.reason, one.notice_at = "cancelled", told
+        for one in self.appointments:
+            if one.reason and rng.random() < 0.1:
+                one.reason = rng.choice(["postponed", "cancelled", "stood_down", "withdrew"])
+                one.notice_at = some_notice(one.throw_in)
+                notice = {"reason": one.reason, "notice_at": one.notice_at}
+                call("PUT", f"/appointments/{one.id}/notice", notice)
 
     def days(self):
         """Returns the appointments by official and date, each day's in order of throw-in."""
@@ -269,10 +356,8 @@ class County:
         home = here = self.figures.on(on, "home", official)
         tenths, weights = 0, {}
         for one in day:
-            length, minutes = road(here, one.venue)
-            leave = one.throw_in - timedelta(minutes=30 + minutes)
-            if not one.reason or (one.reason != "withdrew" and one.notice_at > leave):
-                tenths, here = tenths + length, one.venue
+            if one.sets_out(LONGEST_DRIVE) and one.sets_out(road(here, one.venue)[1]):
+                tenths, here = tenths + road(here, one.venue)[0], one.venue
                 met["a second call to the same match and ground"] += (one.fixture, here) in weights
                 weights.setdefault((one.fixture, here), (one.id, road(home, here)[0]))
         cost = ((tenths + road(here, home)[0]) * self.figures.on(on, "rate") + 50) // 100
@@ -282,49 +367,124 @@ class County:
         shares.update(id for id, _ in by_remainder[:cost - sum(shares.values())])
         return shares
 
-    def expected_pay(self):
-        """Returns what should have been paid by now in cents, by official and by competition."""
-        by_official, by_competition = Counter(), Counter()
+    def entry(self, one, share):
+        try:
+            scale = {} if one.reason else self.figures.on(one.day, "fees", one.competition)
+            fee = scale.get(one.duty, 0) * 100
+        except Missing:
+            fee = None
+        unclaimed = (one.official, one.fixture, one.day) not in self.claimed
+        unreported = one.duty == "referee" and not one.reason and one.fixture not in self.reported
+        holds = {"claim": unclaimed and (fee, share) != (0, 0), "report": unreported,
+                 "fee_price": fee is None, "travel_price": share is None}
+
+        if one.paid_fee:
+            met["a paid fee that's repriced"] += fee not in (0, one.paid_fee)
+            met["a paid fee whose report is deleted"] += unreported
+            met["a paid fee for a match that's now off"] += bool(one.reason)
+        if one.paid_travel:
+            met["paid travel that's repriced"] += share not in (None, one.paid_travel)
+            met["paid travel that can't be priced now"] += share is None
+        return Entry(one, balance(fee, one.paid_fee, unclaimed or unreported),
+                     balance(share, one.paid_travel, unclaimed),
+                     [hold for hold, is_held in holds.items() if is_held])
+
+    def ledger(self):
+        entries = []
         for (official, on), day in self.days().items():
-            shares = self.travel_shares(official, on, day)
-            for one in day:
-                if (official, one.fixture, on) in self.claimed:
-                    cents = shares[one.id]
-                    if not one.reason and (one.duty != "referee" or one.fixture in self.reported):
-                        cents += self.figures.on(on, "fees", one.competition)[one.duty] * 100
-                    by_official[official] += cents
-                    by_competition[one.competition] += cents
-        return by_official, by_competition
+            try:
+                shares = self.travel_shares(official, on, day)
+            except Missing:
+                shares = {one.id: None if one.sets_out(LONGEST_DRIVE) else 0 for one in day}
+            entries += [self.entry(one, shares[one.id]) for one in day]
+        return entries
 
 
-def pay(paid):
+def check_statements(county, ledger):
+    months = grouped(ledger, lambda one: (one.official, f"{one.day:%Y-%m}"))
+    for (official, month), entries in months.items():
+        path = f"/accounts/{official}/statements/{month}"
+        statement = call("GET", path, token=county.tokens[official])
+        shown = [(day["day"], one["id"], in_cents(one["fee"]), in_cents(one["travel"]),
+                  one["waiting_for"]) for day in statement["days"] for one in day["appointments"]]
+        expected = [(str(one.appointment.day), one.appointment.id, one.fee, one.travel,
+                     one.waiting_for) for one in entries]
+        assert shown == expected, (path, shown, expected)
+        assert in_cents(statement["totals"]) == totals(entries), path
+
+
+def check_overview(county, ledger):
+    costs = call("GET", "/costs")
+    by_competition = grouped(ledger, lambda one: one.competition)
+    assert in_cents(costs["totals"]) == totals(ledger)
+    assert [(cost["id"], in_cents(cost["totals"])) for cost in costs["competitions"]] == [
+        (id, totals(by_competition[id])) for id in county.competitions]
+
+    listed = call("GET", "/outstanding")["fixtures"]
+    played = {one.fixture for one in county.appointments if not one.reason}
+    unclaimed = {one.appointment.fixture for one in ledger if "claim" in one.waiting_for}
+    for flag, fixtures in [("lacks_report", played - county.reported), ("lacks_claim", unclaimed)]:
+        assert {one["fixture"]["id"] for one in listed if one[flag]} == fixtures, flag
+    assert {held["id"]: held["waiting_for"] for one in listed for held in one["appointments"]} == {
+        one.appointment.id: one.waiting_for for one in ledger if one.waiting_for}
+
+
+def check_payment_list(ledger):
+    by_official = grouped(ledger, lambda one: one.official)
+    due = {official: totals(entries)["due"] for official, entries in sorted(by_official.items())}
     listed = call("GET", "/payment-list")
-    run = add("/payment-runs", total=float(listed["total"]))
-    assert call("GET", f"/payment-runs/{run}")["payments"] == listed["payments"]
-    for payment in listed["payments"]:
-        paid[payment["official_id"]] += int(payment["amount"] * 100)
+    for name, sign in [("payments", 1), ("overpaid", -1)]:
+        shown = [(one["official_id"], sign * one["amount"] * 100) for one in listed[name]]
+        assert shown == [(id, cents) for id, cents in due.items() if sign * cents > 0], name
+    assert listed["total"] * 100 == sum(cents for cents in due.values() if cents > 0)
+    return listed
+
+
+def check_and_pay(county, runs):
+    """`runs` has each earlier run as it was first shown, and who was left overpaid by it."""
+    ledger = county.ledger()
+    check_statements(county, ledger)
+    check_overview(county, ledger)
+    listed = check_payment_list(ledger)
+    run = call("GET", f"/payment-runs/{add('/payment-runs', total=float(listed['total']))}")
+    assert (run["run"]["total"], run["payments"]) == (listed["total"], listed["payments"])
+
+    paid = {one["official_id"] for one in listed["payments"]}
+    overpaid = {one["official_id"] for one in listed["overpaid"]}
+    for entry in ledger:
+        if entry.appointment.official in paid:
+            entry.appointment.paid_fee += entry.fee["due"]
+            entry.appointment.paid_travel += entry.travel["due"]
+    assert not check_payment_list(county.ledger())["payments"]
+
+    met["an overpaid official"] += len(overpaid)
+    for earlier, was_overpaid in runs:
+        assert call("GET", f"/payment-runs/{earlier['run']['id']}") == earlier
+        met["a payment that takes back an overpayment"] += len(paid & was_overpaid)
+    runs.append((run, overpaid))
 
 
 def play_season(county):
-    # The second round adds matches to days that the first has paid for.
-    paid = Counter()
+    # The second half adds matches to days that the first has paid for.
+    runs = []
     for _ in range(2):
         for _ in range(FIXTURES // 2):
             county.fix_match()
         county.do_most_paperwork()
-        pay(paid)
+        check_and_pay(county, runs)
 
-    by_official, by_competition = county.expected_pay()
-    assert call("GET", "/payment-list") == {"total": 0, "payments": [], "overpaid": []}
-    assert paid == by_official
-    for cost in call("GET", "/costs")["competitions"]:
-        assert cost["totals"]["paid"] * 100 == by_competition[cost["id"]], cost
+        county.change_figures()
+        county.correct_mistakes()
+        check_and_pay(county, runs)
 
-    played = {one.fixture for one in county.appointments if not one.reason}
-    listed = call("GET", "/outstanding")["fixtures"]
-    unreported = {one["fixture"]["id"] for one in listed if one["lacks_report"]}
-    assert unreported == played - county.reported
-    assert all(met[case] for case in CASES), met
+    county.set_missing_figures()
+    county.do_most_paperwork()
+    check_and_pay(county, runs)
+
+    ledger = county.ledger()
+    check_statements(county, ledger)
+    check_overview(county, ledger)
+    assert all(met[case] for case in CASES), [case for case in CASES if not met[case]]
 
 
 def send_largest_requests(county):
