@@ -69,3 +69,30 @@ test "a run that's retried after any fault pays once" {
     expect statement_of(ann).json_at("totals.paid") == "33.44"
   })
 }
+
+type Change = new_claim | delete_report | new_rate
+
+test "a run that races a claim, a report or a correction pays the total that was approved" {
+  with_county(() => {
+    ann = add_official("ann")
+    (paid_for, later) = (claimed_match(ann), add_fixture(far, at("15:00", "2027-02-13")))
+    _ = (file_report(ann, paid_for), appoint(ann, later))
+
+    // Each is a change, and what Ann should have had once it's been made and settled.
+    (change, deserved) = each((Change.new_claim, 10688), (:delete_report, 3344), (:new_rate, 8000))
+    statuses = simulate(only: [], () => tasks.map_index(2, i => {
+      if i == 0 { return pay("73.44").status() }
+      match change {
+        :new_claim => send_claim(ann, [line_for(later, "2027-02-13")]).status()
+        :delete_report => treasurer().delete("/fixtures/{paid_for}/report").status()
+        :new_rate => scene.set_rate("0.5").status()
+      }
+    }))
+
+    expect statuses[0] is 201 | 409 and statuses[1] == if change == :new_claim { 201 } else { 204 }
+    paid = if statuses[0] == 201 { 7344 } else { 0 }
+    statement = statement_of(ann)
+    expect statement.json_at("totals.paid") == "{Euro.units(paid)}"
+    expect statement.json_at("totals.due") == "{Euro.units(deserved - paid)}"
+  })
+}
