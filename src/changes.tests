@@ -86,6 +86,8 @@ test "a reported match stays played by its referee, though a move may be recorde
     expect call_off(fixture, "cancel", at("09:00")).status() == 409
     expect replace_with(bo, id, "withdrew", at("09:00")).status() == 409
     expect move_fixture(fixture, far, at("15:00", "2027-04-03"), at("09:00")).status() == 409
+    notice = object("'reason':'stood_down','notice_at':'{at("14:00")}'")
+    expect treasurer().put("/appointments/{id}/notice", notice).status() == 409
     expect reasons(ann) == [none]
 
     expect move_fixture(fixture, near, at("16:00"), at("09:00")).status() == 204

@@ -56,9 +56,16 @@ test "a claim that's malformed or over the quota is refused" {
     expect send_claim(ann, []).status() == 400
     expect send_claim(ann, [line_for(1)], "2027-01").status() == 400
     expect send_claim(ann, [object("'day':'2027-02-06','fee':40,'km':80")]).status() == 400
+    expect send_claim(ann, List.filled(201, line_for(1))).status() == 400
 
     for _ in 0..24 { expect send_claim(ann, [line_for(1)]).status() == 201 }
     expect send_claim(ann, [line_for(1)]).status() == 429
+    expect send_claim(add_official("bo"), [line_for(1)]).status() == 201
+
+    wait(24h - 1m)
+    expect send_claim(ann, [line_for(1)]).status() == 429
+    wait(1m)
+    expect send_claim(ann, [line_for(1)]).status() == 201
   })
 }
 

@@ -22,6 +22,8 @@ test "two competitions share a journey, even if one had paid for the whole trip"
       == `{"fees":60.00,"travel":23.69,"paid":0.00,"due":83.69,"waiting":0.00}`
     expect costs.json_at("totals.travel") == "35.53"
     expect treasurer().get("/costs?from=2027-02-07").json_at("totals.travel") == "0.00"
+    expect treasurer().get("/costs?to=2027-02-05").json_at("totals.travel") == "0.00"
+    expect treasurer().get("/costs?from=2027-02-06&to=2027-02-06").body == costs.body
   })
 }
 
@@ -40,6 +42,13 @@ test "a fixture is outstanding until it's reported, and all that it earned is cl
     for fixture in [played, late, in_time, to_come] { _ = appoint(ann, fixture) }
     for fixture in [late, in_time] { _ = call_off(fixture, "postpone", at("14:45")) }
     expect lacking() == [(played, true, true), (no_referee, true, false), (late, false, true)]
+    for (period, size) in [
+      ("to=2027-02-05", 0),
+      ("from=2027-02-06&to=2027-02-06", 3),
+      ("from=2027-02-07", 0),
+    ] {
+      expect treasurer().get("/outstanding?{period}").int_at("fixtures.size") == size
+    }
 
     _ = (file_report(ann, played), send_claim(ann, [line_for(late)]))
     expect lacking() == [(played, false, true), (no_referee, true, false)]

@@ -21,6 +21,13 @@ test "a statement shows two matches as one journey, beside what was claimed" {
     _ = (appoint(ann, second), appoint(ann, first), file_report(ann, first))
     _ = send_claim(ann, [line_for(first), line_for(second)])
 
+    // A repeat isn't counted as claimed, and nor is another official's line.
+    _ = (
+      send_claim(ann, [line_for(first)]),
+      appoint(bo, first, "umpire"),
+      send_claim(bo, [line_for(first)]),
+    )
+
     statement = statement_of(ann)
     expect statement.json_at("days.0.claimed") == `{"fees":100.00,"km":200.0}`
     expect statement.json_at("days.0.journey")
@@ -31,6 +38,7 @@ test "a statement shows two matches as one journey, beside what was claimed" {
     expect statement.json_at("totals")
       == `{"fees":100.00,"travel":35.53,"paid":0.00,"due":75.53,"waiting":60.00}`
     expect bo.client.get("/accounts/{ann.id}/statements/2027-02").status() == 404
+    expect scene.treasurer().get("/accounts/{ann.id}/statements/2027-02").body == statement.body
   })
 }
 

@@ -16,6 +16,7 @@ from concurrent.futures import ThreadPoolExecutor
 from dataclasses import dataclass
 from datetime import date, datetime, timedelta, timezone
 from decimal import Decimal
+from functools import cached_property
 
 FIXTURES = int(os.environ.get("FIXTURES", 600))
 OFFICIALS = int(os.environ.get("OFFICIALS", 40))
@@ -91,7 +92,7 @@ class Appointment:
     paid_fee: int = 0
     paid_travel: int = 0
 
-    @property
+    @cached_property
     def day(self):
         return irish_day(self.throw_in)
 

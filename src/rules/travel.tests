@@ -1,5 +1,6 @@
 import ./county { ann, called_off, far, home, island, match_day, near, played }
 import ./journey { Notice, Reason }
+import ./prices { Dated, Road }
 
 fn travel(calls: [Call]) -> Travel { of_day(ann, match_day, calls, county.figures()) }
 fn cents(calls: [Call]) -> List<Int> { travel(calls).shares.map(share => share.units) }
@@ -33,6 +34,20 @@ test "a missing figure is named" {
   expect of_day(ann + 1, match_day, calls, county.figures()) fails :home
   expect of_day(ann, match_day, calls, Prices { ..county.figures(), rates: [] }) fails :mileage_rate
   expect travel([played(1, island, "12:00")]) fails :distance(NoDistance { from_id: 1, to_id: 4 })
+}
+
+test "a ground that's on the way needs its distance from home too" {
+  var known = county.figures()
+  for ground in [near, far] {
+    known.roads.add(ground, island, Dated { since: match_day, value: Road { km: 9, minutes: 9 } })
+  }
+
+  calls = [played(1, near, "12:00"), played(2, island, "15:00"), played(3, far, "18:00")]
+  expect of_day(ann, match_day, calls, known) fails :distance(NoDistance { from_id: 1, to_id: 4 })
+  expect of_day(ann, match_day, calls[..2], known) fails :distance(NoDistance {
+    from_id: 4,
+    to_id: 1,
+  })
 }
 
 type Ground = Int where 1 <= it <= 3
