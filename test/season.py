@@ -403,7 +403,9 @@ class County:
 
 def check_statements(county, ledger):
     months = grouped(ledger, lambda one: (one.official, f"{one.day:%Y-%m}"))
-    for (official, month), entries in months.items():
+
+    def check(key):
+        (official, month), entries = key, months[key]
         path = f"/accounts/{official}/statements/{month}"
         statement = call("GET", path, token=county.tokens[official])
         shown = [(day["day"], one["id"], in_cents(one["fee"]), in_cents(one["travel"]),
@@ -412,6 +414,9 @@ def check_statements(county, ledger):
                      one.waiting_for) for one in entries]
         assert shown == expected, (path, shown, expected)
         assert in_cents(statement["totals"]) == totals(entries), path
+
+    with ThreadPoolExecutor(4) as pool:
+        list(pool.map(check, months))
 
 
 def check_overview(county, ledger):
