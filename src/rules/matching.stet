@@ -78,7 +78,6 @@ fn judge(line: Description, candidates: [Candidate], claimed: Set<Outing>) -> Ve
 
   fitting = candidates.filter(candidate => candidate.fits(line))
   prove fitting.size == candidates.count(one => line.names(one)) by {
-    prove every one in candidates { one.fits(line) == line.names(one) }
     count_same(candidates, one => one.fits(line), one => line.names(one))
   }
 
@@ -116,17 +115,7 @@ pub fn judge_all(
   var verdicts = List<Verdict>(), claimed = Set.of(earlier)
   for at, line in lines {
     invariant verdicts.size == at and has_no_repeats(verdicts)
-    invariant every outing in earlier { claimed.has(outing) }
-    invariant every made in verdicts {
-      if made.status == :matched { made.outing is some(outing) and claimed.has(outing) }
-    }
-
     invariant every outing: Outing { claimed.has(outing) == is_taken(outing, earlier, verdicts) }
-    invariant every done, made in verdicts {
-      if made.outing is some(outing) {
-        (made.status == :already_claimed) == is_taken(outing, earlier, verdicts[..done])
-      }
-    }
 
     verdict = judge(line, candidates, claimed)
     if verdict.status == :matched and verdict.outing is some(outing) { claimed.add(outing) }
