@@ -28,14 +28,10 @@ pub fn of_entries(entries: [Entry]) -> Payout {
   // Each appointment's lines have just its own fee and its own travel that are due.
   claim if result is :pay(payment) {
     every id: Int {
-      payment.lines.sum(line => if line.appointment_id == id { line.fee.units } else { 0 })
-          == entries.sum(entry => if entry.appointment.id == id { entry.fee.due.units } else { 0 })
-        and payment.lines.sum(line => if line.appointment_id == id { line.travel.units } else { 0 })
-          == entries.sum(entry => if entry.appointment.id == id {
-            entry.travel.due.units
-          } else {
-            0
-          })
+      paid = payment.lines.filter(line => line.appointment_id == id)
+      owed = entries.filter(entry => entry.appointment.id == id)
+      paid.sum(line => line.fee.units) == owed.sum(entry => entry.fee.due.units)
+        and paid.sum(line => line.travel.units) == owed.sum(entry => entry.travel.due.units)
     }
   }
 
