@@ -9,13 +9,14 @@ SPEC.md leaves these open. Each says what the service does until you decide othe
 - **How is a journey shared?** In proportion to each ground's distance from the official's home.
 - **What if an official claims more or less than the board's figures give?** The board's figures are paid, and the claimed ones are shown beside them.
 - **Miles or kilometres?** Kilometres, with one rate for everyone, in euro.
+- **May an official know that the board has paid someone?** Payment runs are numbered in order, so a gap in an official's own payments shows that there was a run without them. It doesn't show who was paid, or how much.
 
 ## Rules that must always hold
 1. Nobody is paid twice for a match, or for one that they weren't appointed to or haven't claimed.
 2. My matches on one day are paid as one journey, and the competitions' shares of it add up to the cent.
 3. A match that's put off earns me travel only if I was told after I needed to leave, and never a fee.
 4. A referee's fee isn't paid until the match report is in.
-5. A payment that's been made never changes. A correction shows up in a later one, and no payment is ever negative.
+5. A payment or a run that's been made never changes, and a run's total equals its payments. A correction shows up in a later one, and no payment is ever negative.
 6. No other official sees my claims or my pay, and only the treasurer sets prices or pays.
 
 ## Other rules
@@ -26,9 +27,10 @@ SPEC.md leaves these open. Each says what the service does until you decide othe
 - An unclaimed match keeps its share of the day's journey, which waits for its claim.
 - Odd cents go to the shares that lost most in rounding, and on a tie to the earlier match. Half a cent of a journey's cost rounds up.
 - A late change of ground pays the way by the old ground. A fixture whose time is changed late counts once in the sharing.
-- A missing fee, rate, home or distance holds only the amounts that need it, and takes back nothing. Costs leave those amounts out until they can be priced. A distance is never guessed from others, and is the same both ways.
+- A missing fee, rate, home or distance holds only the amounts that need it, and takes back nothing. A day's travel is held as a whole. Costs leave those amounts out until they can be priced. A distance is never guessed from others, and is the same both ways.
 - A figure that's corrected or backdated reprices matches that have been paid. An overpayment comes off that official's later payments.
 - Cancelling a fixture that's already postponed keeps the first notice. A fixture that's refixed after being off has no officials until they're appointed again.
 - A reported match can't be called off, lose its referee or move to a time after the report, until the report is deleted. Deleting it takes the fee back until another is filed.
 - A fixture has one referee. An official can't have two duties with the same throw-in, but other overlaps are left to the secretary.
+- A claim's id is random, so that it doesn't count other officials' claims. Claims are listed in the order that they were sent.
 - A claim has up to 200 lines, and an official may send 24 claims in 24 hours.

@@ -78,12 +78,25 @@ Amounts are in euro, and times are RFC 3339. A list that has `items` is paged by
 
 ## What's proved, and what's tested
 **Proved,** of the calculations in src/rules, whenever they give an answer:
-- A claim's line only matches a fixture that the official was appointed to that day, that has begun and that wasn't claimed before. No two lines match the same one.
-- Each leg of a journey starts where the last one ended, at the table's distance. A match that's off is travelled to exactly when the official didn't withdraw and notice came after they needed to leave.
-- A journey's cost is right to the nearest cent, and its shares add up to it exactly. A match that isn't travelled to has no share.
-- Once what's due is paid, an appointment has had nothing if it's unclaimed, and no fee if it was called off or is a referee's with no report. Otherwise it has had exactly what it earned, unless a price is missing.
-- A payment is positive, and equals both the sum of its lines and all that the official is due.
+- **Claims.** A line is matched exactly when its day, and the id or teams that it gives, fit just one of the official's fixtures, which has begun and wasn't claimed before. It's matched to that fixture, and no two lines match the same one. Any other line gets the status that says why not.
+- **Days.** Each appointment is settled once. All of those on a date are one journey, in order of throw-in.
+- **Journeys.** Each leg starts where the last one ended, at the table's distance, and the only trip home is at the end. A match that's off is travelled to exactly when the official didn't withdraw and notice came after they needed to leave.
+- **Shares.** A journey's cost is right to the nearest cent, and its shares add up to it exactly. Each is less than a cent from its proportion by distance from home, and none is negative. A match that isn't travelled to has no share, and nor has a second trip to the same match and ground.
+- **Figures.** The fee, rate, home and distances that are used are the latest that had begun by the day. A day's travel is only left unpriced if the board really lacks the rate, the home, or a distance between two places that the official may have had to be at. None of it then has an amount, except that it's nothing for a withdrawal, or for notice of 12½ hours or more.
+- **What's due.** Once that's paid, an appointment has had nothing if it's unclaimed, and no fee if it was called off or is a referee's with no report. Otherwise it has had exactly what it earned, or what it had before if a price is missing. Nothing more is then due for it, until its facts or its earnings change.
+- **Payments.** A payment is positive, and equals both the sum of its lines and all that the official is due. Each appointment's line has just its own fee and its own travel that are due, and there are no other lines.
+- **Totals.** Adding an appointment to a total adds all that it's known to have earned, as paid, due or waiting. One that isn't waiting for anything gets all that it earned.
 
-**Checked by the database** on every write: a fixture is claimed once by an official for each day, a report is by the match's referee, a payment equals its lines, and those lines are never changed or deleted.
+**Where the proofs stop.** They take the appointments, claims, reports, figures and earlier payments as they're given, and end at the calculation's answer. They say nothing of the SQL or the routes, or of a calculation that panics.
 
-**Only tested:** that a line finds its match by the teams' names, sorting appointments into days, looking up each figure, the proportions of the shares, and passing the right facts from the database to each calculation and on to the replies. So are who may see and do what, and that two payment runs at once, or one that's retried after a crash, pay once. test/season.py compares a random season on the built server with a separate model.
+**Checked by the database** on every write, whichever route or program makes it:
+- An official claims a fixture once for each day, and a claim's lines are never changed or deleted.
+- A standing appointment is at its fixture's ground and time, and that fixture isn't off. A fixture has at most one referee, and a report is theirs.
+- A payment's line is for that official's own appointment. It only adds money if that's claimed, and only adds a fee if it still stands and, for a referee, is reported.
+- A run equals its payments, and a payment is positive and equals its lines. Once the run is made, none of those is changed, deleted or added to.
+
+**Only tested:**
+- Which spellings are the same team, which date a throw-in is on in Ireland, which of a competition's fees goes with each duty, and who gets the odd cents.
+- Reading the right facts from the database, and passing the answers on to the replies and the payment's rows. test/season.py takes a random season through five payment runs on the built server, with repricings, missing figures, deleted reports and overpayments. At each, it compares the statements, the costs, what's outstanding and the payment list with a separate model.
+- Who may see and do what. One test tries every route in each role. Another compares all that an official is sent, with and without a colleague's claim, report, new home and pay. It doesn't compare how long a reply takes.
+- That two payment runs at once, or one that's retried after a crash, pay once, and that a run which races another change pays the total that was approved.
