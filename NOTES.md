@@ -29,6 +29,7 @@ SPEC.md leaves these open. Each says what the service does until you decide othe
 - A late change of ground pays the way by the old ground. A fixture whose time is changed late counts once in the sharing.
 - A missing fee, rate, home or distance holds only the amounts that need it, and takes back nothing. A day's travel is held as a whole. Costs leave those amounts out until they can be priced. A distance is never guessed from others, and is the same both ways.
 - A figure that's corrected or backdated reprices matches that have been paid. An overpayment comes off that official's later payments.
+- Officials who are kept in a move are appointed again in the same order, and so are listed in it.
 - Cancelling a fixture that's already postponed keeps the first notice. A fixture that's refixed after being off has no officials until they're appointed again.
 - A reported match can't be called off, lose its referee or move to a time after the report, until the report is deleted. Deleting it takes the fee back until another is filed.
 - A fixture has one referee. An official can't have two duties with the same throw-in, but other overlaps are left to the secretary.

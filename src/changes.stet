@@ -21,7 +21,8 @@ pub fn add_routes(edit router: http.Router<Text>) {
   router.change("PUT /appointments/:id/notice", put_notice)
 }
 
-// Gives `notice` to the appointments that `which` picks out, and returns who held them.
+// Gives `notice` to the appointments that `which` picks out. Returns who held them, in the order
+// that they were appointed.
 fn give_notice(
   edit tx: Tx,
   by: Secretary,
@@ -29,11 +30,16 @@ fn give_notice(
   notice: Notice,
 ) -> List<Posting> {
   error.check(notice.notice_at <= Clock.now(), "notice_at is in the future.")
-  tx.execute_all<Posting>("""
+  ended = tx.execute_all<Appointment>("""
     update {access.appointments_to_edit(by)}
     set reason = {notice.reason}, notice_at = {notice.notice_at}
-    where {which} returning official_id, duty
+    where {which} returning *
     """)
+
+  // An update returns its rows in no fixed order.
+  ended
+    .sorted_by(one => one.id)
+    .map(one => Posting { official_id: one.official_id, duty: one.duty })
 }
 
 fn standing_at(fixture_id: Int) -> sql.Fragment<Appointment> {

@@ -278,6 +278,8 @@ class County:
             met["a move that keeps its officials"] += 1
             listed = call("GET", f"/appointments?fixture_id={was.fixture}")["items"]
             ids = {one["official_id"]: one["id"] for one in listed if "reason" not in one}
+            # The random draws follow this order, so a seed only repeats if the server keeps it.
+            assert sorted(ids, key=ids.get) == [old.official for old in crew], listed
             self.appointments += [Appointment(ids[old.official], old.official, old.duty, *slot)
                                   for old in crew]
         else:
