@@ -71,7 +71,7 @@ Amounts are in euro, and times are RFC 3339. A list that has `items` is paged by
 | `POST /accounts`, `/accounts/:id/token` | `name`, `role` (`official`, `secretary` or `treasurer`). A new token ends the last |
 | `PUT /distances/:since`, `/mileage-rates/:since`, `/competitions/:id/fees/:since`, `/accounts/:id/homes/:since` | As above |
 | `GET /payment-list` | What each official is due, and who has been `overpaid` |
-| `POST /payment-runs` | The list's `total`. It records the list as paid, or gets 409 if the total has changed |
+| `POST /payment-runs` | The list's `total`. It records the list as paid, or gets 409 if the total has changed or nothing is due |
 | `GET /payment-runs`, `/payment-runs/:id` | Earlier runs, and whom each paid |
 | `GET /costs` | Each competition's fees and travel, and how much is paid, due or waiting. Filter by `from`, `to` |
 | `GET /outstanding` | The fixtures that lack a report, a claim or a price. Filter by `from`, `to` |

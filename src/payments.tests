@@ -49,6 +49,19 @@ test "an overpayment comes off that official's next payment, and nobody else's" 
   })
 }
 
+test "there's no run to make while everyone is overpaid" {
+  with_county(() => {
+    fixture = claimed_match(add_official("ann"))
+    _ = (pay("33.44"), call_off(fixture, "postpone", at("09:00")))
+    listed = treasurer().get("/payment-list")
+    expect listed.json_at("payments") == "[]" and listed.json_at("overpaid.0.amount") == "33.44"
+
+    refusal = pay("0")
+    expect refusal.status() == 409 and refusal.text_at("code") == "nothing_due"
+    expect treasurer().get("/payment-runs").int_at("items.size") == 1
+  })
+}
+
 test "two runs at once pay once" {
   with_county(() => {
     ann = add_official("ann")

@@ -46,7 +46,7 @@ CASES = ["a throw-in that's on the next day in summer time", "a move that keeps 
          "an overpaid official", "a payment that takes back an overpayment"]
 
 
-def call(method, path, body=None, token=TREASURER):
+def call(method, path, body=None, token=TREASURER, statuses=range(200, 300)):
     began = time.monotonic()
     connection = http.client.HTTPConnection("127.0.0.1", int(os.environ["PORT"]), timeout=120)
     headers = {"Content-Type": "application/json", "Authorization": f"Bearer {token}"}
@@ -55,7 +55,7 @@ def call(method, path, body=None, token=TREASURER):
     reply = connection.getresponse()
     text = reply.read()
     connection.close()
-    assert reply.status < 300, (method, path, reply.status, text)
+    assert reply.status in statuses, (method, path, reply.status, text)
     route = f"{method} /{re.split('[/?]', path)[1]}"
     slowest[route] = max(slowest[route], time.monotonic() - began)
     return json.loads(text, parse_float=Decimal) if text else None
@@ -448,12 +448,8 @@ def check_payment_list(ledger):
     return listed
 
 
-def check_and_pay(county, runs):
+def pay(ledger, listed, runs):
     """`runs` has each earlier run as it was first shown, and who was left overpaid by it."""
-    ledger = county.ledger()
-    check_statements(county, ledger)
-    check_overview(county, ledger)
-    listed = check_payment_list(ledger)
     run = call("GET", f"/payment-runs/{add('/payment-runs', total=float(listed['total']))}")
     assert (run["run"]["total"], run["payments"]) == (listed["total"], listed["payments"])
 
@@ -463,13 +459,28 @@ def check_and_pay(county, runs):
         if entry.appointment.official in paid:
             entry.appointment.paid_fee += entry.fee["due"]
             entry.appointment.paid_travel += entry.travel["due"]
-    assert not check_payment_list(county.ledger())["payments"]
 
     met["an overpaid official"] += len(overpaid)
-    for earlier, was_overpaid in runs:
-        assert call("GET", f"/payment-runs/{earlier['run']['id']}") == earlier
+    for _, was_overpaid in runs:
         met["a payment that takes back an overpayment"] += len(paid & was_overpaid)
     runs.append((run, overpaid))
+
+
+def check_and_pay(county, runs):
+    ledger = county.ledger()
+    check_statements(county, ledger)
+    check_overview(county, ledger)
+    listed = check_payment_list(ledger)
+
+    # Corrections can leave everyone overpaid, and then there's no run to make.
+    if listed["payments"]:
+        pay(ledger, listed, runs)
+
+    assert not check_payment_list(county.ledger())["payments"]
+    assert call("POST", "/payment-runs", {"total": 0}, statuses=[409])["code"] == "nothing_due"
+    assert call("GET", "/payment-runs")["items"] == [run["run"] for run, _ in runs]
+    for run, _ in runs:
+        assert call("GET", f"/payment-runs/{run['run']['id']}") == run
 
 
 def play_season(county):
