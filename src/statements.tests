@@ -70,6 +70,27 @@ test "a late change of ground pays the way by the first one, and one fee" {
   })
 }
 
+test "a match that's brought forward in good time pays nothing for its old ground" {
+  with_county(() => {
+    (ann, fixture) = (add_official("ann"), add_fixture(far, at("15:00")))
+    _ = (set_distance(home, island, 40), set_distance(far, island, 80), appoint(ann, fixture))
+
+    // She's still at home. She'd have left at 13:50, and now leaves at 13:35.
+    _ = move_fixture(fixture, island, at("14:45"), told: at("13:30"))
+    expect earned(ann) == "40.00 + 33.44"
+  })
+}
+
+test "a match that's brought forward late pays the way by its old ground" {
+  with_county(() => {
+    (ann, fixture) = (add_official("ann"), add_fixture(far, at("15:00")))
+
+    // She has been on the road since 13:50.
+    _ = (appoint(ann, fixture), move_fixture(fixture, near, at("14:55"), told: at("14:00")))
+    expect earned(ann) == "40.00 + 35.53"
+  })
+}
+
 test "figures from a later date leave an earlier match alone" {
   with_county(() => {
     (ann, next_day) = (add_official("ann"), "2027-02-07")
