@@ -131,6 +131,20 @@ pub spec fn NoDistance.is_gap(self, home_id: Int, calls: [Call], roads: Roads, d
     and is_stop(@to_id, home_id, calls)
 }
 
+// Whether the official didn't yet need to leave home for any of these calls.
+spec fn is_still_at_home(
+  now: Moment,
+  home_id: Int,
+  calls: [Call],
+  roads: Roads,
+  day: Date,
+) -> Bool {
+  every call in calls {
+    drive: Int = roads.between(home_id, call.venue_id, day)?.minutes else 0
+    now <= call.throw_in - 30m - 1m * drive
+  }
+}
+
 // Follows `calls` in the order that they're given, which should be that of their throw-ins.
 pub fn rebuild(home_id: Int, calls: [Call], roads: Roads, day: Date) -> Journey {
   claim if succeeds { result.follows(home_id, calls, roads, day) }
@@ -138,6 +152,15 @@ pub fn rebuild(home_id: Int, calls: [Call], roads: Roads, day: Date) -> Journey 
 
   // An official who never has to leave home goes no distance.
   claim if succeeds and stays_at(home_id, calls, result.legs) { result.km() == 0 }
+
+  // Notice earns nothing if it came before the official had to leave home for anything.
+  claim if succeeds {
+    every at, call in calls {
+      if call.notice is some(notice) and result.legs[at].is_travelled {
+        not is_still_at_home(notice.notice_at, home_id, calls, roads, day)
+      }
+    }
+  }
 
   var legs = List<Leg>(), here = home_id
   for at, call in calls {

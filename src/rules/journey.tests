@@ -33,6 +33,30 @@ test "the time to leave is from home if the first match was called off in time" 
   expect km_of([first, called_off(played(2, far, "15:00"), :postponed, "14:00")]) == 80
 }
 
+fn is_last_travelled(calls: [Call]) -> Bool {
+  rebuild(home, calls, county.roads(), match_day).legs[calls.size - 1].is_travelled
+}
+
+test "a notice is no more or less late for the match that the official is sent to instead" {
+  (start, old_ground, new_ground) =
+    (each(home, near, far), each(home, near, far), each(home, near, far))
+  morning = played(1, start, "11:00")
+  road = county.roads().between(start, new_ground, match_day) else panic("it's in the table")
+
+  for minutes_of_notice in 0..120 by 3 {
+    afternoon = played(2, old_ground, "15:00")
+    notice_at = afternoon.throw_in - 1m * minutes_of_notice
+    off = Call { ..afternoon, notice: Notice { reason: :postponed, notice_at } }
+
+    // These are the earlier throw-ins that the official could still get to.
+    for minutes_early in 1..minutes_of_notice - road.minutes {
+      throw_in = off.throw_in - 1m * minutes_early
+      instead = Call { fixture_id: 3, venue_id: new_ground, throw_in }
+      expect is_last_travelled([morning, instead, off]) == is_last_travelled([morning, off])
+    }
+  }
+}
+
 test "a missing distance is named, unless it couldn't matter" {
   call = played(1, island, "15:00")
   expect km_of([call]) fails NoDistance { from_id: 1, to_id: 4 }
