@@ -4,7 +4,7 @@
 SPEC.md leaves these open. Each says what the service does until you decide otherwise.
 
 - **How close is "back-to-back"?** All of an official's matches on one day, by Irish time, are one journey, however long the gap between them.
-- **When did an official "need to leave"?** In time to be at the ground 30 minutes before throw-in, by the table's driving time from home, or from their previous ground that day.
+- **When did an official "need to leave"?** In time to be at the ground 30 minutes before throw-in, by the table's driving time from home, or from their previous ground that day. A ground is passed over if its match was still ahead of them when they were told, and they'd have had to leave it before its throw-in. They're taken to have gone there instead, as when a match is brought forward.
 - **What does a late cancellation or substitution earn?** What a late postponement does: travel, and no fee. That includes an official who is replaced during the match. One who withdrew earns nothing, and a substitute earns the full fee and their own travel.
 - **How is a journey shared?** In proportion to each ground's distance from the official's home.
 - **What if an official claims more or less than the board's figures give?** The board's figures are paid, and the claimed ones are shown beside them.
@@ -26,7 +26,7 @@ SPEC.md leaves these open. Each says what the service does until you decide othe
 - Team names match in either order, ignoring case, fadas, spaces and punctuation. One team is enough.
 - An unclaimed match keeps its share of the day's journey, which waits for its claim.
 - Odd cents go to the shares that lost most in rounding, and on a tie to the earlier match. Half a cent of a journey's cost rounds up.
-- A late change of ground pays the way by the old ground. A fixture whose time is changed late counts once in the sharing.
+- A late change of ground pays the way by the old ground, which keeps its place in the order of throw-ins. A fixture whose time is changed late counts once in the sharing.
 - A missing fee, rate, home or distance holds only the amounts that need it, and takes back nothing. A day's travel is held as a whole. Costs leave those amounts out until they can be priced. A distance is never guessed from others, and is the same both ways.
 - A figure that's corrected or backdated reprices matches that have been paid. An overpayment comes off that official's later payments.
 - Officials who are kept in a move are appointed again in the same order, and so are listed in it.

@@ -80,7 +80,7 @@ Amounts are in euro, and times are RFC 3339. A list that has `items` is paged by
 **Proved,** of the calculations in src/rules, whenever they give an answer:
 - **Claims.** A line is matched exactly when its day, and the id or teams that it gives, fit just one of the official's fixtures, which has begun and wasn't claimed before. It's matched to that fixture, and no two lines match the same one. Any other line gets the status that says why not.
 - **Days.** Each appointment is settled once. All of those on a date are one journey, in order of throw-in.
-- **Journeys.** Each leg starts where the last one ended, at the table's distance, and the only trip home is at the end. A match that's off is travelled to exactly when the official didn't withdraw and notice came after they needed to leave.
+- **Journeys.** Each leg starts where the last one ended, at the table's distance, and the only trip home is at the end. A match that's off is travelled to exactly when the official didn't withdraw and notice came after they needed to leave the last place that was on their way. Notice never earns travel if it came before they had to leave home for anything.
 - **Shares.** A journey's cost is right to the nearest cent, and its shares add up to it exactly. Each is less than a cent from its proportion by distance from home, and none is negative. A match that isn't travelled to has no share, and nor has a second trip to the same match and ground.
 - **Figures.** The fee, rate, home and distances that are used are the latest that had begun by the day. A day's travel is only left unpriced if the board really lacks the rate, the home, or a distance between two places that the official may have had to be at. None of it then has an amount, except that it's nothing for a withdrawal, or for notice of 12½ hours or more.
 - **What's due.** Once that's paid, an appointment has had nothing if it's unclaimed, and no fee if it was called off or is a referee's with no report. Otherwise it has had exactly what it earned, or what it had before if a price is missing. Nothing more is then due for it, until its facts or its earnings change.

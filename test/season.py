@@ -39,6 +39,7 @@ slowest = defaultdict(float)
 met = Counter()  # how often the season came to each case in CASES
 CASES = ["a throw-in that's on the next day in summer time", "a move that keeps its officials",
          "a second call to the same match and ground", "a line that names teams",
+         "a match that's instead of a later one",
          "matched", "already_claimed", "ambiguous", "no_appointment",
          "no home", "no rate", "no distance", "no fees", "paid travel that can't be priced now",
          "a paid fee that's repriced", "paid travel that's repriced",
@@ -96,9 +97,15 @@ class Appointment:
     def day(self):
         return irish_day(self.throw_in)
 
+    def leave_by(self, drive):
+        return self.throw_in - timedelta(minutes=30 + drive)
+
     def sets_out(self, drive):
-        leave = self.throw_in - timedelta(minutes=30 + drive)
+        leave = self.leave_by(drive)
         return not self.reason or (self.reason != "withdrew" and self.notice_at > leave)
+
+    def is_ahead(self, now):
+        return now < self.throw_in and not (self.reason and self.notice_at <= now)
 
 
 def balance(earned, paid, is_held):
@@ -263,13 +270,15 @@ class County:
     def move(self, crew, told):
         was, keeps = crew[0], rng.random() < 0.5
         ground = rng.choice([place for place in self.places if place != was.venue])
-        change = rng.choice(["ground", "time", "both"])
+        change = rng.choice(["ground", "time", "both", "earlier"])
         if change == "ground":
             throw_in = was.throw_in
         if change == "time":
             ground, throw_in = was.venue, self.free_time(was.throw_in + timedelta(minutes=45))
         if change == "both":
             throw_in = self.free_time()
+        if change == "earlier":
+            throw_in = self.free_time(was.throw_in - timedelta(minutes=15))
         call("POST", f"/fixtures/{was.fixture}/move",
              dict(venue_id=ground, throw_in=throw_in, notice_at=told, keep_officials=keeps))
 
@@ -357,9 +366,20 @@ class County:
             return self.figures.road(on, a, b)
 
         home = here = self.figures.on(on, "home", official)
-        tenths, weights = 0, {}
+        tenths, weights, visited = 0, {}, []
+
+        def drive_to(one):
+            for stop in reversed(visited):
+                drive = road(stop.venue, one.venue)[1]
+                if not (one.reason and stop.is_ahead(one.notice_at)
+                        and one.leave_by(drive) < stop.throw_in):
+                    return drive
+                met["a match that's instead of a later one"] += 1
+            return road(home, one.venue)[1]
+
         for one in day:
-            if one.sets_out(LONGEST_DRIVE) and one.sets_out(road(here, one.venue)[1]):
+            if one.sets_out(LONGEST_DRIVE) and one.sets_out(drive_to(one)):
+                visited.append(one)
                 tenths, here = tenths + road(here, one.venue)[0], one.venue
                 met["a second call to the same match and ground"] += (one.fixture, here) in weights
                 weights.setdefault((one.fixture, here), (one.id, road(home, here)[0]))

@@ -40,11 +40,32 @@ pub fn Call.could_earn_travel(self) -> Bool {
   @earns_travel(longest_drive_minutes)
 }
 
-// The way to one call's ground. If it isn't travelled, the official stays at `from_id`.
+// Whether the official went to this call instead of `later`, and not on the way to it. It was
+// still ahead of them when `later` was called off, and they couldn't have gone to both.
+spec fn Call.is_instead_of(self, later: Call, roads: Roads, day: Date) -> Bool {
+  later.notice is some(notice)
+    and notice.notice_at < @throw_in
+    and (if @notice is some(own) { notice.notice_at < own.notice_at })
+    and roads.between(@venue_id, later.venue_id, day) is some(road)
+    and later.throw_in - 30m - 1m * road.minutes < @throw_in
+}
+
+fn Call.is_on_the_way_to(self, later: Call, roads: Roads, day: Date) -> Bool {
+  claim result == not @is_instead_of(later, roads, day)
+
+  notice = later.notice else return true
+  road = roads.between(@venue_id, later.venue_id, day) else return true
+  ahead_until = min(@throw_in, @notice?.notice_at else @throw_in)
+  notice.notice_at >= ahead_until or later.leave_by(road.minutes) >= @throw_in
+}
+
+// The way to one call's ground. If it isn't travelled, the official stays at `from_id`. `leave_by`
+// is when they needed to leave `leave_from_id`, which is the last place that was on their way.
 pub data Leg is Json {
   from_id: Int,
   is_travelled: Bool = false,
   km: RoadKm = 0,
+  leave_from_id: Int,
   leave_by: Moment? = none,
 }
 
@@ -53,7 +74,8 @@ pub data NoDistance is Json { from_id: Int, to_id: Int }
 // Whether `leg` is the right way to `call`, for an official who is at `leg.from_id`.
 spec fn is_right_leg(leg: Leg, call: Call, roads: Roads, day: Date) -> Bool {
   road = roads.between(leg.from_id, call.venue_id, day)
-  drive: Int = road?.minutes else longest_drive_minutes
+  planned = roads.between(leg.leave_from_id, call.venue_id, day)
+  drive: Int = planned?.minutes else longest_drive_minutes
   needed_to_leave = call.throw_in - 30m - 1m * drive
   sets_out = match call.notice {
     none => true
@@ -61,15 +83,22 @@ spec fn is_right_leg(leg: Leg, call: Call, roads: Roads, day: Date) -> Bool {
   }
 
   leg.is_travelled == sets_out
+    and (planned is not none or not sets_out)
     and if sets_out { road is some(known) and leg.km == known.km } else { leg.km == 0 }
 }
 
-fn leg_to(call: Call, from_id: Int, roads: Roads, day: Date) -> Leg {
+fn leg_to(call: Call, from_id: Int, leave_from_id: Int, roads: Roads, day: Date) -> Leg {
   claim if succeeds {
-    result.from_id == from_id and is_right_leg(result, call, roads, day)
+    result.from_id == from_id
+      and result.leave_from_id == leave_from_id
+      and is_right_leg(result, call, roads, day)
   }
 
-  claim if fails { roads.between(from_id, call.venue_id, day) is none }
+  claim if fails gap {
+    (gap.from_id == from_id or gap.from_id == leave_from_id)
+      and gap.to_id == call.venue_id
+      and roads.between(gap.from_id, gap.to_id, day) is none
+  }
 
   // Nobody who only heard at the ground goes unpaid, and nobody who had a day's notice is paid.
   claim if succeeds and call.notice is some(notice) and notice.reason != :withdrew {
@@ -80,13 +109,16 @@ fn leg_to(call: Call, from_id: Int, roads: Roads, day: Date) -> Leg {
     if notice.notice_at <= call.throw_in - 24h { not result.is_travelled }
   }
 
-  if not call.could_earn_travel() { return Leg { from_id } }
+  if not call.could_earn_travel() { return Leg { from_id, leave_from_id } }
+
+  planned = roads.between(leave_from_id, call.venue_id, day)
+    else fail NoDistance { from_id: leave_from_id, to_id: call.venue_id }
+  leave_by = call.leave_by(planned.minutes)
+  if not call.earns_travel(planned.minutes) { return Leg { from_id, leave_from_id, leave_by } }
 
   road = roads.between(from_id, call.venue_id, day)
     else fail NoDistance { from_id, to_id: call.venue_id }
-  leave_by = call.leave_by(road.minutes)
-  if not call.earns_travel(road.minutes) { return Leg { from_id, leave_by } }
-  Leg { from_id, is_travelled: true, km: road.km, leave_by }
+  Leg { from_id, is_travelled: true, km: road.km, leave_from_id, leave_by }
 }
 
 // `legs` has one for each of the day's calls.
@@ -101,6 +133,32 @@ spec fn whereabouts(home_id: Int, calls: [Call], legs: [Leg], done: Int) -> Int 
   if leg.is_travelled { call.venue_id } else { leg.from_id }
 }
 
+// The last ground that `legs` go to which is on the way to `later`, or else home.
+spec fn start_for(
+  later: Call,
+  home_id: Int,
+  calls: [Call],
+  legs: [Leg],
+  roads: Roads,
+  day: Date,
+) -> Int {
+  claim result == home_id or any at, made in legs {
+    made.is_travelled
+      and calls.get(at) is some(stop)
+      and stop.venue_id == result
+      and not stop.is_instead_of(later, roads, day)
+  }
+
+  leg = legs.last() else return home_id
+  if leg.is_travelled
+      and calls.get(legs.size - 1) is some(call)
+      and not call.is_instead_of(later, roads, day) {
+    return call.venue_id
+  }
+
+  start_for(later, home_id, calls, legs[..legs.size - 1], roads, day)
+}
+
 pub spec fn stays_at(home_id: Int, calls: [Call], legs: [Leg]) -> Bool {
   every at, leg in legs {
     not leg.is_travelled or calls.get(at)?.venue_id == some(home_id)
@@ -112,6 +170,7 @@ pub spec fn Journey.follows(self, home_id: Int, calls: [Call], roads: Roads, day
   @legs.size == calls.size
     and (every at, leg in @legs {
       leg.from_id == whereabouts(home_id, calls, @legs, at)
+        and leg.leave_from_id == start_for(calls[at], home_id, calls, @legs[..at], roads, day)
         and is_right_leg(leg, calls[at], roads, day)
     })
     and roads.between(whereabouts(home_id, calls, @legs, calls.size), home_id, day) is some(road)
@@ -145,6 +204,24 @@ spec fn is_still_at_home(
   }
 }
 
+// Where the official was to set out from for the call that comes after `legs`.
+fn next_start(home_id: Int, calls: [Call], legs: [Leg], roads: Roads, day: Date) -> Int {
+  require legs.size < calls.size
+  claim result == start_for(calls[legs.size], home_id, calls, legs, roads, day)
+
+  next = calls[legs.size]
+  for at, leg in reverse legs {
+    invariant start_for(next, home_id, calls, legs[..at], roads, day)
+      == start_for(next, home_id, calls, legs, roads, day)
+
+    if leg.is_travelled and calls[at].is_on_the_way_to(next, roads, day) {
+      return calls[at].venue_id
+    }
+  }
+
+  home_id
+}
+
 // Follows `calls` in the order that they're given, which should be that of their throw-ins.
 pub fn rebuild(home_id: Int, calls: [Call], roads: Roads, day: Date) -> Journey {
   claim if succeeds { result.follows(home_id, calls, roads, day) }
@@ -170,7 +247,13 @@ pub fn rebuild(home_id: Int, calls: [Call], roads: Roads, day: Date) -> Journey 
       here == home_id and legs.sum(made => made.km.units) == 0
     }
 
-    leg = leg_to(call, here, roads, day)
+    invariant every done, made in legs {
+      if calls[done].notice is some(notice) and made.is_travelled {
+        not is_still_at_home(notice.notice_at, home_id, calls, roads, day)
+      }
+    }
+
+    leg = leg_to(call, here, next_start(home_id, calls, legs, roads, day), roads, day)
     if leg.is_travelled { here = call.venue_id }
     legs.push(leg)
   }

@@ -33,6 +33,15 @@ test "the time to leave is from home if the first match was called off in time" 
   expect km_of([first, called_off(played(2, far, "15:00"), :postponed, "14:00")]) == 80
 }
 
+test "the time to leave is from a wasted trip's ground only if that match was called off first" {
+  (first, second) = (played(1, near, "14:55"), played(2, far, "15:00"))
+  off = called_off(second, :postponed, "14:00")
+  expect km_of([called_off(first, :cancelled, "14:30"), off]) == 85
+
+  early = called_off(played(1, near, "14:30"), :cancelled, "13:55")
+  expect km_of([early, off]) == 40
+}
+
 fn is_last_travelled(calls: [Call]) -> Bool {
   rebuild(home, calls, county.roads(), match_day).legs[calls.size - 1].is_travelled
 }
