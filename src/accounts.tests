@@ -1,6 +1,7 @@
 import keys
-import server/scenarios { anonymous }
-import ./scene { add_person, object, treasurer, with_server }
+import tasks
+import server/scenarios { anonymous, wait }
+import ./scene { Person, add_person, object, treasurer, with_server }
 
 with scenarios
 with Keys, keys.KeyChecks = scene.fake_keys()
@@ -17,6 +18,30 @@ test "only the treasurer hands out tokens, and a new token ends the last one" {
 
     expect treasurer().post("/accounts/{ann.id}/token", "").status() == 201
     expect ann.client.get("/accounts").status() == 401
+  })
+}
+
+data Request { method: Text, path: Text, body: Text = `{}` }
+
+// Begins each request, and replaces its sender's token while their bodies are still on the way.
+// They're too quick for the library, which only signs a request in again after a few seconds.
+fn statuses_once_replaced(sender: Person, requests: [Request]) -> List<Int> {
+  slow = sender.client.with_slow_body(1s)
+  statuses = tasks.map_index(requests.size + 1, i => {
+    if requests.get(i) is some(one) { return slow.call(one.method, one.path, one.body).status() }
+    wait(500ms)
+    treasurer().post("/accounts/{sender.id}/token", "").status()
+  })
+
+  expect statuses[requests.size] == 201
+  copy statuses[..requests.size]
+}
+
+test "a treasurer whose token is replaced can't get another by a request that they'd held open" {
+  with_server(() => {
+    tom = add_person("tom", "treasurer")
+    request = Request { method: "POST", path: "/accounts/{tom.id}/token" }
+    expect statuses_once_replaced(tom, [request]) == [401]
   })
 }
 
