@@ -9,3 +9,6 @@ limits src/main.stet
   only src/access may use server/tables
   only src/payments may use src/access.payments_to_add, src/access.payment_lines_to_add
   nobody may use db.unchecked
+
+  // The library's callers only look at a token as its request begins, so routes take access's.
+  nobody may use http.SignedIn.admit, http.Staff.admit, http.MaybeStaff.admit, verbs.HasRole.admit

@@ -45,6 +45,21 @@ test "a treasurer whose token is replaced can't get another by a request that th
   })
 }
 
+test "no route answers a request whose token was replaced while it was being sent" {
+  with_server(() => {
+    routes = scenarios.served_routes().filter(((_, path)) => path != "/healthz")
+    requests = routes.map(((method, path)) => Request {
+      method,
+      path: path.replace(":id", "1").replace(":since", "2027-01-01").replace(":month", "2027-01"),
+    })
+
+    expect not requests.is_empty()
+    for at, status in statuses_once_replaced(add_person("tom", "treasurer"), requests) {
+      expect (requests[at], status) == (requests[at], 401)
+    }
+  })
+}
+
 test "the secretary sees every account, and an official their own" {
   with_server(() => {
     (ann, sean) = (add_person("ann"), add_person("sean", "secretary"))
