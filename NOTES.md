@@ -18,6 +18,7 @@ SPEC.md leaves these open. Each says what the service does until you decide othe
 4. A referee's fee isn't paid until the match report is in.
 5. A payment or a run that's been made never changes, and a run's total equals its payments. A correction shows up in a later one, and no payment is ever negative.
 6. No other official sees my claims or my pay, and only the treasurer sets prices or pays.
+7. A token that's been replaced does nothing more, even in a request that was still being sent.
 
 ## Other rules
 - An appointment counts toward pay, costs and statements only once its throw-in time has come.
@@ -34,4 +35,5 @@ SPEC.md leaves these open. Each says what the service does until you decide othe
 - A reported match can't be called off, lose its referee or move to a time after the report, until the report is deleted. Deleting it takes the fee back until another is filed.
 - A fixture has one referee. An official can't have two duties with the same throw-in, but other overlaps are left to the secretary.
 - A claim's id is random, so that it doesn't count other officials' claims. Claims are listed in the order that they were sent.
+- `ADMIN_TOKEN` is only ended by changing that setting. A token that's issued for account 1 works beside it, until it's replaced.
 - A claim has up to 200 lines, and an official may send 24 claims in 24 hours.

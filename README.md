@@ -98,5 +98,5 @@ Amounts are in euro, and times are RFC 3339. A list that has `items` is paged by
 **Only tested:**
 - Which spellings are the same team, which date a throw-in is on in Ireland, which of a competition's fees goes with each duty, and who gets the odd cents.
 - Reading the right facts from the database, and passing the answers on to the replies and the payment's rows. test/season.py takes a random season through five payment runs on the built server, with repricings, missing figures, deleted reports and overpayments. At each, it compares the statements, the costs, what's outstanding and the payment list with a separate model.
-- Who may see and do what. One test tries every route in each role. Another compares all that an official is sent, with and without a colleague's claim, report, new home and pay. It doesn't compare how long a reply takes.
+- Who may see and do what. One test tries every route in each role, and one with a token that's replaced during the request. Another compares all that an official is sent, with and without a colleague's claim, report, new home and pay. It doesn't compare how long a reply takes.
 - That two payment runs at once, or one that's retried after a crash, pay once, and that a run which races another change pays the total that was approved.

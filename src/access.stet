@@ -1,11 +1,13 @@
 // Who is calling, and which rows they may reach. A statement takes each table from one of these
 // functions, and the library adds the owner's condition, so a handler can't forget it.
 
+import error
 import json { Json }
 import keys
 import sql { Everyone, Row, Rows, Writable }
 import time { Date }
 import server/auth
+import server/db { Tx }
 import server/http { MaybeStaff, SignedIn, Staff }
 import server/tables
 import server/verbs
@@ -18,47 +20,93 @@ import ./rules/prices { DriveMinutes, Fees, PerKm, RoadKm }
 pub type Role = official | secretary | treasurer
 pub Role is Json, Row
 
-// Anyone with an account, acting for themselves.
-pub type Official = SignedIn<Text>
+// Who signed in, and with which stored token. The admin's token isn't stored.
+pub type Bearer { account_id: Int, token_hash: [u8; 32]? }
 
-// Anyone with an account. The board's officers see everyone's rows, and an official their own.
-pub type Viewer = MaybeStaff<Text>
-
-// Keeps the fixtures and the appointments.
-pub type Secretary = Staff<Text>
-
-// Keeps the accounts and the prices, and pays.
-pub check Treasurer { pub readonly viewer: Viewer, staff: Staff<Text> }
-
-pub Treasurer is verbs.Caller<Text> {
-  checks = ["treasurer"]
-  role = Int(Role.treasurer)
-
-  fn admit(take by: Viewer, _given: (), edit _tx: verbs.NoDatabase) -> Treasurer {
-    staff = copy (by.staff else panic("a treasurer is staff"))
-    Treasurer { viewer: by, staff }
-  }
-}
+pub type Router = http.Router<Bearer>
 
 // The first migration adds this account, which is a treasurer's.
-const admin_id: Str = "1"
+const admin = Bearer { account_id: 1, token_hash: none }
 
 data TokenOwner is Row { id: Int, role: Role }
 
 // The admin's token is a setting. Every other is stored, as its hash.
-pub fn sign_in(request: http.SignInRequest, admin_token: keys.Key) -> auth.SignIn<Text> {
+pub fn sign_in(request: http.SignInRequest, admin_token: keys.Key) -> auth.SignIn<Bearer> {
   proof = auth.verify_key("ADMIN_TOKEN", request.bearer(), admin_token) catch e {
     return auth.key_unavailable(e)
   }
 
   if proof is not none {
-    return auth.by_proof_lookup(proof, _ => :found(copy admin_id, Int(Role.treasurer)))
+    return auth.by_proof_lookup_with_id(proof, _ => :found(admin, Int(Role.treasurer)), account_of)
   }
 
-  auth.by_hash(request.bearer(), hash => {
-    owner = Accounts.whole().find_by_token<TokenOwner>("token_hash", hash) else return :unknown
-    :found("{owner.id}", Int(owner.role))
-  })
+  auth.by_hash_with_id(request.bearer(), find_bearer, account_of)
+}
+
+fn account_of(bearer: Bearer) -> Text { "{bearer.account_id}" }
+
+fn find_bearer(take token_hash: [u8; 32]) -> auth.LookupResult<Bearer> {
+  owner = Accounts.whole().find_by_token<TokenOwner>("token_hash", token_hash) else return :unknown
+  :found(Bearer { account_id: owner.id, token_hash }, Int(owner.role))
+}
+
+// A request is signed in before its body has arrived, so each kind of caller looks again, in the
+// handler's own transaction if it has one.
+fn check_token(edit tx: Tx, caller: SignedIn<Bearer>) {
+  hash = caller.id.token_hash else return
+  account = Accounts.readable(caller.owner())
+  if tx.one<Int>("select id from {account} where token_hash = {hash}") is none {
+    fail error.new(401, "That token has been replaced.", code: "token_replaced")
+  }
+}
+
+// Anyone with an account, acting for themselves.
+pub check Official { caller: SignedIn<Bearer> }
+
+pub Official is verbs.Caller<Bearer> {
+  checks = ["current_token"]
+
+  fn admit(take by: SignedIn<Bearer>, _given: (), edit tx: Tx) -> Official {
+    check_token(edit tx, by)
+    Official { caller: by }
+  }
+}
+
+// Anyone with an account. The board's officers see everyone's rows, and an official their own.
+pub check Viewer { caller: SignedIn<Bearer>, staff: Staff<Bearer>? }
+
+pub Viewer is verbs.Caller<Bearer> {
+  checks = ["current_token"]
+
+  fn admit(take by: MaybeStaff<Bearer>, _given: (), edit tx: Tx) -> Viewer {
+    check_token(edit tx, by.caller)
+    Viewer { caller: by.caller, staff: by.staff }
+  }
+}
+
+// Keeps the fixtures and the appointments.
+pub check Secretary { staff: Staff<Bearer> }
+
+pub Secretary is verbs.Caller<Bearer> {
+  checks = ["current_token"]
+
+  fn admit(take by: Staff<Bearer>, _given: (), edit tx: Tx) -> Secretary {
+    check_token(edit tx, http.caller_of_staff(by))
+    Secretary { staff: by }
+  }
+}
+
+// Keeps the accounts and the prices, and pays.
+pub check Treasurer { pub readonly id: Int, pub readonly viewer: Viewer, staff: Staff<Bearer> }
+
+pub Treasurer is verbs.Caller<Bearer> {
+  checks = ["current_token", "treasurer"]
+  role = Int(Role.treasurer)
+
+  fn admit(take by: MaybeStaff<Bearer>, _given: (), edit tx: Tx) -> Treasurer {
+    staff = copy (by.staff else panic("a treasurer is staff"))
+    Treasurer { id: staff.id.account_id, viewer: Viewer.admit(by, (), edit tx), staff }
+  }
 }
 
 // ## Tables that everyone may read
@@ -72,7 +120,10 @@ Places is tables.Unowned {
 }
 
 pub fn places() -> Rows<Place> { Places.readable() }
-pub fn places_to_edit(by: Secretary) -> Writable<Places, Everyone> { Places.whole().for_staff(by) }
+
+pub fn places_to_edit(by: Secretary) -> Writable<Places, Everyone> {
+  Places.whole().for_staff(by.staff)
+}
 
 pub type Distances {}
 
@@ -106,7 +157,7 @@ Competitions is tables.Unowned {
 pub fn competitions() -> Rows<Competition> { Competitions.readable() }
 
 pub fn competitions_to_edit(by: Secretary) -> Writable<Competitions, Everyone> {
-  Competitions.whole().for_staff(by)
+  Competitions.whole().for_staff(by.staff)
 }
 
 pub type FeeScales {}
@@ -161,7 +212,7 @@ Fixtures is tables.Unowned {
 pub fn fixtures() -> Rows<Fixture> { Fixtures.readable() }
 
 pub fn fixtures_to_edit(by: Secretary) -> Writable<Fixtures, Everyone> {
-  Fixtures.whole().for_staff(by)
+  Fixtures.whole().for_staff(by.staff)
 }
 
 // ## Tables whose rows each belong to one person
@@ -208,10 +259,12 @@ Appointments is tables.OfMember {
 
 pub fn appointments(viewer: Viewer) -> Rows<Appointments> { seen_by<Appointments>(viewer) }
 
-pub fn own_appointments(me: Official) -> Rows<Appointments> { Appointments.readable(me.owner()) }
+pub fn own_appointments(me: Official) -> Rows<Appointments> {
+  Appointments.readable(me.caller.owner())
+}
 
 pub fn appointments_to_edit(by: Secretary) -> Writable<Appointments, Everyone> {
-  Appointments.whole().for_staff(by)
+  Appointments.whole().for_staff(by.staff)
 }
 
 pub type Reports {}
@@ -222,10 +275,10 @@ Reports is tables.OfMember {
 }
 
 pub fn reports(viewer: Viewer) -> Rows<Reports> { seen_by<Reports>(viewer) }
-pub fn own_reports(me: Official) -> Writable<Reports> { Reports.writable(me.owner()) }
+pub fn own_reports(me: Official) -> Writable<Reports> { Reports.writable(me.caller.owner()) }
 
 pub fn reports_to_edit(by: Secretary) -> Writable<Reports, Everyone> {
-  Reports.whole().for_staff(by)
+  Reports.whole().for_staff(by.staff)
 }
 
 pub type Claims {}
@@ -236,7 +289,7 @@ Claims is tables.OfMember {
 }
 
 pub fn claims(viewer: Viewer) -> Rows<Claims> { seen_by<Claims>(viewer) }
-pub fn own_claims(me: Official) -> Writable<Claims> { Claims.writable(me.owner()) }
+pub fn own_claims(me: Official) -> Writable<Claims> { Claims.writable(me.caller.owner()) }
 
 pub type ClaimLines {}
 
@@ -246,7 +299,10 @@ ClaimLines is tables.OfMember {
 }
 
 pub fn claim_lines(viewer: Viewer) -> Rows<ClaimLines> { seen_by<ClaimLines>(viewer) }
-pub fn own_claim_lines(me: Official) -> Writable<ClaimLines> { ClaimLines.writable(me.owner()) }
+
+pub fn own_claim_lines(me: Official) -> Writable<ClaimLines> {
+  ClaimLines.writable(me.caller.owner())
+}
 
 pub type Payments {}
 

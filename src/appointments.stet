@@ -13,7 +13,7 @@ import ./fixtures
 import ./rules/journey { Reason }
 import ./rules/prices { Duty }
 
-pub fn add_routes(edit router: http.Router<Text>) {
+pub fn add_routes(edit router: access.Router) {
   router.read("GET /appointments", list_appointments)
   router.change("POST /fixtures/:id/appointments", add_appointment)
 }

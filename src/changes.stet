@@ -13,7 +13,7 @@ import ./appointments { Appointment, Posting }
 import ./fixtures
 import ./rules/journey { Notice, Reason }
 
-pub fn add_routes(edit router: http.Router<Text>) {
+pub fn add_routes(edit router: access.Router) {
   router.change("POST /fixtures/:id/postpone", postpone)
   router.change("POST /fixtures/:id/cancel", cancel)
   router.change("POST /fixtures/:id/move", move)

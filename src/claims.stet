@@ -15,7 +15,7 @@ import ./api { Name, Paging }
 import ./rules/matching { Candidate, Description, Outing, Status, Verdict }
 import ./rules/prices { Fee, RoadKm }
 
-pub fn add_routes(edit router: http.Router<Text>) {
+pub fn add_routes(edit router: access.Router) {
   router.read("GET /claims", list_claims)
   router.query("GET /claims/:id", show_claim)
   router.change("POST /claims", submit)

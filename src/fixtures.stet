@@ -10,7 +10,7 @@ import server/verbs { Verbs }
 import ./access { Fixture, Official, Secretary }
 import ./api { Added, Name, Paging, Period }
 
-pub fn add_routes(edit router: http.Router<Text>) {
+pub fn add_routes(edit router: access.Router) {
   router.read("GET /fixtures", list_fixtures)
   router.query("GET /fixtures/:id", show_fixture)
   router.change("POST /fixtures", create_fixture)

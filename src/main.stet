@@ -23,7 +23,7 @@ import ./rates
 import ./reports
 import ./statements
 
-fn add_routes(edit router: http.Router<Text>) {
+fn add_routes(edit router: access.Router) {
   accounts.add_routes(edit router)
   places.add_routes(edit router)
   rates.add_routes(edit router)

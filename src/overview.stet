@@ -2,7 +2,6 @@
 import json { Json }
 import time
 import server/db { Tx }
-import server/http
 import server/verbs { Verbs }
 import ./access { Competition, Fixture, Treasurer }
 import ./api { Period }
@@ -11,7 +10,7 @@ import ./rules/ledger { Hold, Totals }
 import ./rules/prices { Duty }
 import ./rules/travel { Missing }
 
-pub fn add_routes(edit router: http.Router<Text>) {
+pub fn add_routes(edit router: access.Router) {
   router.with(books.room_for_everyone, group => {
     group.query("GET /costs", show_costs)
     group.query("GET /outstanding", show_outstanding)

@@ -12,7 +12,7 @@ import ./books
 import ./rules/payout { Line }
 import ./rules/prices { Euro }
 
-pub fn add_routes(edit router: http.Router<Text>) {
+pub fn add_routes(edit router: access.Router) {
   router.read("GET /payment-runs", list_runs)
   router.query("GET /payment-runs/:id", show_run)
   router.read("GET /payments", list_payments)
@@ -62,7 +62,7 @@ fn record_run(by: Treasurer, edit tx: Tx, approved: Approval) -> Created<Run> {
 
   run = row.required(tx.execute_one<Run>("""
     insert into {access.payment_runs(by)} (made_by, total)
-    values ({by.viewer.caller.id}::bigint, {list.total}) returning *
+    values ({by.id}, {list.total}) returning *
     """))
 
   payments = list.payments.map(payee => Payment {

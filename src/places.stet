@@ -9,7 +9,7 @@ import ./access { Distance, Official, Place, Secretary, Treasurer }
 import ./api { Added, Name, Paging }
 import ./rules/prices { DriveMinutes, RoadKm }
 
-pub fn add_routes(edit router: http.Router<Text>) {
+pub fn add_routes(edit router: access.Router) {
   router.read("GET /places", list_places)
   router.change("POST /places", add_place)
   router.read("GET /distances", list_distances)

@@ -10,7 +10,7 @@ import ./access { Competition, FeeScale, Home, MileageRate, Official, Secretary,
 import ./api { Added, Paging }
 import ./rules/prices { Fees, PerKm }
 
-pub fn add_routes(edit router: http.Router<Text>) {
+pub fn add_routes(edit router: access.Router) {
   router.read("GET /competitions", list_competitions)
   router.change("POST /competitions", add_competition)
   router.read("GET /fees", list_fees)

@@ -3,12 +3,11 @@ import error
 import json { Json }
 import sql { Row }
 import server/db { Tx }
-import server/http
 import server/verbs { Verbs }
 import ./access { Official, Secretary, Viewer }
 import ./fixtures
 
-pub fn add_routes(edit router: http.Router<Text>) {
+pub fn add_routes(edit router: access.Router) {
   router.read("GET /fixtures/:id/report", show_report)
   router.change("PUT /fixtures/:id/report", put_report)
   router.change("DELETE /fixtures/:id/report", reject_report)

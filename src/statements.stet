@@ -4,7 +4,6 @@ import json { Json }
 import sql { Row }
 import time { Date, YearMonth }
 import server/db { Tx }
-import server/http
 import server/verbs { Verbs }
 import ./access { Viewer }
 import ./api { Period }
@@ -14,7 +13,7 @@ import ./rules/ledger { Balance, Day, Entry, Hold, Totals }
 import ./rules/prices { Duty, Euro, Km, PerKm }
 import ./rules/travel { Missing }
 
-pub fn add_routes(edit router: http.Router<Text>) {
+pub fn add_routes(edit router: access.Router) {
   router.query("GET /accounts/:id/statements/:month", show_statement)
 }
 
