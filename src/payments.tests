@@ -2,8 +2,8 @@ import keys
 import tasks
 import server/scenarios
 import ./scene {
-  Person, add_fixture, add_official, appoint, at, call_off, far, file_report, line_for, pay,
-  send_claim, statement_of, total_due, treasurer, with_county,
+  Person, add_fixture, add_official, appoint, approve, at, call_off, far, file_report, line_for,
+  pay, send_claim, statement_of, total_due, treasurer, with_county,
 }
 
 with scenarios
@@ -59,6 +59,19 @@ test "there's no run to make while everyone is overpaid" {
     refusal = pay("0")
     expect refusal.status() == 409 and refusal.text_at("code") == "nothing_due"
     expect treasurer().get("/payment-runs").int_at("items.size") == 1
+  })
+}
+
+test "a run is refused if its money would now go to other officials, though its total is the same" {
+  with_county(() => {
+    (ann, bo) = (add_official("ann"), add_official("bo"))
+    (hers, his) = (claimed_match(ann), claimed_match(bo))
+    _ = file_report(ann, hers)
+
+    listed = treasurer().get("/payment-list")
+    _ = (treasurer().delete("/fixtures/{hers}/report"), file_report(bo, his))
+    expect total_due() == listed.json_at("total")
+    expect approve(listed).status() == 409
   })
 }
 

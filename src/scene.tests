@@ -161,3 +161,6 @@ pub fn statement_of(official: Person, month: Str = "2027-02") -> Reply {
 
 pub fn total_due() -> Text { treasurer().get("/payment-list").json_at("total") }
 pub fn pay(total: Str) -> Reply { treasurer().post("/payment-runs", object("'total':{total}")) }
+
+// Asks for a run of a payment list that was fetched earlier.
+pub fn approve(listed: Reply) -> Reply { pay(listed.json_at("total")) }
