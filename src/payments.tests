@@ -75,6 +75,47 @@ test "a run is refused if its money would now go to other officials, though its 
   })
 }
 
+type Event = nothing | gains_a_fee | loses_a_fee | gains_a_trip | loses_a_trip
+
+// A referee with two claimed matches, of which one is reported.
+data Referee { person: Person, reported: Int, unreported: Int }
+
+fn Referee.new(name: Str) -> Referee {
+  person = add_official(name)
+  (reported, unreported) = (claimed_match(person), claimed_match(person, "2027-02-13"))
+  _ = file_report(person, reported)
+  Referee { person, reported, unreported }
+}
+
+fn Referee.undergo(self, event: Event) {
+  match event {
+    :nothing => {}
+    :gains_a_fee => _ = file_report(@person, @unreported)
+    :loses_a_fee => _ = treasurer().delete("/fixtures/{@reported}/report")
+    :gains_a_trip => _ = claimed_match(@person, "2027-02-20")
+    :loses_a_trip => _ = call_off(@unreported, "cancel", at("09:00"))
+  }
+}
+
+test "whatever happens after a list is drawn up, its run pays just what it showed or is refused" {
+  set_time_limit(5m)
+  with_county(() => {
+    referees = [Referee("ann"), Referee("bo")]
+    listed = treasurer().get("/payment-list")
+    for referee in referees { referee.undergo(each(Event.all)) }
+
+    shown = listed.json_at("payments")
+    is_current = treasurer().get("/payment-list").json_at("payments") == shown
+    reply = approve(listed)
+    if is_current {
+      expect treasurer().get("/payment-runs/{reply.int_at("id")}").json_at("payments") == shown
+    } else {
+      expect reply.status() == 409 and reply.text_at("code") == "list_changed"
+      expect treasurer().get("/payments").int_at("items.size") == 0
+    }
+  })
+}
+
 test "two runs at once pay once" {
   with_county(() => {
     ann = add_official("ann")
