@@ -16,7 +16,7 @@ SPEC.md leaves these open. Each says what the service does until you decide othe
 2. My matches on one day are paid as one journey, and the competitions' shares of it add up to the cent.
 3. A match that's put off earns me travel only if I was told after I needed to leave, and never a fee.
 4. A referee's fee isn't paid until the match report is in.
-5. A payment or a run that's been made never changes, and a run's total equals its payments. A correction shows up in a later one, and no payment is ever negative.
+5. A run pays each official just what the treasurer approved. A payment or a run that's been made never changes, and a run's total equals its payments. A correction shows up in a later one, and no payment is ever negative.
 6. No other official sees my claims or my pay, and only the treasurer sets prices or pays.
 7. A token that's been replaced does nothing more, even in a request that was still being sent.
 

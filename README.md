@@ -34,8 +34,8 @@ To deploy, build with `stet release`, and set `DATABASE_URL`, `ADMIN_TOKEN`, `HO
     TOKEN=$ann api POST /claims '{"month": "2026-06", "lines": [{"day": "2026-06-06", "teams": ["harps", "gaels"], "fee": 40, "km": 84}]}'
 
     api GET /accounts/2/statements/2026-06
-    api GET /payment-list
-    api POST /payment-runs '{"total": 73.44}'
+    list=$(api GET /payment-list); echo "$list"
+    api POST /payment-runs "$list"
 
 ## Routes
 Amounts are in euro, and times are RFC 3339. A list that has `items` is paged by `limit` and `after`, which takes its `next`. `from` and `to` are match days. A write may have an `idempotency-key` header. An unknown id gets 404 in a path, and 409 in a body.
@@ -71,7 +71,7 @@ Amounts are in euro, and times are RFC 3339. A list that has `items` is paged by
 | `POST /accounts`, `/accounts/:id/token` | `name`, `role` (`official`, `secretary` or `treasurer`). A new token ends the last |
 | `PUT /distances/:since`, `/mileage-rates/:since`, `/competitions/:id/fees/:since`, `/accounts/:id/homes/:since` | As above |
 | `GET /payment-list` | What each official is due, and who has been `overpaid` |
-| `POST /payment-runs` | The list's `total`. It records the list as paid, or gets 409 if the total has changed or nothing is due |
+| `POST /payment-runs` | The payment list, as it was fetched. It records that as paid, or gets 409 if anyone's payment has changed or nothing is due |
 | `GET /payment-runs`, `/payment-runs/:id` | Earlier runs, and whom each paid |
 | `GET /costs` | Each competition's fees and travel, and how much is paid, due or waiting. Filter by `from`, `to` |
 | `GET /outstanding` | The fixtures that lack a report, a claim or a price. Filter by `from`, `to` |
@@ -99,4 +99,4 @@ Amounts are in euro, and times are RFC 3339. A list that has `items` is paged by
 - Which spellings are the same team, which date a throw-in is on in Ireland, which of a competition's fees goes with each duty, and who gets the odd cents.
 - Reading the right facts from the database, and passing the answers on to the replies and the payment's rows. test/season.py takes a random season through five payment runs on the built server, with repricings, missing figures, deleted reports and overpayments. At each, it compares the statements, the costs, what's outstanding and the payment list with a separate model.
 - Who may see and do what. One test tries every route in each role, and one with a token that's replaced during the request. Another compares all that an official is sent, with and without a colleague's claim, report, new home and pay. It doesn't compare how long a reply takes.
-- That two payment runs at once, or one that's retried after a crash, pay once, and that a run which races another change pays the total that was approved.
+- That two payment runs at once, or one that's retried after a crash, pay once, and that a run which follows or races another change pays just the list that was approved.

@@ -23,11 +23,11 @@ pub fn add_routes(edit router: access.Router) {
 }
 
 data Payee is Row { official_id: Int, name: Text, amount: Euro }
-data PaymentList is Json { total: Euro = 0, payments: List<Payee> = [], overpaid: List<Payee> = [] }
+data PaymentList is Json { total: Euro, payments: List<Payee>, overpaid: List<Payee> }
 
 // Returns all that's due, and its lines, each with its official's id.
 fn draw_up(edit tx: Tx, by: Treasurer) -> (PaymentList, List<(Int, Line)>) {
-  var list = PaymentList {}, lines = List<(Int, Line)>()
+  var list = PaymentList { total: 0, payments: [], overpaid: [] }, lines = List<(Int, Line)>()
   books.each_official(edit tx, by, Period {}, (official, days) => {
     (official_id, name) = (official.id, official.name[..])
     match payout.of_entries(days.flat_map(day => day.entries)) {
@@ -46,18 +46,17 @@ fn draw_up(edit tx: Tx, by: Treasurer) -> (PaymentList, List<(Int, Line)>) {
 
 fn show_list(by: Treasurer, edit tx: Tx) -> PaymentList { draw_up(edit tx, by).0 }
 
-data Approval is Json { total: Euro }
 data Run is Json, Row { id: Int, made_at: Moment, made_by: Int, total: Euro }
 data Payment is Json, Row { run_id: Int, official_id: Int, amount: Euro }
 data PaidLine is Row { run_id: Int, official_id: Int, line: Line }
 
-// The treasurer sends the total that they saw, so a claim that has come in since isn't recorded as
-// paid without their knowing.
-fn record_run(by: Treasurer, edit tx: Tx, approved: Approval) -> Created<Run> {
+// The treasurer sends back the list that they saw, so that nobody is recorded as paid any other
+// amount. Changes since then may have cancelled out in its total.
+fn record_run(by: Treasurer, edit tx: Tx, approved: PaymentList) -> Created<Run> {
   (list, lines) = draw_up(edit tx, by)
   if list.payments.is_empty() { fail error.conflict("Nothing is due.", code: "nothing_due") }
-  if list.total != approved.total {
-    fail error.conflict("That isn't the payment list's total now.", code: "list_changed")
+  if list.payments != approved.payments or list.total != approved.total {
+    fail error.conflict("That isn't the payment list now.", code: "list_changed")
   }
 
   run = row.required(tx.execute_one<Run>("""

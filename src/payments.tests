@@ -120,7 +120,8 @@ test "two runs at once pay once" {
   with_county(() => {
     ann = add_official("ann")
     _ = claimed_match(ann)
-    expect tasks.map_index(2, _ => pay("33.44").status()).sorted() == [201, 409]
+    listed = treasurer().get("/payment-list")
+    expect tasks.map_index(2, _ => approve(listed).status()).sorted() == [201, 409]
     expect statement_of(ann).json_at("totals.paid") == "33.44"
   })
 }
@@ -130,9 +131,10 @@ test "a run that's retried after any fault pays once" {
   with_county(() => {
     ann = add_official("ann")
     _ = claimed_match(ann)
+    listed = treasurer().get("/payment-list")
     keyed = treasurer().with_header("idempotency-key", "february")
-    _ = simulate(() => keyed.post("/payment-runs", `{"total":33.44}`))
-    expect keyed.post("/payment-runs", `{"total":33.44}`).status() == 201
+    _ = simulate(() => keyed.post("/payment-runs", listed.body))
+    expect keyed.post("/payment-runs", listed.body).status() == 201
     expect statement_of(ann).json_at("totals.paid") == "33.44"
   })
 }
@@ -147,8 +149,9 @@ test "a run that races a claim, a report or a correction pays the total that was
 
     // Each is a change, and what Ann should have had once it's been made and settled.
     (change, deserved) = each((Change.new_claim, 10688), (:delete_report, 3344), (:new_rate, 8000))
+    listed = treasurer().get("/payment-list")
     statuses = simulate(only: [], () => tasks.map_index(2, i => {
-      if i == 0 { return pay("73.44").status() }
+      if i == 0 { return approve(listed).status() }
       match change {
         :new_claim => send_claim(ann, [line_for(later, "2027-02-13")]).status()
         :delete_report => treasurer().delete("/fixtures/{paid_for}/report").status()

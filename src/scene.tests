@@ -160,7 +160,12 @@ pub fn statement_of(official: Person, month: Str = "2027-02") -> Reply {
 // ## Payments
 
 pub fn total_due() -> Text { treasurer().get("/payment-list").json_at("total") }
-pub fn pay(total: Str) -> Reply { treasurer().post("/payment-runs", object("'total':{total}")) }
 
 // Asks for a run of a payment list that was fetched earlier.
-pub fn approve(listed: Reply) -> Reply { pay(listed.json_at("total")) }
+pub fn approve(listed: Reply) -> Reply { treasurer().post("/payment-runs", listed.body) }
+
+// Asks for a run of the payments that are due now, which is refused unless they come to `total`.
+pub fn pay(total: Str) -> Reply {
+  payments = treasurer().get("/payment-list").json_at("payments")
+  treasurer().post("/payment-runs", object("'total':{total},'payments':{payments},'overpaid':[]"))
+}

@@ -47,11 +47,15 @@ CASES = ["a throw-in that's on the next day in summer time", "a move that keeps 
          "an overpaid official", "a payment that takes back an overpayment"]
 
 
+def to_json(value):
+    return float(value) if isinstance(value, Decimal) else value.isoformat()
+
+
 def call(method, path, body=None, token=TREASURER, statuses=range(200, 300)):
     began = time.monotonic()
     connection = http.client.HTTPConnection("127.0.0.1", int(os.environ["PORT"]), timeout=120)
     headers = {"Content-Type": "application/json", "Authorization": f"Bearer {token}"}
-    sent = body and json.dumps(body, default=lambda t: t.isoformat(), ensure_ascii=False).encode()
+    sent = body and json.dumps(body, default=to_json, ensure_ascii=False).encode()
     connection.request(method, path, sent, headers)
     reply = connection.getresponse()
     text = reply.read()
@@ -470,7 +474,7 @@ def check_payment_list(ledger):
 
 def pay(ledger, listed, runs):
     """`runs` has each earlier run as it was first shown, and who was left overpaid by it."""
-    run = call("GET", f"/payment-runs/{add('/payment-runs', total=float(listed['total']))}")
+    run = call("GET", f"/payment-runs/{add('/payment-runs', **listed)}")
     assert (run["run"]["total"], run["payments"]) == (listed["total"], listed["payments"])
 
     paid = {one["official_id"] for one in listed["payments"]}
@@ -496,8 +500,9 @@ def check_and_pay(county, runs):
     if listed["payments"]:
         pay(ledger, listed, runs)
 
-    assert not check_payment_list(county.ledger())["payments"]
-    assert call("POST", "/payment-runs", {"total": 0}, statuses=[409])["code"] == "nothing_due"
+    settled = check_payment_list(county.ledger())
+    assert not settled["payments"]
+    assert call("POST", "/payment-runs", settled, statuses=[409])["code"] == "nothing_due"
     assert call("GET", "/payment-runs")["items"] == [run["run"] for run, _ in runs]
     for run, _ in runs:
         assert call("GET", f"/payment-runs/{run['run']['id']}") == run
