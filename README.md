@@ -80,12 +80,13 @@ Amounts are in euro, and times are RFC 3339. A list that has `items` is paged by
 **Proved,** of the calculations in src/rules, whenever they give an answer:
 - **Claims.** A line is matched exactly when its day, and the id or teams that it gives, fit just one of the official's fixtures, which has begun and wasn't claimed before. It's matched to that fixture, and no two lines match the same one. Any other line gets the status that says why not.
 - **Days.** Each appointment is settled once. All of those on a date are one journey, in order of throw-in.
-- **Journeys.** Each leg starts where the last one ended, at the table's distance, and the only trip home is at the end. A match that's off is travelled to exactly when the official didn't withdraw and notice came after they needed to leave the last place that was on their way. Notice never earns travel if it came before they had to leave home for anything.
+- **Journeys.** Each leg starts where the last one ended, at the table's distance, and the only trip home is at the end. A match that's off is travelled to exactly when the official didn't withdraw and notice came after they needed to leave the last place that was on their way, which is the time that its leg shows. Notice never earns travel if it came before they had to leave home for anything.
 - **Shares.** A journey's cost is right to the nearest cent, and its shares add up to it exactly. Each is less than a cent from its proportion by distance from home, and none is negative. A match that isn't travelled to has no share, and nor has a second trip to the same match and ground.
 - **Figures.** The fee, rate, home and distances that are used are the latest that had begun by the day. A day's travel is only left unpriced if the board really lacks the rate, the home, or a distance between two places that the official may have had to be at. None of it then has an amount, except that it's nothing for a withdrawal, or for notice of 12½ hours or more.
 - **What's due.** Once that's paid, an appointment has had nothing if it's unclaimed, and no fee if it was called off or is a referee's with no report. Otherwise it has had exactly what it earned, or what it had before if a price is missing. Nothing more is then due for it, until its facts or its earnings change.
 - **Payments.** A payment is positive, and equals both the sum of its lines and all that the official is due. Each appointment's line has just its own fee and its own travel that are due, and there are no other lines.
 - **Totals.** Adding an appointment to a total adds all that it's known to have earned, as paid, due or waiting. One that isn't waiting for anything gets all that it earned.
+- **What's lacking.** An appointment waits for a claim exactly when it's unclaimed and has earned something, or can't be priced yet. It waits for a report exactly when it's a referee's that stands and has none, and for a price exactly when that's missing.
 
 **Where the proofs stop.** They take the appointments, claims, reports, figures and earlier payments as they're given, and end at the calculation's answer. They say nothing of the SQL or the routes, or of a calculation that panics.
 

@@ -82,8 +82,13 @@ spec fn is_right_leg(leg: Leg, call: Call, roads: Roads, day: Date) -> Bool {
     some(notice) => notice.reason != :withdrew and notice.notice_at > needed_to_leave
   }
 
+  is_timed_right = match leg.leave_by {
+    none => call.is_never_travelled()
+    some(shown) => planned is not none and shown == needed_to_leave
+  }
+
   leg.is_travelled == sets_out
-    and (planned is not none or not sets_out)
+    and is_timed_right
     and if sets_out { road is some(known) and leg.km == known.km } else { leg.km == 0 }
 }
 

@@ -54,6 +54,8 @@ spec fn Balance.adds_up(self) -> Bool {
 // What it costs the board, in cents. Until it's priced, that's only what has been paid and is kept.
 spec fn Balance.costs(self) -> Int { @earned?.units else @settles_at() }
 
+spec fn Balance.is_worth_claiming(self) -> Bool { @waiting != 0 or @earned is none }
+
 pub type Entry {
   pub readonly appointment: Appointment,
   pub readonly fee: Balance,
@@ -129,6 +131,14 @@ pub fn Entry.waiting_for(self) -> List<Hold> {
     == (@appointment.duty == :referee
       and @appointment.call.notice is none
       and not @appointment.has_report)
+
+  // A claim is asked for just if it could bring money, whatever else the entry is waiting for.
+  claim result.has(:claim_line)
+    == (not @appointment.is_claimed and (@fee.is_worth_claiming() or @travel.is_worth_claiming()))
+
+  // The treasurer is asked for each price that's missing, and no other.
+  claim result.has(:fee_price) == (@fee.earned is none)
+  claim result.has(:travel_price) == (@travel.earned is none)
 
   Hold.all.filter(hold => @lacks(hold))
 }
