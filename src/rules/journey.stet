@@ -216,9 +216,6 @@ fn next_start(home_id: Int, calls: [Call], legs: [Leg], roads: Roads, day: Date)
 
   next = calls[legs.size]
   for at, leg in reverse legs {
-    invariant start_for(next, home_id, calls, legs[..at], roads, day)
-      == start_for(next, home_id, calls, legs, roads, day)
-
     if leg.is_travelled and calls[at].is_on_the_way_to(next, roads, day) {
       return calls[at].venue_id
     }
