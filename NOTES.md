@@ -8,6 +8,9 @@ SPEC.md leaves these open. Each says what the service does until you decide othe
 - **What does a late cancellation or substitution earn?** What a late postponement does: travel, and no fee. That includes an official who is replaced during the match. One who withdrew earns nothing, and a substitute earns the full fee and their own travel.
 - **How is a journey shared?** In proportion to each ground's distance from the official's home.
 - **What if an official claims more or less than the board's figures give?** The board's figures are paid, and the claimed ones are shown beside them.
+- **What does an abandoned match earn?** A fixture has one report and one fee for each official. Refixing it needs its report deleted, and leaves the first day with travel only. To pay for both days, leave it as played and add the replay as a new fixture.
+- **May an official be paid for matches that overlap?** They can't have two duties with the same throw-in. Any other overlap is left to the secretary, and both matches earn their fee and travel.
+- **May a secretary or a treasurer officiate?** Yes. They can appoint themselves, set the time of their own notice, and still see everyone's claims. A treasurer can approve their own pay.
 - **Miles or kilometres?** Kilometres, with one rate for everyone, in euro.
 - **May an official know that the board has paid someone?** Payment runs are numbered in order, so a gap in an official's own payments shows that there was a run without them. It doesn't show who was paid, or how much.
 
@@ -18,13 +21,13 @@ SPEC.md leaves these open. Each says what the service does until you decide othe
 4. A referee's fee isn't paid until the match report is in.
 5. A run pays each official just what the treasurer approved. A payment or a run that's been made never changes, and a run's total equals its payments. A correction shows up in a later one, and no payment is ever negative.
 6. No other official sees my claims or my pay, and only the treasurer sets prices or pays.
-7. A token that's been replaced does nothing more, even in a request that was still being sent.
+7. A token that's been replaced is refused, even in a request that was still being sent.
 
 ## Other rules
 - An appointment counts toward pay, costs and statements only once its throw-in time has come.
-- One claim line covers all of an official's appointments to a fixture on its day. A wasted trip and the refixed match on another day need a line each.
+- One claim line covers all of an official's appointments to a fixture on its day, and may be sent once the first of their throw-ins has come. A wasted trip and the refixed match on another day need a line each.
 - A claim is never changed, and a line that didn't match isn't tried again. The official sends it in another claim for that month. There's no deadline.
-- Team names match in either order, ignoring case, fadas, spaces and punctuation. One team is enough.
+- Team names match in either order, ignoring case, fadas, spaces and punctuation. One team is enough. Words aren't translated, so "Saint" isn't "St", and "and" isn't "&".
 - An unclaimed match keeps its share of the day's journey, which waits for its claim.
 - Odd cents go to the shares that lost most in rounding, and on a tie to the earlier match. Half a cent of a journey's cost rounds up.
 - A late change of ground pays the way by the old ground, which keeps its place in the order of throw-ins. A fixture whose time is changed late counts once in the sharing.
@@ -33,7 +36,7 @@ SPEC.md leaves these open. Each says what the service does until you decide othe
 - Officials who are kept in a move are appointed again in the same order, and so are listed in it.
 - Cancelling a fixture that's already postponed keeps the first notice. A fixture that's refixed after being off has no officials until they're appointed again.
 - A reported match can't be called off, lose its referee or move to a time after the report, until the report is deleted. Deleting it takes the fee back until another is filed.
-- A fixture has one referee. An official can't have two duties with the same throw-in, but other overlaps are left to the secretary.
+- A fixture has one referee.
 - A claim's id is random, so that it doesn't count other officials' claims. Claims are listed in the order that they were sent.
 - `ADMIN_TOKEN` is only ended by changing that setting. A token that's issued for account 1 works beside it, until it's replaced.
 - A claim has up to 200 lines, and an official may send 24 claims in 24 hours.
