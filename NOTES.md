@@ -1,18 +1,7 @@
 # Notes
 
 ## Open questions for the owner
-SPEC.md leaves these open. Each says what the service does until you decide otherwise.
-
-- **How close is "back-to-back"?** All of an official's matches on one day, by Irish time, are one journey, however long the gap between them.
-- **When did an official "need to leave"?** In time to be at the ground 30 minutes before throw-in, by the table's driving time from home, or from their previous ground that day. A ground is passed over if its match was still ahead of them when they were told, and they'd have had to leave it before its throw-in. They're taken to have gone there instead, as when a match is brought forward.
-- **What does a late cancellation or substitution earn?** What a late postponement does: travel, and no fee. That includes an official who is replaced during the match. One who withdrew earns nothing, and a substitute earns the full fee and their own travel.
-- **How is a journey shared?** In proportion to each ground's distance from the official's home.
-- **What if an official claims more or less than the board's figures give?** The board's figures are paid, and the claimed ones are shown beside them.
-- **What does an abandoned match earn?** A fixture has one report and one fee for each official. Refixing it needs its report deleted, and leaves the first day with travel only. To pay for both days, leave it as played and add the replay as a new fixture.
-- **May an official be paid for matches that overlap?** They can't have two duties with the same throw-in. Any other overlap is left to the secretary, and both matches earn their fee and travel.
-- **May a secretary or a treasurer officiate?** Yes. They can appoint themselves, set the time of their own notice, and still see everyone's claims. A treasurer can approve their own pay.
-- **Miles or kilometres?** Kilometres, with one rate for everyone, in euro.
-- **May an official know that the board has paid someone?** Payment runs are numbered in order, so a gap in an official's own payments shows that there was a run without them. It doesn't show who was paid, or how much.
+None.
 
 ## Rules that must always hold
 1. Nobody is paid twice for a match, or for one that they weren't appointed to or haven't claimed.
@@ -24,6 +13,16 @@ SPEC.md leaves these open. Each says what the service does until you decide othe
 7. A token that's been replaced is refused, even in a request that was still being sent.
 
 ## Other rules
+- All of an official's matches on one day, by Irish time, are one journey, however long the gap between them.
+- An official needs to leave in time to be at the ground 30 minutes before throw-in, by the table's driving time from home, or from their previous ground that day. A ground is passed over if its match was still ahead of them when they were told, and they'd have had to leave it before its throw-in. They're taken to have gone there instead, as when a match is brought forward.
+- A late cancellation or substitution earns what a late postponement does: travel, and no fee. That includes an official who is replaced during the match. One who withdrew earns nothing, and a substitute earns the full fee and their own travel.
+- A journey is shared in proportion to each ground's distance from the official's home.
+- The board's figures are paid whatever an official claims, and the claimed ones are shown beside them.
+- A fixture has one report, and one fee for each official. So refixing an abandoned match needs its report deleted, and leaves the first day with travel only.
+- An official can't have two duties with the same throw-in. Any other overlap is left to the secretary, and both matches earn their fee and travel.
+- A secretary or a treasurer may officiate. They can appoint themselves, set the time of their own notice, and still see everyone's claims. A treasurer can approve their own pay.
+- Distances are in kilometres, with one rate for everyone, in euro.
+- Payment runs are numbered in order, so a gap in an official's own payments shows that there was a run without them. It doesn't show who was paid, or how much.
 - An appointment counts toward pay, costs and statements only once its throw-in time has come.
 - One claim line covers all of an official's appointments to a fixture on its day, and may be sent once the first of their throw-ins has come. A wasted trip and the refixed match on another day need a line each.
 - A claim is never changed, and a line that didn't match isn't tried again. The official sends it in another claim for that month. There's no deadline.

@@ -64,6 +64,8 @@ Amounts are in euro, and times are RFC 3339. A list that has `items` is paged by
 | `PUT /appointments/:id/notice` | `reason` (those, `postponed` or `cancelled`), `notice_at`. It ends one appointment, or corrects its notice |
 | `DELETE /fixtures/:id/report` | For a report that was filed in error |
 
+If a match is abandoned, leave it as played, and add its replay as a new fixture. Both days then earn their fees.
+
 **A treasurer** may do all that a secretary may, and handles the money. A figure applies from the date `:since`.
 
 | Route | Takes or gives |
