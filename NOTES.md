@@ -1,7 +1,10 @@
 # Notes
 
 ## Open questions for the owner
-None.
+The ticket on rulings leaves these open. Each says what the service does until you decide otherwise.
+
+- **May a secretary see rulings?** Yes, on the statements that they already see, notes included, and even if they also officiate. "No other official" is taken to mean an account whose role is `official`.
+- **Is a ground at the official's home place part of the route?** Yes. So adding or dropping a match there can lapse an allowance, though the table's distance is the same.
 
 ## Rules that must always hold
 1. Nobody is paid twice for a match, or for one that they weren't appointed to or haven't claimed.
@@ -11,16 +14,19 @@ None.
 5. A run pays each official just what the treasurer approved. A payment or a run that's been made never changes, and a run's total equals its payments. A correction shows up in a later one, and no payment is ever negative.
 6. No other official sees my claims or my pay, and only the treasurer sets prices or pays.
 7. A token that's been replaced is refused, even in a request that was still being sent.
+8. My travel differs from the table's only by a treasurer's allowance for that very route, and its shares add up to the cent.
+9. No run adds to an appointment's travel while its day is queried or lapsed.
+10. A ruling is never changed or removed, and no other official can learn of it.
 
 ## Other rules
 - All of an official's matches on one day, by Irish time, are one journey, however long the gap between them.
 - An official needs to leave in time to be at the ground 30 minutes before throw-in, by the table's driving time from home, or from their previous ground that day. A ground is passed over if its match was still ahead of them when they were told, and they'd have had to leave it before its throw-in. They're taken to have gone there instead, as when a match is brought forward.
 - A late cancellation or substitution earns what a late postponement does: travel, and no fee. That includes an official who is replaced during the match. One who withdrew earns nothing, and a substitute earns the full fee and their own travel.
-- A journey is shared in proportion to each ground's distance from the official's home.
-- The board's figures are paid whatever an official claims, and the claimed ones are shown beside them.
+- A journey is shared in proportion to each ground's distance from the official's home, or equally if every match that's travelled to is at their home place.
+- The board's figures are paid whatever an official claims, unless the treasurer allows others. The claimed ones are shown beside them.
 - A fixture has one report, and one fee for each official. So refixing an abandoned match needs its report deleted, and leaves the first day with travel only.
 - An official can't have two duties with the same throw-in. Any other overlap is left to the secretary, and both matches earn their fee and travel.
-- A secretary or a treasurer may officiate. They can appoint themselves, set the time of their own notice, and still see everyone's claims. A treasurer can approve their own pay.
+- A secretary or a treasurer may officiate. They can appoint themselves, set the time of their own notice, and still see everyone's claims. A treasurer can approve their own pay, but can't rule on their own day.
 - Distances are in kilometres, with one rate for everyone, in euro.
 - Payment runs are numbered in order, so a gap in an official's own payments shows that there was a run without them. It doesn't show who was paid, or how much.
 - An appointment counts toward pay, costs and statements only once its throw-in time has come.
@@ -32,6 +38,11 @@ None.
 - A late change of ground pays the way by the old ground, which keeps its place in the order of throw-ins. A fixture whose time is changed late counts once in the sharing.
 - A missing fee, rate, home or distance holds only the amounts that need it, and takes back nothing. A day's travel is held as a whole. Costs leave those amounts out until they can be priced. A distance is never guessed from others, and is the same both ways.
 - A figure that's corrected or backdated reprices matches that have been paid. An overpayment comes off that official's later payments.
+- A query holds each appointment's travel by itself. If a day's shares have moved, one match's excess is taken back while another's shortfall waits.
+- An allowance's route has only the matches whose throw-in has come. One that's made partway through a day lapses at a later throw-in on another ground.
+- A ruling's refusals come in the order 403, 404, 400, 409. A throw-in that was called off still counts as having come.
+- A ruling shows `expenses` only if they were sent. A statement doesn't show its id, which would count other officials' rulings.
+- A `tolerance` is in tenths of a km, like every other distance.
 - Officials who are kept in a move are appointed again in the same order, and so are listed in it.
 - Cancelling a fixture that's already postponed keeps the first notice. A fixture that's refixed after being off has no officials until they're appointed again.
 - A reported match can't be called off, lose its referee or move to a time after the report, until the report is deleted. Deleting it takes the fee back until another is filed.
