@@ -264,3 +264,40 @@ pub fn rebuild(home_id: Int, calls: [Call], roads: Roads, day: Date) -> Journey 
     else fail NoDistance { from_id: here, to_id: home_id }
   Journey { legs, km_home: road_home.km }
 }
+
+pub type Grounds = List<Int> where not it.is_empty()
+
+// Where a journey goes, whatever its distances and times. A ground that follows itself counts once.
+pub data Route is Row { home_id: Int, ground_ids: Grounds }
+
+// The ground of each call that `legs` travel to, in order.
+spec fn grounds_reached(calls: [Call], legs: [Leg]) -> [Int] {
+  claim if legs.size <= calls.size { result.is_empty() == legs.all(leg => not leg.is_travelled) }
+
+  last = legs.last() else return []
+  earlier = grounds_reached(calls, legs[..legs.size - 1])
+  if last.is_travelled and calls.get(legs.size - 1) is some(call) {
+    earlier + [call.venue_id]
+  } else {
+    earlier
+  }
+}
+
+pub spec fn Route.is_taken(self, home_id: Int, calls: [Call], legs: [Leg]) -> Bool {
+  @home_id == home_id and @ground_ids == grounds_reached(calls, legs).deduped()
+}
+
+// Returns none if no match is travelled to.
+pub fn route_of(home_id: Int, calls: [Call], legs: [Leg]) -> Route? {
+  require legs.size == calls.size
+  claim (result is none) == legs.all(leg => not leg.is_travelled)
+  claim if result is some(route) { route.is_taken(home_id, calls, legs) }
+
+  var ground_ids = List<Int>()
+  for at, leg in legs {
+    if leg.is_travelled { ground_ids.push(calls[at].venue_id) }
+  }
+
+  ground_ids.dedup()
+  if ground_ids.is_empty() { none } else { Route { home_id, ground_ids } }
+}

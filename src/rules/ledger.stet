@@ -192,7 +192,7 @@ spec fn Day.appointments(self) -> [Appointment] { @entries.map(entry => entry.ap
 spec fn Day.is_priced_right(self, official_id: Int, known: Prices) -> Bool {
   calls = @appointments().map(appointment => appointment.call)
   (every entry in @entries { has_listed_fee(entry, known) }) and match @travel {
-    :priced(trip) => trip.is_for(official_id, @date, calls, known)
+    :priced(trip) => trip.is_for(official_id, @date, calls, known, none)
       and trip.shares.size == @entries.size
       and every at, entry in @entries { entry.travel.earned == some(trip.shares[at]) }
     :missing(missing) => missing.is_gap(official_id, @date, calls, known)

@@ -1,14 +1,21 @@
 // Prices a day's journey, and shares its cost among the day's matches.
 import json { Json }
 import time { Date }
-import ./journey { Call, Journey, Leg, NoDistance }
-import ./prices { Euro, PerKm, Prices, Roads }
+import ./journey { Call, Journey, Leg, NoDistance, Route }
+import ./prices { Euro, PerKm, Prices, RoadKm, Roads }
 
-// `shares` has one for each of the journey's legs.
+pub type Expenses = Euro where 0 <= it <= 500
+
+// What the treasurer has allowed for a whole day, for as long as its journey takes this route.
+pub data Allowance { route: Route, km: RoadKm, expenses: Expenses }
+
+// `shares` has one for each of the journey's legs. `journey` is always the table's, but if
+// `is_allowed`, `cost` is an allowance's.
 pub type Travel {
   pub readonly home_id: Int,
   pub readonly journey: Journey,
   pub readonly rate: PerKm,
+  pub readonly is_allowed: Bool,
   pub readonly cost: Euro,
   pub readonly shares: List<Euro>,
 }
@@ -59,7 +66,8 @@ spec fn is_visit(calls: [Call], legs: [Leg], at: Int, fixture_id: Int, venue_id:
     and leg.is_travelled
 }
 
-// The ground's distance from home for the first visit to a match there, and otherwise nothing.
+// The ground's distance from home for the first visit to a match there, and otherwise nothing. If
+// the official never leaves their home place, each first visit weighs the same.
 spec fn weight_of(
   home_id: Int,
   calls: [Call],
@@ -75,7 +83,7 @@ spec fn weight_of(
     }
 
   if is_first_visit and roads.between(home_id, call.venue_id, day) is some(road) {
-    road.km.units
+    if journey.stays_at(home_id, calls, legs) { 1 } else { road.km.units }
   } else {
     0
   }
@@ -85,18 +93,19 @@ spec fn weights_of(home_id: Int, calls: [Call], legs: [Leg], roads: Roads, day: 
   range_list(0, calls.size).map(at => weight_of(home_id, calls, legs, roads, day, at))
 }
 
-// A match bears the cost by its ground's distance from home. One whose throw-in was put back has
-// two calls to the same ground, and counts once.
+// A match bears the cost by its ground's distance from home, or equally if they're all at home.
+// One whose throw-in was put back has two calls to the same ground, and counts once.
 fn weigh(home_id: Int, calls: [Call], made: Journey, roads: Roads, day: Date) -> List<Size> {
   proved require made.follows(home_id, calls, roads, day)
   claim if succeeds { result == weights_of(home_id, calls, made.legs, roads, day) }
   claim if fails gap { gap.is_gap(home_id, calls, roads, day) }
   claim if succeeds {
     result.size == calls.size
-      and (result.sum() > 0 or journey.stays_at(home_id, calls, made.legs))
+      and (result.sum() > 0 or made.legs.all(leg => not leg.is_travelled))
       and every at, weight in result { made.legs[at].is_travelled or weight == 0 }
   }
 
+  is_at_home = every at, leg in made.legs { not leg.is_travelled or calls[at].venue_id == home_id }
   var weights = List<Size>(), counted = Set<(Int, Int)>()
   for at, call in calls {
     invariant weights.sum() > 0
@@ -115,7 +124,7 @@ fn weigh(home_id: Int, calls: [Call], made: Journey, roads: Roads, day: Date) ->
       road = roads.between(home_id, call.venue_id, day)
         else fail NoDistance { from_id: home_id, to_id: call.venue_id }
       counted.add(visit)
-      weights.push(road.km.units)
+      weights.push(if is_at_home { 1 } else { road.km.units })
     } else {
       weights.push(0)
     }
@@ -124,13 +133,32 @@ fn weigh(home_id: Int, calls: [Call], made: Journey, roads: Roads, day: Date) ->
   weights
 }
 
+// Whether the cost is by the table's distance, or else by an allowance for this very route.
+spec fn Travel.has_right_cost(self, calls: [Call], allowance: Allowance?) -> Bool {
+  if allowance is some(allowed) and allowed.route.is_taken(@home_id, calls, @journey.legs) {
+    return @is_allowed and @costs(allowed.km.units, allowed.expenses)
+  }
+
+  not @is_allowed and @costs(@journey.legs.sum(leg => leg.km.units) + @journey.km_home.units, 0)
+}
+
+spec fn Travel.costs(self, tenths_of_a_km: Int, expenses: Euro) -> Bool {
+  -500 < (@cost.units - expenses.units) * 1000 - tenths_of_a_km * @rate.units <= 500
+}
+
 // Whether this is the official's one journey to `calls`, at the figures that applied on `day`.
-pub spec fn Travel.is_for(self, official_id: Int, day: Date, calls: [Call], known: Prices) -> Bool {
-  tenths_of_a_km = @journey.legs.sum(leg => leg.km.units) + @journey.km_home.units
+pub spec fn Travel.is_for(
+  self,
+  official_id: Int,
+  day: Date,
+  calls: [Call],
+  known: Prices,
+  allowance: Allowance?,
+) -> Bool {
   known.home(official_id, day) == some(@home_id)
     and known.rate(day) == some(@rate)
     and @journey.follows(@home_id, calls, known.roads, day)
-    and -500 < @cost.units * 1000 - tenths_of_a_km * @rate.units <= 500
+    and @has_right_cost(calls, allowance)
     and is_shared_by(@cost, @shares, weights_of(@home_id, calls, @journey.legs, known.roads, day))
 }
 
@@ -150,14 +178,26 @@ pub spec fn Missing.is_gap(
   }
 }
 
-pub fn of_day(official_id: Int, day: Date, calls: [Call], known: Prices) -> Travel {
-  claim if succeeds { result.is_for(official_id, day, calls, known) }
+pub fn of_day(
+  official_id: Int,
+  day: Date,
+  calls: [Call],
+  known: Prices,
+  allowance: Allowance? = none,
+) -> Travel {
+  claim if succeeds { result.is_for(official_id, day, calls, known, allowance) }
   claim if fails missing { missing.is_gap(official_id, day, calls, known) }
 
   home_id = known.home(official_id, day) else fail Missing.home
   rate = known.rate(day) else fail Missing.mileage_rate
   made = journey.rebuild(home_id, calls, known.roads, day) catch gap { fail Missing.distance(gap) }
   weights = weigh(home_id, calls, made, known.roads, day) catch gap { fail Missing.distance(gap) }
-  cost = prices.mileage(made.km(), rate)
-  Travel { home_id, journey: made, rate, cost, shares: share_out(cost, weights) }
+
+  var is_allowed = false, cost = prices.mileage(made.km(), rate)
+  if allowance is some(allowed) and journey.route_of(home_id, calls, made.legs) == allowed.route {
+    is_allowed = true
+    cost = prices.mileage(allowed.km, rate) + allowed.expenses
+  }
+
+  Travel { home_id, journey: made, rate, is_allowed, cost, shares: share_out(cost, weights) }
 }

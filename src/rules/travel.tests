@@ -50,6 +50,42 @@ test "a ground that's on the way needs its distance from home too" {
   })
 }
 
+// The shares, in cents, once Ann is allowed 2.5 km and 3.96 for a route. That comes to 5.01.
+fn allowed_cents(ground_ids: List<Int>, calls: [Call], home_id: Int = home) -> List<Int> {
+  allowance = Allowance { route: Route { home_id, ground_ids }, km: 2.5, expenses: 3.96 }
+  of_day(ann, match_day, calls, county.figures(), allowance).shares.map(share => share.units)
+}
+
+test "an allowance is shared by each ground's distance from home" {
+  later = played(2, far, "15:00")
+  expect allowed_cents([near, far], [played(1, near, "12:00"), later]) == [167, 334]
+  expect allowed_cents([home, far], [played(1, home, "12:00"), later]) == [0, 501]
+}
+
+test "an allowance is shared equally if every match that's travelled to is at home" {
+  off = called_off(played(1, each(home, far), "11:00"), :postponed, "08:00")
+  delayed = called_off(played(3, home, "14:00"), :postponed, "13:45")
+  calls = [off, played(2, home, "12:00"), delayed, played(3, home, "14:30")]
+  expect allowed_cents([home], calls) == [0, 251, 250, 0]
+  expect cents(calls) == [0, 0, 0, 0]
+}
+
+test "a ground that follows itself counts once in a route, even past a match that's off" {
+  (first, last) = (played(1, far, "12:00"), played(3, far, "19:00"))
+  between = played(2, near, "15:00")
+  expect allowed_cents([far], [first, called_off(between, :cancelled, "09:00"), last])
+    == [251, 0, 250]
+  expect allowed_cents([far, near, far], [first, between, last]) == [201, 100, 200]
+}
+
+test "an allowance for any other route leaves the table's figures" {
+  calls = [played(1, near, "12:00"), played(2, far, "15:00")]
+  others: List<List<Int>> = [[near], [far], [far, near], [near, far, near], [home, near, far]]
+  for ground_ids in others { expect allowed_cents(ground_ids, calls) == cents(calls) }
+  expect allowed_cents([near, far], calls, home_id: near) == cents(calls)
+  expect allowed_cents([home], [called_off(played(1, home, "12:00"), :cancelled, "09:00")]) == [0]
+}
+
 type Ground = Int where 1 <= it <= 3
 data Drawn { ground: Ground, reason: Reason?, minutes_of_notice: u8 }
 
