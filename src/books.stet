@@ -100,7 +100,7 @@ pub fn days_of(
       and appointment.day between {period.from} and {period.to}
     """)
 
-  ledger.settle(official_id, facts.map(one => one.appointment()), known)
+  ledger.settle(official_id, facts.map(one => one.appointment()), known, Map())
 }
 
 // The limits for a route that calls `each_official`, which may go through many seasons.

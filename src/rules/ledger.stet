@@ -5,7 +5,7 @@ import json { Json }
 import time { Date }
 import ./journey { Call }
 import ./prices { Duty, Euro, Prices }
-import ./travel { Missing, Travel }
+import ./travel { Allowance, Missing, Travel }
 
 pub data Appointment {
   id: Int,
@@ -24,7 +24,7 @@ fn Appointment.awaits_report(self) -> Bool {
 }
 
 // `earned` is none while a price is missing. `due` is negative if too much has been paid.
-// `waiting` is what's been earned, but is held for a claim or a report.
+// `waiting` is what's been earned, but is held for a claim, a report or a query.
 pub data Balance { earned: Euro?, paid: Euro, due: Euro, waiting: Euro = 0 }
 pub Balance is Json { writes_null = true }
 
@@ -36,6 +36,11 @@ fn Balance.new(earned: Euro?, paid: Euro, is_held: Bool) -> Balance {
   // A missing price is no reason to take back what's been paid.
   amount = earned else return Balance { earned, paid, due: 0 }
   Balance { earned, paid, due: amount - paid }
+}
+
+// What would have been paid waits. What's been paid beyond the earnings is still taken back.
+fn Balance.under_query(self) -> Balance {
+  if @due > 0 { Balance { ..self, due: 0, waiting: @waiting + @due } } else { self }
 }
 
 fn Balance.cost(self) -> Euro { @paid + @due + @waiting }
@@ -56,10 +61,12 @@ spec fn Balance.costs(self) -> Int { @earned?.units else @settles_at() }
 
 spec fn Balance.is_worth_claiming(self) -> Bool { @waiting != 0 or @earned is none }
 
+// `is_queried` is true while its day is queried, or the day's allowance has lapsed.
 pub type Entry {
   pub readonly appointment: Appointment,
   pub readonly fee: Balance,
   pub readonly travel: Balance,
+  pub readonly is_queried: Bool,
 }
   claim @fee.paid == @appointment.paid_fee and @travel.paid == @appointment.paid_travel
   claim @fee.adds_up() and @travel.adds_up()
@@ -71,8 +78,14 @@ pub type Entry {
   claim if @appointment.call.notice is not none { @fee.earned == 0 and @fee.settles_at() == 0 }
   claim if @appointment.duty == :referee and not @appointment.has_report { @fee.settles_at() == 0 }
 
+  // Nothing is added to travel that's queried, and only what's beyond its earnings is taken back.
+  claim if @is_queried and @travel.paid >= 0 { @travel.due <= 0 }
+  claim if @appointment.is_claimed and @is_queried {
+    @travel.settles_at() == min(@travel.paid.units, (@travel.earned else @travel.paid).units)
+  }
+
   // Otherwise the official ends up with just what they earned, whatever they've had already.
-  claim if @appointment.is_claimed {
+  claim if @appointment.is_claimed and not @is_queried {
     @travel.settles_at() == (@travel.earned else @travel.paid).units
   }
   claim if @appointment.is_claimed and (@appointment.duty != :referee or @appointment.has_report) {
@@ -85,8 +98,8 @@ spec fn has_listed_fee(entry: Entry, known: Prices) -> Bool {
   if appointment.call.notice is none { entry.fee.earned == listed } else { entry.fee.earned == 0 }
 }
 
-fn Entry.new(appointment: Appointment, share: Euro?, known: Prices) -> Entry {
-  claim result.appointment == appointment
+fn Entry.new(appointment: Appointment, share: Euro?, is_queried: Bool, known: Prices) -> Entry {
+  claim result.appointment == appointment and result.is_queried == is_queried
   claim has_listed_fee(result, known) and result.travel.earned == share
 
   fee: Euro? = match appointment.call.notice {
@@ -95,10 +108,12 @@ fn Entry.new(appointment: Appointment, share: Euro?, known: Prices) -> Entry {
   }
 
   is_unclaimed = not appointment.is_claimed
+  unqueried = Balance(share, appointment.paid_travel, is_unclaimed)
   Entry {
     appointment,
     fee: Balance(fee, appointment.paid_fee, is_unclaimed or appointment.awaits_report()),
-    travel: Balance(share, appointment.paid_travel, is_unclaimed),
+    travel: if is_queried and appointment.is_claimed { unqueried.under_query() } else { unqueried },
+    is_queried,
   }
 }
 
@@ -109,13 +124,14 @@ pub proof fn is_paid_once(before: Entry, after: Entry) {
     and after.appointment.duty == before.appointment.duty
   require after.appointment.is_claimed == before.appointment.is_claimed
     and after.appointment.has_report == before.appointment.has_report
+  require after.is_queried == before.is_queried
   require after.appointment.paid_fee.units == before.fee.settles_at()
   require after.appointment.paid_travel.units == before.travel.settles_at()
   claim after.fee.due == 0 and after.travel.due == 0
 }
 
 // What an entry may be waiting for.
-pub type Hold = claim_line | report | fee_price | travel_price
+pub type Hold = claim_line | report | fee_price | travel_price | query
 pub Hold is Json { claim_line as "claim" }
 
 pub fn Entry.waiting_for(self) -> List<Hold> {
@@ -140,6 +156,9 @@ pub fn Entry.waiting_for(self) -> List<Hold> {
   claim result.has(:fee_price) == (@fee.earned is none)
   claim result.has(:travel_price) == (@travel.earned is none)
 
+  // A query is named just if the travel has earned more than it's been paid.
+  claim result.has(:query) == (@is_queried and (@travel.earned else @travel.paid) > @travel.paid)
+
   Hold.all.filter(hold => @lacks(hold))
 }
 
@@ -150,6 +169,7 @@ fn Entry.lacks(self, hold: Hold) -> Bool {
     :report => @appointment.awaits_report()
     :fee_price => @fee.earned is none
     :travel_price => @travel.earned is none
+    :query => @is_queried and @travel.earned is some(amount) and amount > @travel.paid
   }
 }
 
@@ -182,17 +202,44 @@ pub fn Totals.add(edit self, entry: Entry) {
 
 pub type Pricing = priced(Travel) | missing(Missing)
 
-// One official's appointments on one date, in the order that they travel to them.
-pub data Day { date: Date, travel: Pricing, entries: List<Entry> }
+// What the treasurer has decided about one official's day.
+pub type Ruling = query | allow(Allowance) | uphold
+
+fn allowance_in(ruling: Ruling?) -> Allowance? {
+  if ruling is some(:allow(allowance)) { allowance } else { none }
+}
+
+// Where a day's latest ruling leaves it.
+pub table State | holds_travel: Bool {
+  queried       | true
+  allowed       | false
+  lapsed        | true
+  upheld        | false
+}
+
+pub State is Json
+
+fn Ruling.state(self, pricing: Pricing) -> State {
+  match self {
+    :query => :queried
+    :allow(_) => if pricing is :priced(trip) and trip.is_allowed { :allowed } else { :lapsed }
+    :uphold => :upheld
+  }
+}
+
+// One official's appointments on one date, in the order that they travel to them. `state` is none
+// if the day has no ruling.
+pub data Day { date: Date, travel: Pricing, state: State?, entries: List<Entry> }
 
 spec fn Day.appointments(self) -> [Appointment] { @entries.map(entry => entry.appointment) }
 
 // Whether each entry has earned its fee, and its share of the one journey to them all. Without some
 // figure that the journey needs, only those that can't have earned any travel have an amount.
-spec fn Day.is_priced_right(self, official_id: Int, known: Prices) -> Bool {
+spec fn Day.is_priced_right(self, official_id: Int, known: Prices, ruling: Ruling?) -> Bool {
+  allowance = if ruling is some(:allow(allowed)) { some(allowed) } else { none }
   calls = @appointments().map(appointment => appointment.call)
   (every entry in @entries { has_listed_fee(entry, known) }) and match @travel {
-    :priced(trip) => trip.is_for(official_id, @date, calls, known, none)
+    :priced(trip) => trip.is_for(official_id, @date, calls, known, allowance)
       and trip.shares.size == @entries.size
       and every at, entry in @entries { entry.travel.earned == some(trip.shares[at]) }
     :missing(missing) => missing.is_gap(official_id, @date, calls, known)
@@ -206,18 +253,55 @@ spec fn Day.is_priced_right(self, official_id: Int, known: Prices) -> Bool {
   }
 }
 
-fn settle_day(official_id: Int, date: Date, appointments: [Appointment], known: Prices) -> Day {
-  claim result.date == date and result.appointments() == appointments
-  claim result.is_priced_right(official_id, known)
-
-  calls = appointments.map(appointment => appointment.call)
-  trip = travel.of_day(official_id, date, calls, known) catch missing {
-    entries = appointments.map(one => Entry(one, share_if_unpriced(one.call), known))
-    return Day { date, travel: :missing(missing), entries }
+// Whether the day has the state that its ruling gives it, and is held just if queried or lapsed.
+spec fn Day.follows(self, ruling: Ruling?) -> Bool {
+  calls = @appointments().map(appointment => appointment.call)
+  has_right_state = match ruling {
+    none => @state is none
+    some(:query) => @state is some(:queried)
+    some(:uphold) => @state is some(:upheld)
+    some(:allow(allowance)) => {
+      applies = @travel is :priced(trip)
+        and allowance.route.is_taken(trip.home_id, calls, trip.journey.legs)
+      if applies { @state is some(:allowed) } else { @state is some(:lapsed) }
+    }
   }
 
-  entries = List.filled_by(appointments.size, at => Entry(appointments[at], trip.shares[at], known))
-  Day { date, travel: :priced(trip), entries }
+  has_right_state
+    and every entry in @entries { entry.is_queried == (@state is some(:queried | :lapsed)) }
+}
+
+fn settle_day(
+  official_id: Int,
+  date: Date,
+  appointments: [Appointment],
+  known: Prices,
+  ruling: Ruling?,
+) -> Day {
+  claim result.date == date and result.appointments() == appointments
+  claim result.is_priced_right(official_id, known, ruling)
+  claim result.follows(ruling)
+
+  calls = appointments.map(appointment => appointment.call)
+  pricing = Pricing.priced(
+    travel.of_day(official_id, date, calls, known, allowance_in(ruling))
+  ) catch missing {
+    Pricing.missing(missing)
+  }
+
+  state = ruling.map(latest => latest.state(pricing))
+
+  entries = List.filled_by(appointments.size, at => {
+    share = if pricing is :priced(trip) {
+      some(trip.shares[at])
+    } else {
+      share_if_unpriced(calls[at])
+    }
+
+    Entry(appointments[at], share, state?.holds_travel else false, known)
+  })
+
+  Day { date, travel: pricing, state, entries }
 }
 
 fn share_if_unpriced(call: Call) -> Euro? {
@@ -235,7 +319,13 @@ spec fn is_in_order(appointments: [Appointment]) -> Bool {
 }
 
 // Settles one official's appointments, which may be in any order, but have to be whole days.
-pub fn settle(official_id: Int, appointments: [Appointment], known: Prices) -> List<Day> {
+// `rulings` has the latest for each day that has any.
+pub fn settle(
+  official_id: Int,
+  appointments: [Appointment],
+  known: Prices,
+  rulings: Map<Date, Ruling>,
+) -> List<Day> {
   // Each appointment is settled once.
   claim every one: Appointment {
     result.sum(day => day.appointments().count_of(one)) == appointments.count_of(one)
@@ -251,7 +341,11 @@ pub fn settle(official_id: Int, appointments: [Appointment], known: Prices) -> L
   }
 
   claim every day in result { is_in_order(day.appointments()) }
-  claim every day in result { day.is_priced_right(official_id, known) }
+  claim every day in result {
+    day.is_priced_right(official_id, known, rulings.get(day.date))
+  }
+
+  claim every day in result { day.follows(rulings.get(day.date)) }
 
   in_order = appointments.sorted_by(one => (one.call.throw_in, one.id))
   by_date = in_order.group_by(one => one.day)
@@ -264,7 +358,8 @@ pub fn settle(official_id: Int, appointments: [Appointment], known: Prices) -> L
     permutation_count_of(in_order, appointments, one)
   }
 
-  days = by_date.map((date, of_day) => settle_day(official_id, date, of_day, known))
+  days =
+    by_date.map((date, of_day) => settle_day(official_id, date, of_day, known, rulings.get(date)))
   prove every at, day in days {
     identical(day.appointments(), by_date.entry_list()[at].value)
   }

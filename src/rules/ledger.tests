@@ -1,4 +1,5 @@
-import ./county { ann, called_off, far, island, league, match_day, near, played }
+import ./county { ann, called_off, far, home, island, league, match_day, near, played }
+import ./journey { Route }
 
 fn claimed(call: Call, duty: Duty = :referee) -> Appointment {
   Appointment {
@@ -12,7 +13,7 @@ fn claimed(call: Call, duty: Duty = :referee) -> Appointment {
 }
 
 fn entries(appointments: [Appointment]) -> List<Entry> {
-  settle(ann, appointments, county.figures()).flat_map(day => day.entries)
+  settle(ann, appointments, county.figures(), Map()).flat_map(day => day.entries)
 }
 
 // The fee and the travel that are due for each, in cents.
@@ -65,4 +66,57 @@ test "matches on two days are two journeys" {
 
   expect due([next, first]) == [(1000, 3344), (1000, 3344)]
   expect due([]) == []
+}
+
+fn ruled(ruling: Ruling, appointments: [Appointment]) -> Day {
+  settle(ann, appointments, county.figures(), Map.of_pairs([(match_day, ruling)]))[0]
+}
+
+// It has earned 33.44 of travel by the table.
+fn umpired_at_far(paid_travel: Euro) -> Appointment {
+  Appointment { ..claimed(played(1, far, "15:00"), :umpire), paid_travel }
+}
+
+test "a query holds only the travel that's earned beyond what's been paid" {
+  for (paid, due_now, waiting) in [(0, 0, 3344), (3000, 0, 344), (3344, 0, 0), (4000, -656, 0)] {
+    entry = ruled(:query, [umpired_at_far(Euro.units(paid))]).entries[0]
+    expect (entry.travel.due.units, entry.travel.waiting.units) == (due_now, waiting)
+    expect entry.fee.due == 10 and entry.waiting_for().has(:query) == (waiting > 0)
+  }
+}
+
+test "a query comes last in what's waited for, and isn't named while there's no price" {
+  unclaimed = Appointment {
+    ..claimed(played(1, far, "15:00")),
+    is_claimed: false,
+    competition_id: league + 1,
+  }
+
+  expect ruled(:query, [unclaimed]).entries[0].waiting_for()
+    == [:claim_line, :report, :fee_price, :query]
+  expect ruled(:query, [claimed(played(1, island, "15:00"), :umpire)]).entries[0].waiting_for()
+    == [:travel_price]
+}
+
+test "an allowance acts as a query while its route is different or can't be priced" {
+  allow = Ruling.allow(Allowance {
+    route: Route { home_id: home, ground_ids: [far] },
+    km: 100,
+    expenses: 0,
+  })
+
+  // Each is the ground of a second match, the day's state, and the cents of travel that are due.
+  for (ground, state, cents) in [
+    (far, State.allowed, [-2090, 2090]),
+    (near, :lapsed, [-1811, 0]),
+    (island, :lapsed, [0, 0]),
+  ] {
+    day = ruled(allow, [umpired_at_far(41.80), claimed(played(2, ground, "19:00"), :umpire)])
+    expect day.state == state and day.entries.map(entry => entry.travel.due.units) == cents
+  }
+}
+
+test "an upheld day is paid as one with no ruling is" {
+  day = ruled(:uphold, [umpired_at_far(10)])
+  expect day.state == :upheld and day.entries == entries([umpired_at_far(10)])
 }

@@ -14,7 +14,7 @@ fn after_paying(paid_fee: Euro, paid_travel: Euro) -> Payout {
     paid_travel,
   }
 
-  of_entries(ledger.settle(ann, [appointment], county.figures())[0].entries)
+  of_entries(ledger.settle(ann, [appointment], county.figures(), Map())[0].entries)
 }
 
 test "a payment makes up the difference, and is never zero or negative" {
