@@ -50,7 +50,11 @@ test "no route answers a request whose token was replaced while it was being sen
     routes = scenarios.served_routes().filter(((_, path)) => path != "/healthz")
     requests = routes.map(((method, path)) => Request {
       method,
-      path: path.replace(":id", "1").replace(":since", "2027-01-01").replace(":month", "2027-01"),
+      path: path
+        .replace(":id", "1")
+        .replace(":since", "2027-01-01")
+        .replace(":day", "2027-01-01")
+        .replace(":month", "2027-01"),
     })
 
     expect not requests.is_empty()

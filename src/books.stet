@@ -4,11 +4,12 @@ import sql { Row }
 import time { Date }
 import server/db { Tx }
 import server/http
-import ./access { Distance, FeeScale, Home, MileageRate, Treasurer, Viewer }
+import ./access { Distance, FeeScale, Home, MileageRate, RulingKind, Treasurer, Viewer }
 import ./api { Period }
-import ./rules/journey { Call, Notice, Reason }
-import ./rules/ledger { Appointment, Day }
-import ./rules/prices { Dated, Duty, Euro, Prices, Road }
+import ./rules/journey { Call, Grounds, Notice, Reason, Route }
+import ./rules/ledger { Appointment, Day, Ruling }
+import ./rules/prices { Dated, Duty, Euro, Prices, Road, RoadKm }
+import ./rules/travel { Allowance, Expenses }
 
 pub fn read_prices(edit tx: Tx, viewer: Viewer) -> Prices {
   var known = Prices {}
@@ -69,6 +70,45 @@ fn Facts.appointment(self) -> Appointment {
   }
 }
 
+data StoredRuling is Row {
+  day: Date,
+  kind: RulingKind,
+  km: RoadKm?,
+  expenses: Expenses?,
+  home_id: Int?,
+  ground_ids: List<Int>,
+}
+
+fn StoredRuling.ruling(self) -> Ruling {
+  match @kind {
+    :query => :query
+    :allow =>
+      :allow(@allowance() else panic("the table only has an allowance with its km and route"))
+    :uphold => :uphold
+  }
+}
+
+fn StoredRuling.allowance(self) -> Allowance? {
+  route = Route { home_id: try @home_id, ground_ids: try Grounds.of(@ground_ids) }
+  Allowance { route, km: try @km, expenses: @expenses else 0 }
+}
+
+fn latest_rulings(
+  edit tx: Tx,
+  viewer: Viewer,
+  official_id: Int,
+  period: Period,
+) -> Map<Date, Ruling> {
+  latest = tx.all<StoredRuling>("""
+    select distinct on (day) day, kind, km, expenses, home_id, ground_ids
+    from {access.rulings(viewer)}
+    where official_id = {official_id} and day between {period.from} and {period.to}
+    order by day, id desc
+    """)
+
+  Map.of(latest, one => (one.day, one.ruling()))
+}
+
 // An appointment only counts once the time of its throw-in has come.
 pub fn days_of(
   edit tx: Tx,
@@ -100,7 +140,8 @@ pub fn days_of(
       and appointment.day between {period.from} and {period.to}
     """)
 
-  ledger.settle(official_id, facts.map(one => one.appointment()), known, Map())
+  rulings = latest_rulings(edit tx, viewer, official_id, period)
+  ledger.settle(official_id, facts.map(one => one.appointment()), known, rulings)
 }
 
 // The limits for a route that calls `each_official`, which may go through many seasons.

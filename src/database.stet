@@ -238,5 +238,29 @@ pub Migrations is db.Schema {
       "index_claim_by_time",
       "create index concurrently if not exists claim_by_time on claim (submitted_at, id)",
     ),
+    db.step(
+      "create_ruling",
+      """
+        create table ruling (
+          id bigserial primary key,
+          official_id bigint not null references account,
+          day date not null,
+          made_by bigint not null references account,
+          made_at timestamptz not null default now(),
+          kind text not null,
+          note text not null,
+          km numeric(5, 1),
+          expenses numeric(5, 2),
+          home_id bigint references place,
+          ground_ids bigint[] not null,
+          check (made_by <> official_id),
+          check (case kind
+            when 'allow' then num_nulls(km, home_id) = 0 and cardinality(ground_ids) > 0
+            else num_nonnulls(km, expenses, home_id) = 0 and cardinality(ground_ids) = 0 end));
+        create index ruling_by_day on ruling (official_id, day, id)
+        """,
+    ),
+    db_rules.on_update("ruling_is_final", "ruling", "false"),
+    db_rules.on_delete("ruling_is_kept", "ruling", "false"),
   ]
 }

@@ -5,7 +5,7 @@ import server/scenarios { wait }
 import server/test_db
 import ./scene {
   Person, add_fixture, add_official, appoint, at, call_off, far, file_report, line_for,
-  move_fixture, near, pay, send_claim, with_county,
+  move_fixture, near, pay, send_claim, send_ruling, with_county,
 }
 
 with scenarios
@@ -130,5 +130,13 @@ test "a fixture can't be moved or called off without notice to its officials" {
     expect refusal(["update fixture set venue_id = 1"]) == rule
     expect refusal(["update fixture set throw_in = throw_in + interval '1 hour'"]) == rule
     expect refusal(["update fixture set day = day + 1"]) == rule
+  })
+}
+
+test "a ruling can't be changed or deleted" {
+  with_a_run(ann => {
+    expect send_ruling(ann, "'kind':'query','note':'Why?'").status() == 201
+    expect refusal(["update ruling set kind = 'uphold'"]) == broke("ruling_is_final")
+    expect refusal(["delete from ruling"]) == broke("ruling_is_kept")
   })
 }

@@ -21,6 +21,7 @@ import ./payments
 import ./places
 import ./rates
 import ./reports
+import ./rulings
 import ./statements
 
 fn add_routes(edit router: access.Router) {
@@ -32,6 +33,7 @@ fn add_routes(edit router: access.Router) {
   reports.add_routes(edit router)
   changes.add_routes(edit router)
   claims.add_routes(edit router)
+  rulings.add_routes(edit router)
   statements.add_routes(edit router)
   payments.add_routes(edit router)
   overview.add_routes(edit router)

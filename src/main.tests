@@ -3,7 +3,7 @@ import server/scenarios
 import server/two_worlds
 import ./scene {
   add_fixture, add_official, add_person, appoint, at, far, file_report, line_for, near, object, pay,
-  send_claim, statement_of, total_due, treasurer, with_county,
+  send_claim, send_ruling, statement_of, total_due, treasurer, with_county,
 }
 
 with scenarios
@@ -41,6 +41,9 @@ fn set_up_official(name: Str) -> Customer {
   _ = scene.replace_with(official, spare, "withdrew", at("09:00"))
   distances = [1, 2].map(id => object("'from_id':{id},'to_id':4,'km':9,'minutes':9"))
   _ = treasurer().put("/distances/2026-01-01", object("'distances':[{distances.join(",")}]"))
+  _ = send_ruling(official, "'kind':'query','note':'a lift for {name}?'")
+  _ = send_ruling(official, "'kind':'uphold','note':'{name} drove'")
+  _ = send_ruling(official, "'kind':'allow','km':90,'expenses':2,'note':'tolls for {name}'")
   _ = statement_of(official)
 
   Customer {

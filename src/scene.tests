@@ -157,6 +157,12 @@ pub fn statement_of(official: Person, month: Str = "2027-02") -> Reply {
   official.client.get("/accounts/{official.id}/statements/{month}")
 }
 
+// ## Rulings
+
+pub fn send_ruling(official: Person, terms: Str, day: Str = saturday) -> Reply {
+  treasurer().post("/accounts/{official.id}/days/{day}/rulings", object(terms))
+}
+
 // ## Payments
 
 pub fn total_due() -> Text { treasurer().get("/payment-list").json_at("total") }

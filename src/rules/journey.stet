@@ -268,7 +268,7 @@ pub fn rebuild(home_id: Int, calls: [Call], roads: Roads, day: Date) -> Journey 
 pub type Grounds = List<Int> where not it.is_empty()
 
 // Where a journey goes, whatever its distances and times. A ground that follows itself counts once.
-pub data Route is Row { home_id: Int, ground_ids: Grounds }
+pub data Route { home_id: Int, ground_ids: Grounds }
 
 // The ground of each call that `legs` travel to, in order.
 spec fn grounds_reached(calls: [Call], legs: [Leg]) -> [Int] {

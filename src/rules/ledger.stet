@@ -3,7 +3,7 @@
 // difference that the next payment makes good.
 import json { Json }
 import time { Date }
-import ./journey { Call }
+import ./journey { Call, Route }
 import ./prices { Duty, Euro, Prices }
 import ./travel { Allowance, Missing, Travel }
 
@@ -233,6 +233,22 @@ pub data Day { date: Date, travel: Pricing, state: State?, entries: List<Entry> 
 
 spec fn Day.appointments(self) -> [Appointment] { @entries.map(entry => entry.appointment) }
 
+// Whether the table can price the day, and its journey takes this route.
+spec fn Day.takes(self, route: Route) -> Bool {
+  calls = @appointments().map(appointment => appointment.call)
+  @travel is :priced(trip) and route.is_taken(trip.home_id, calls, trip.journey.legs)
+}
+
+// The route that an allowance would now be for, if the day is priced and a match is travelled to.
+pub fn Day.route(self) -> Route? {
+  claim if result is some(route) { @takes(route) }
+  claim (result is not none)
+    == (@travel is :priced(trip) and trip.journey.legs.any(leg => leg.is_travelled))
+
+  :priced(trip) = @travel else return none
+  journey.route_of(trip.home_id, @entries.map(entry => entry.appointment.call), trip.journey.legs)
+}
+
 // Whether each entry has earned its fee, and its share of the one journey to them all. Without some
 // figure that the journey needs, only those that can't have earned any travel have an amount.
 spec fn Day.is_priced_right(self, official_id: Int, known: Prices, ruling: Ruling?) -> Bool {
@@ -255,15 +271,14 @@ spec fn Day.is_priced_right(self, official_id: Int, known: Prices, ruling: Rulin
 
 // Whether the day has the state that its ruling gives it, and is held just if queried or lapsed.
 spec fn Day.follows(self, ruling: Ruling?) -> Bool {
-  calls = @appointments().map(appointment => appointment.call)
   has_right_state = match ruling {
     none => @state is none
     some(:query) => @state is some(:queried)
     some(:uphold) => @state is some(:upheld)
-    some(:allow(allowance)) => {
-      applies = @travel is :priced(trip)
-        and allowance.route.is_taken(trip.home_id, calls, trip.journey.legs)
-      if applies { @state is some(:allowed) } else { @state is some(:lapsed) }
+    some(:allow(allowance)) => if @takes(allowance.route) {
+      @state is some(:allowed)
+    } else {
+      @state is some(:lapsed)
     }
   }
 

@@ -1,0 +1,193 @@
+import keys
+import tasks
+import server/scenarios { Reply }
+import ./scene {
+  Person, add_fixture, add_official, add_person, appoint, call_off, far, file_report, home, island,
+  league, near, object, pay, send_claim, set_rate, total_due, treasurer, with_server,
+}
+
+with scenarios
+with Keys, keys.KeyChecks = scene.fake_keys()
+
+// ## The county of the board's own examples
+
+const june_6: Str = "2026-06-06"
+const minor = 2
+
+fn at(clock: Str) -> Text { "{june_6}T{clock}:00+01:00" }
+
+fn set_road(from_id: Int, to_id: Int, km: Int, minutes: Int) {
+  road = object("'from_id':{from_id},'to_id':{to_id},'km':{km},'minutes':{minutes}")
+  expect treasurer().put("/distances/2026-01-01", object("'distances':[{road}]")).status() == 204
+}
+
+fn with_official(name: Str, play: fn(Person)) {
+  with_server(() => {
+    scene.add_places()
+    set_road(home, far, km: 40, minutes: 45)
+    set_road(home, near, km: 10, minutes: 10)
+    set_road(near, far, km: 50, minutes: 55)
+    for competition in ["League", "Minor"] {
+      id = treasurer().post("/competitions", object("'name':'{competition}'")).int_at("id")
+      expect scene.set_fees(id, referee: 40).status() == 204
+    }
+
+    expect set_rate("0.50").status() == 204
+    play(add_official(name))
+  })
+}
+
+fn claim_km(official: Person, fixture_id: Int, km: Int) {
+  line = object("'day':'{june_6}','fixture_id':{fixture_id},'fee':0,'km':{km}")
+  expect send_claim(official, [line], "2026-06").text_at("lines.0.status") == "matched"
+}
+
+fn appointed(
+  official: Person,
+  duty: Str,
+  venue_id: Int,
+  clock: Str,
+  competition_id: Int = league,
+) -> Int {
+  fixture = add_fixture(venue_id, at(clock), competition_id)
+  expect appoint(official, fixture, duty).status() == 201
+  fixture
+}
+
+// A match that the official has refereed and reported, and claimed 80 km for.
+fn referee(official: Person, venue_id: Int, clock: Str, competition_id: Int = league) {
+  fixture = appointed(official, "referee", venue_id, clock, competition_id)
+  expect file_report(official, fixture).status() == 204
+  claim_km(official, fixture, 80)
+}
+
+const a_query: Str = "'kind':'query','note':'Why?'"
+const an_allowance: Str = "'kind':'allow','note':'Agreed','km':90"
+
+fn send(official: Person, terms: Str) -> Reply { scene.send_ruling(official, terms, june_6) }
+fn query(official: Person) { expect send(official, a_query).status() == 201 }
+
+fn uphold(official: Person) {
+  expect send(official, "'kind':'uphold','note':'No'").status() == 201
+}
+
+fn allow(official: Person, figures: Str) {
+  expect send(official, "'kind':'allow','note':'Agreed',{figures}").status() == 201
+}
+
+// Part of the day on the official's own statement, as JSON.
+fn shown(official: Person, path: Str) -> Text {
+  scene.statement_of(official, "2026-06").json_at("days.0.{path}")
+}
+
+fn overpaid() -> Text { treasurer().get("/payment-list").json_at("overpaid") }
+
+// ## What rulings pay
+
+test "a query of a paid day holds a rise, and still takes back a fall" {
+  with_official("Ann", ann => {
+    referee(ann, far, "15:00")
+    expect pay("80").status() == 201
+    query(ann)
+    expect total_due() == "0.00" and overpaid() == "[]"
+    expect shown(ann, "appointments.0.waiting_for") == "[]"
+
+    _ = set_rate("0.60")
+    expect shown(ann, "appointments.0.travel.waiting") == "8.00" and total_due() == "0.00"
+    expect shown(ann, "appointments.0.waiting_for") == `["query"]`
+
+    _ = set_rate("0.40")
+    expect overpaid() == `[{"official_id":2,"name":"Ann","amount":8.00}]`
+  })
+}
+
+test "only the latest ruling counts, and only for its own official and day" {
+  with_official("Ann", ann => {
+    (bo, next_day) = (add_official("Bo"), add_fixture(far, "2026-06-07T15:00:00+01:00"))
+    for official in [ann, bo] { referee(official, far, "15:00") }
+    _ = appoint(ann, next_day, "umpire")
+    _ = send_claim(ann, [scene.line_for(next_day, "2026-06-07")], "2026-06")
+
+    allow(ann, "'km':2000,'expenses':500")
+    expect total_due() == "1670.00"
+    query(ann)
+    expect total_due() == "170.00"
+    uphold(ann)
+    expect total_due() == "210.00"
+    allow(ann, "'km':0.1")
+    expect total_due() == "170.05"
+  })
+}
+
+// ## Refusals
+
+test "only a treasurer rules, and never on their own day" {
+  with_official("Ann", ann => {
+    (sean, tom) = (add_person("Sean", "secretary"), add_person("Tom", "treasurer"))
+    for official in [ann, tom] {
+      _ = appointed(official, "umpire", far, "15:00")
+      for caller in [ann, sean, official] {
+        path = "/accounts/{official.id}/days/{june_6}/rulings"
+        expect caller.client.post(path, object(a_query)).status() == 403
+      }
+
+      expect not scene.statement_of(official, "2026-06").contains("rulings")
+      query(official)
+    }
+
+    expect treasurer().post("/accounts/99/days/{june_6}/rulings", object(a_query)).status() == 404
+  })
+}
+
+test "a ruling needs a note, and has figures just if it's an allowance" {
+  with_official("Ann", ann => {
+    referee(ann, far, "15:00")
+    for note in ["", "  ", `\u00a0\n`, `a\u0000`, "é".repeat(501)] {
+      expect send(ann, "'kind':'query','note':'{note}'").status() == 400
+    }
+
+    for terms in [
+      "'kind':'refuse'",
+      "'kind':'allow'",
+      "'kind':'allow','expenses':1",
+      "'kind':'allow','km':2000.1",
+      "'kind':'allow','km':-0.1",
+      "'kind':'allow','km':1.25",
+      "'kind':'allow','km':1,'expenses':500.01",
+      "'kind':'allow','km':1,'expenses':-0.01",
+      "'kind':'query','km':80",
+      "'kind':'query','expenses':0",
+      "'kind':'uphold','km':0",
+      "'kind':'uphold','expenses':1",
+    ] {
+      expect (terms, send(ann, "{terms},'note':'x'").status()) == (terms, 400)
+    }
+
+    expect send(ann, "'kind':'query'").status() == 400
+    expect not scene.statement_of(ann, "2026-06").contains("rulings")
+    expect send(ann, "'kind':'query','note':'{"é".repeat(500)}'").status() == 201
+  })
+}
+
+fn conflict(reply: Reply) -> Text {
+  expect reply.status() == 409
+  reply.text_at("code")
+}
+
+test "a ruling needs a throw-in that has come, and an allowance a priced journey to a match" {
+  with_official("Ann", ann => {
+    fixture = appointed(ann, "umpire", island, "15:00")
+    _ = appoint(ann, add_fixture(far, scene.at("15:00", "2027-03-01")))
+    for day in ["2026-06-07", "2027-03-01"] {
+      expect conflict(scene.send_ruling(ann, a_query, day)) == "no_throw_in"
+    }
+
+    expect conflict(send(ann, an_allowance)) == "not_priced"
+    expect not scene.statement_of(ann, "2026-06").contains("rulings")
+    query(ann)
+
+    _ = call_off(fixture, "cancel", told: at("01:00"))
+    expect conflict(send(ann, an_allowance)) == "not_travelled"
+    uphold(ann)
+  })
+}
