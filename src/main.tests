@@ -39,6 +39,7 @@ fn set_up_official(name: Str) -> Customer {
   // The test can't make up requests like these by itself.
   spare = appoint(add_person("spare"), add_fixture(far, at("19:00"))).int_at("id")
   _ = scene.replace_with(official, spare, "withdrew", at("09:00"))
+  _ = scene.move_fixture(add_fixture(far, at("20:00")), near, at("20:00"), at("09:00"), keep: false)
   distances = [1, 2].map(id => object("'from_id':{id},'to_id':4,'km':9,'minutes':9"))
   _ = treasurer().put("/distances/2026-01-01", object("'distances':[{distances.join(",")}]"))
   _ = send_ruling(official, "'kind':'query','note':'a lift for {name}?'")
@@ -81,6 +82,22 @@ test "Bo can't tell what Ann has claimed or been paid, even for a match that the
 
     _ = send_claim(bo, [line_for(fixture)])
     expect pay(total_due()).status() == 201
+    _ = (statement_of(bo), bo.client.get("/accounts/{ann.id}/statements/2027-02"))
+  })
+}
+
+test "Bo can't tell that Ann's day has a ruling, even if his own has one after it" {
+  set_time_limit(10m)
+  two_worlds.run(with_county, worlds => {
+    (ann, bo, fixture) = (add_official("ann"), add_official("bo"), add_fixture(far, at("15:00")))
+    _ = (appoint(ann, fixture), appoint(bo, fixture, "umpire"))
+    _ = worlds.secretly(owner: ann.client, outsiders: [bo.client], () => {
+      expect send_ruling(ann, "'kind':'allow','km':90,'note':'She drove Bo'").status() == 201
+      statement_of(ann)
+    })
+
+    _ = statement_of(bo)
+    expect send_ruling(bo, "'kind':'query','note':'A lift?'").status() == 201
     _ = (statement_of(bo), bo.client.get("/accounts/{ann.id}/statements/2027-02"))
   })
 }

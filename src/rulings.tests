@@ -80,9 +80,50 @@ fn shown(official: Person, path: Str) -> Text {
   scene.statement_of(official, "2026-06").json_at("days.0.{path}")
 }
 
+fn state(official: Person) -> Text {
+  scene.statement_of(official, "2026-06").text_at("days.0.state")
+}
+
 fn overpaid() -> Text { treasurer().get("/payment-list").json_at("overpaid") }
 
 // ## What rulings pay
+
+test "a referee who went home between matches is allowed both trips and her tolls" {
+  with_official("Ann", ann => {
+    referee(ann, far, "10:30", minor)
+    referee(ann, far, "19:30")
+    expect pay("120").status() == 201
+
+    allow(ann, "'km':160,'expenses':3.81")
+    expect shown(ann, "journey.km") == "80.0" and shown(ann, "journey.cost") == "83.81"
+    costs = treasurer().get("/costs")
+    expect costs.json_at("competitions.0.totals.travel") == "41.90"
+    expect costs.json_at("competitions.1.totals.travel") == "41.91"
+    expect total_due() == "43.81"
+  })
+}
+
+test "an umpire who got a lift is queried, allowed nothing, and then paid by the table" {
+  with_official("Bo", bo => {
+    claim_km(bo, appointed(bo, "umpire", far, "15:00"), 0)
+    query(bo)
+    expect state(bo) == "queried" and pay("10").status() == 201
+    expect shown(bo, "appointments.0.travel.waiting") == "40.00"
+    expect treasurer().get("/outstanding").json_at("fixtures.0.appointments.0.waiting_for")
+      == `["query"]`
+
+    allow(bo, "'km':0")
+    expect shown(bo, "appointments.0.travel")
+      == `{"earned":0.00,"paid":0.00,"due":0.00,"waiting":0.00}`
+    expect total_due() == "0.00"
+      and treasurer().get("/outstanding").json_at("fixtures.0.appointments") == "[]"
+    expect state(bo) == "allowed"
+    expect shown(bo, "rulings.0.kind") == `"query"` and shown(bo, "rulings.1.kind") == `"allow"`
+
+    uphold(bo)
+    expect state(bo) == "upheld" and pay("40").status() == 201
+  })
+}
 
 test "a query of a paid day holds a rise, and still takes back a fall" {
   with_official("Ann", ann => {
@@ -101,6 +142,70 @@ test "a query of a paid day holds a rise, and still takes back a fall" {
   })
 }
 
+test "an allowance lapses when another ground is added to its day" {
+  with_official("Ann", ann => {
+    referee(ann, far, "15:00")
+    allow(ann, "'km':90")
+    expect pay("85").status() == 201
+
+    referee(ann, near, "12:00")
+    expect state(ann) == "lapsed" and shown(ann, "appointments.0.travel.waiting") == "10.00"
+    expect shown(ann, "appointments.1.travel.due") == "-5.00" and total_due() == "35.00"
+
+    allow(ann, "'km':110")
+    expect shown(ann, "appointments.0.travel.earned") == "11.00"
+    expect shown(ann, "appointments.1.travel.earned") == "44.00" and total_due() == "50.00"
+  })
+}
+
+test "an allowance for a wasted trip follows its notice and the rate, but not the distance" {
+  with_official("Ann", ann => {
+    fixture = appointed(ann, "referee", far, "15:00")
+    _ = call_off(fixture, "postpone", told: at("14:00"))
+    claim_km(ann, fixture, 30)
+    allow(ann, "'km':30")
+    expect total_due() == "15.00" and shown(ann, "appointments.0.fee.earned") == "0.00"
+    set_road(home, far, km: 42, minutes: 45)
+    expect total_due() == "15.00"
+
+    correct_notice("13:00")
+    expect state(ann) == "lapsed" and shown(ann, "appointments.0.travel.earned") == "0.00"
+    expect conflict(send(ann, an_allowance)) == "not_travelled"
+
+    correct_notice("14:00")
+    expect state(ann) == "allowed" and total_due() == "15.00"
+    _ = set_rate("0.60")
+    expect total_due() == "18.00"
+  })
+}
+
+fn correct_notice(clock: Str) {
+  notice = object("'reason':'postponed','notice_at':'{at(clock)}'")
+  expect treasurer().put("/appointments/1/notice", notice).status() == 204
+}
+
+test "an allowance lapses while the official's home is another" {
+  with_official("Ann", ann => {
+    referee(ann, far, "15:00")
+    allow(ann, "'km':90")
+    _ = scene.set_home(ann.id, near)
+    expect state(ann) == "lapsed" and total_due() == "40.00"
+    _ = scene.set_home(ann.id, home)
+    expect state(ann) == "allowed" and total_due() == "85.00"
+  })
+}
+
+test "expenses for matches at home are shared equally, and each share waits for its claim" {
+  with_official("Bo", bo => {
+    claim_km(bo, appointed(bo, "umpire", home, "12:00"), 0)
+    _ = appointed(bo, "umpire", home, "14:00")
+    allow(bo, "'km':0,'expenses':5.01")
+    expect shown(bo, "appointments.0.travel.due") == "2.51" and total_due() == "12.51"
+    expect shown(bo, "appointments.1.travel.waiting") == "2.50"
+    expect shown(bo, "appointments.1.waiting_for") == `["claim"]`
+  })
+}
+
 test "only the latest ruling counts, and only for its own official and day" {
   with_official("Ann", ann => {
     (bo, next_day) = (add_official("Bo"), add_fixture(far, "2026-06-07T15:00:00+01:00"))
@@ -116,6 +221,41 @@ test "only the latest ruling counts, and only for its own official and day" {
     expect total_due() == "210.00"
     allow(ann, "'km':0.1")
     expect total_due() == "170.05"
+  })
+}
+
+// ## What's shown
+
+test "a statement has a day's rulings as they were sent, oldest first, with who made each and when" {
+  with_official("Ann", ann => {
+    tom = add_person("Tom", "treasurer")
+    referee(ann, far, "15:00")
+    sent = [
+      a_query,
+      "'kind':'allow','note':'Lift','km':0.0",
+      "'kind':'allow','note':' Toll ','km':90.5,'expenses':3.80",
+    ]
+    for terms in sent {
+      expect tom.client.post("/accounts/{ann.id}/days/{june_6}/rulings", object(terms)).status()
+        == 201
+      scenarios.move_clock(1h)
+    }
+
+    for index, terms in sent {
+      made_at = shown(ann, "rulings.{index}.made_at")
+      expect made_at.contains("2027-03-01T{(9 + index).zero_pad(2)}:00")
+      expect shown(ann, "rulings.{index}")
+        == object("{terms},'made_by':{tom.id},'made_at':{made_at}")
+    }
+  })
+}
+
+test "rulings that are sent at once are all kept, and the last that's shown is the one that counts" {
+  with_official("Ann", ann => {
+    referee(ann, far, "15:00")
+    _ = simulate(only: [], () => tasks.map_index(3, i => allow(ann, "'km':0,'expenses':{i}")))
+    expect scene.statement_of(ann, "2026-06").int_at("days.0.rulings.size") == 3
+    expect shown(ann, "journey.cost") == shown(ann, "rulings.2.expenses")
   })
 }
 

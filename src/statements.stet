@@ -1,15 +1,16 @@
 // An official's month: each day's journey, what they claimed for it, and what it earned and why.
 import error
+import format
 import json { Json }
 import sql { Row }
 import time { Date, YearMonth }
 import server/db { Tx }
 import server/verbs { Verbs }
-import ./access { Viewer }
+import ./access { RulingTerms, Viewer }
 import ./api { Period }
 import ./books
 import ./rules/journey { Leg, Notice }
-import ./rules/ledger { Balance, Day, Entry, Hold, Totals }
+import ./rules/ledger { Balance, Day, Entry, Hold, State, Totals }
 import ./rules/prices { Duty, Euro, Km, PerKm }
 import ./rules/travel { Missing }
 
@@ -53,17 +54,35 @@ data ClaimedOn is Row { day: Date, claimed: Claimed }
 
 data JourneyView { home_id: Int, km: Km, km_home: Km, per_km: PerKm, cost: Euro }
 
+data RuledOn is Row { day: Date, terms: RulingTerms, made_by: Int, made_at: Moment }
+
+// It has no id, since that would tell an official how many rulings the others had.
+data RulingView { terms: format.Flat<RulingTerms>, made_by: Int, made_at: Moment }
+
+fn view_ruling(ruling: RuledOn) -> RulingView {
+  RulingView { terms: format.Flat(ruling.terms), made_by: ruling.made_by, made_at: ruling.made_at }
+}
+
 data DayView {
   day: Date,
   claimed: Claimed?,
   journey: JourneyView? = none,
   missing: Missing? = none,
+  state: State?,
+  rulings: List<RulingView>?,
   appointments: List<EntryView>,
 }
 
-fn view_day(day: Day, claims: [ClaimedOn]) -> DayView {
+fn view_day(day: Day, claims: [ClaimedOn], rulings: Map<Date, List<RuledOn>>) -> DayView {
   claimed = claims.first_where(one => one.day == day.date)?.claimed
-  var view = DayView { day: day.date, claimed, appointments: day.entries.map(view_entry) }
+  var view = DayView {
+    day: day.date,
+    claimed,
+    state: day.state,
+    rulings: rulings.get(day.date).map(of_day => of_day.map(view_ruling)),
+    appointments: day.entries.map(view_entry),
+  }
+
   match day.travel {
     :missing(missing) => view.missing = missing
     :priced(trip) => {
@@ -95,10 +114,16 @@ fn show_statement(viewer: Viewer, edit tx: Tx, id: Int, month: YearMonth) -> Sta
     group by day
     """)
 
+  rulings = tx.all<RuledOn>("""
+    select * from {access.rulings(viewer)}
+    where official_id = {official_id} and day between {period.from} and {period.to} order by id
+    """)
+    .group_by(ruling => ruling.day)
+
   var totals = Totals()
   for day in days {
     for entry in day.entries { totals.add(entry) }
   }
 
-  Statement { official_id, month, totals, days: days.map(day => view_day(day, claims)) }
+  Statement { official_id, month, totals, days: days.map(day => view_day(day, claims, rulings)) }
 }
