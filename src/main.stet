@@ -15,6 +15,7 @@ import ./appointments
 import ./changes
 import ./claims
 import ./database
+import ./differences
 import ./fixtures
 import ./overview
 import ./payments
@@ -37,6 +38,7 @@ fn add_routes(edit router: access.Router) {
   statements.add_routes(edit router)
   payments.add_routes(edit router)
   overview.add_routes(edit router)
+  differences.add_routes(edit router)
   router.health("/healthz", () => true)
 }
 

@@ -18,6 +18,7 @@ const for_the_treasurer: [Str] = [
   "/payment-runs/*",
   "/costs",
   "/outstanding",
+  "/differences",
 ]
 
 const for_the_secretary: [Str] = [

@@ -86,12 +86,23 @@ fn state(official: Person) -> Text {
 
 fn overpaid() -> Text { treasurer().get("/payment-list").json_at("overpaid") }
 
+// Each listed day's state, the km that were claimed, and the table's.
+fn differences(tolerance: Str = "0") -> List<Text> {
+  reply = treasurer().get("/differences?tolerance={tolerance}")
+  List.filled_by(reply.int_at("days.size"), index => {
+    figures = ["claimed_km", "table_km"].map(name => reply.json_at("days.{index}.{name}"))
+    "{reply.text_at("days.{index}.state")} {figures.join(" ")}"
+  })
+}
+
 // ## What rulings pay
 
 test "a referee who went home between matches is allowed both trips and her tolls" {
   with_official("Ann", ann => {
     referee(ann, far, "10:30", minor)
     referee(ann, far, "19:30")
+    for tolerance in ["0", "79.9"] { expect differences(tolerance) == ["differs 160.0 80.0"] }
+    expect differences("80") == []
     expect pay("120").status() == 201
 
     allow(ann, "'km':160,'expenses':3.81")
@@ -99,7 +110,7 @@ test "a referee who went home between matches is allowed both trips and her toll
     costs = treasurer().get("/costs")
     expect costs.json_at("competitions.0.totals.travel") == "41.90"
     expect costs.json_at("competitions.1.totals.travel") == "41.91"
-    expect total_due() == "43.81"
+    expect total_due() == "43.81" and differences() == []
   })
 }
 
@@ -107,6 +118,7 @@ test "an umpire who got a lift is queried, allowed nothing, and then paid by the
   with_official("Bo", bo => {
     claim_km(bo, appointed(bo, "umpire", far, "15:00"), 0)
     query(bo)
+    for tolerance in ["0", "2000"] { expect differences(tolerance) == ["queried 0.0 80.0"] }
     expect state(bo) == "queried" and pay("10").status() == 201
     expect shown(bo, "appointments.0.travel.waiting") == "40.00"
     expect treasurer().get("/outstanding").json_at("fixtures.0.appointments.0.waiting_for")
@@ -149,6 +161,7 @@ test "an allowance lapses when another ground is added to its day" {
     expect pay("85").status() == 201
 
     referee(ann, near, "12:00")
+    expect differences() == ["lapsed 160.0 100.0"]
     expect state(ann) == "lapsed" and shown(ann, "appointments.0.travel.waiting") == "10.00"
     expect shown(ann, "appointments.1.travel.due") == "-5.00" and total_due() == "35.00"
 

@@ -1,0 +1,78 @@
+// The days whose travel needs a ruling, or may.
+import json { Json }
+import sql { Row }
+import time { Date }
+import server/db { Tx }
+import server/http
+import server/verbs { Verbs }
+import ./access { Treasurer }
+import ./api { Period }
+import ./books
+import ./rules/ledger { State }
+import ./rules/prices { Km, RoadKm }
+
+pub fn add_routes(edit router: access.Router) {
+  router.with(books.room_for_everyone, group => group.query("GET /differences", show_differences))
+}
+
+type Finding = queried | lapsed | differs
+
+// Why a day is listed, if it is.
+fn finding(state: State?, claimed_km: Km?, table_km: Km?, tolerance: RoadKm) -> Finding? {
+  match state {
+    some(:queried) => :queried
+    some(:lapsed) => :lapsed
+    some(:allowed | :upheld) => none
+    none => if ((try claimed_km) - (try table_km)).abs() > tolerance { :differs } else { none }
+  }
+}
+
+data Claimed is Row { official_id: Int, day: Date, km: Km }
+
+// The sum of the matched lines, by official and day.
+fn read_claimed_km(edit tx: Tx, by: Treasurer, period: Period) -> Map<(Int, Date), Km> {
+  sums = tx.all<Claimed>("""
+    select official_id, day, sum(km) as km from {access.claim_lines(by.viewer)}
+    where status = 'matched' and day between {period.from} and {period.to}
+    group by official_id, day
+    """)
+
+  Map.of(sums, sum => ((sum.official_id, sum.day), sum.km))
+}
+
+data Filter is http.Query { tolerance: RoadKm = 0 }
+
+data Difference {
+  official_id: Int,
+  name: Text,
+  day: Date,
+  state: Finding,
+  claimed_km: Km?,
+  table_km: Km?,
+}
+
+data Differences is Json { days: List<Difference> }
+
+fn show_differences(by: Treasurer, edit tx: Tx, period: Period, filter: Filter) -> Differences {
+  claimed = read_claimed_km(edit tx, by, period)
+
+  var listed = List<Difference>()
+  books.each_official(edit tx, by, period, (official, days) => {
+    for day in days {
+      claimed_km: Km? = claimed.get((official.id, day.date))
+      table_km: Km? = if day.travel is :priced(trip) { trip.journey.km() } else { none }
+      state = finding(day.state, claimed_km, table_km, filter.tolerance) else continue
+      listed.push(Difference {
+        official_id: official.id,
+        name: official.name,
+        day: day.date,
+        state,
+        claimed_km,
+        table_km,
+      })
+    }
+  })
+
+  listed.sort_by(one => (one.day, one.official_id))
+  Differences { days: listed }
+}
