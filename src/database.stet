@@ -262,5 +262,18 @@ pub Migrations is db.Schema {
     ),
     db_rules.on_update("ruling_is_final", "ruling", "false"),
     db_rules.on_delete("ruling_is_kept", "ruling", "false"),
+
+    // Only the ledger can tell that an allowance has lapsed, since that takes the day's journey.
+    db_rules.on_insert(
+      "travel_waits_for_a_query",
+      "payment_line",
+      """
+        new.travel <= 0 or 'query' is distinct from (
+          select ruling.kind from appointment
+          join ruling on ruling.official_id = appointment.official_id
+            and ruling.day = appointment.day
+          where appointment.id = new.appointment_id order by ruling.id desc limit 1)
+        """,
+    ),
   ]
 }

@@ -140,3 +140,25 @@ test "a ruling can't be changed or deleted" {
     expect refusal(["delete from ruling"]) == broke("ruling_is_kept")
   })
 }
+
+test "nobody rules on their own day" {
+  with_a_run(_ => {
+    for (made_by, is_accepted) in [(2, false), (1, true)] {
+      answer = refusal([
+        """
+          insert into ruling (official_id, day, made_by, kind, note, ground_ids)
+          values (2, '2027-02-06', {made_by}, 'uphold', 'Fine', array[]::bigint[])
+          """,
+      ])
+      expect (answer == "accepted") == is_accepted
+    }
+  })
+}
+
+test "no travel is paid while a query is its day's latest ruling, but a fee is" {
+  with_a_run(ann => {
+    for kind in ["uphold", "query"] { _ = send_ruling(ann, "'kind':'{kind}','note':'x'") }
+    expect second_run(10, 2, 2, fee: 0, travel: 10) == broke("travel_waits_for_a_query")
+    expect second_run(10, 2, 2, fee: 10, travel: 0) == "accepted"
+  })
+}

@@ -166,3 +166,25 @@ test "a run that races a claim, a report or a correction pays the total that was
     expect statement.json_at("totals.due") == "{Euro.units(deserved - paid)}"
   })
 }
+
+test "once a query has been answered, no run that it raced pays the day's travel" {
+  set_time_limit(5m)
+  with_county(() => {
+    ann = add_official("ann")
+    _ = file_report(ann, claimed_match(ann))
+    listed = treasurer().get("/payment-list")
+
+    // Each task gives what it found to be paid: the run by its answer, and the query just after it.
+    paid = simulate(only: [], () => tasks.map_index(2, i => {
+      if i == 0 {
+        run = approve(listed)
+        return if run.status() == 409 { "0.00" } else { run.json_at("total") }
+      }
+
+      expect scene.send_ruling(ann, "'kind':'query','note':'Why?'").status() == 201
+      statement_of(ann).json_at("totals.paid")
+    }))
+
+    expect paid[0] == paid[1] and total_due() == if paid[0] == "73.44" { "0.00" } else { "40.00" }
+  })
+}
