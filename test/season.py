@@ -1,8 +1,8 @@
 #!/usr/bin/env python3
 # Plays a random season through the built server. At each payment run, it checks the statements,
-# the costs, what's outstanding and the payment list against a model that's written from the rules
-# in README.md and NOTES.md. Then it sends the largest requests that the limits allow. FIXTURES and
-# OFFICIALS set the season's size, and SEED picks another.
+# the costs, what's outstanding, the differences and the payment list against a model that's written
+# from the rules in README.md and NOTES.md. Then it sends the largest requests that the limits allow.
+# FIXTURES and OFFICIALS set the season's size, and SEED picks another.
 import http.client
 import itertools
 import json
@@ -44,7 +44,10 @@ CASES = ["a throw-in that's on the next day in summer time", "a move that keeps 
          "no home", "no rate", "no distance", "no fees", "paid travel that can't be priced now",
          "a paid fee that's repriced", "paid travel that's repriced",
          "a paid fee whose report is deleted", "a paid fee for a match that's now off",
-         "an overpaid official", "a payment that takes back an overpayment"]
+         "an overpaid official", "a payment that takes back an overpayment",
+         "queried", "allowed", "lapsed", "upheld", "an allowance that's refused",
+         "an allowance for matches at home", "queried travel that waits",
+         "queried travel that's taken back"]
 
 
 def to_json(value):
@@ -131,6 +134,43 @@ class Entry:
     waiting_for: list
 
 
+@dataclass
+class Journey:
+    home: int
+    grounds: list
+    tenths: int
+    rate: int
+    weights: dict  # by the id of each appointment that has a share
+
+    @property
+    def route(self):
+        return self.home, [ground for ground, _ in itertools.groupby(self.grounds)]
+
+    def shares(self, tenths, expenses=0):
+        """Returns each appointment's travel in cents, by its id."""
+        cost = (tenths * self.rate + 50) // 100 + expenses
+        weights = self.weights
+        if cost and set(self.grounds) == {self.home}:
+            met["an allowance for matches at home"] += 1
+            weights = dict.fromkeys(weights, 1)
+        whole = sum(weights.values()) or 1
+        shares = Counter({id: cost * weight // whole for id, weight in weights.items()})
+        by_remainder = sorted(weights, key=lambda id: -(cost * weights[id] % whole))
+        shares.update(by_remainder[:cost - sum(shares.values())])
+        return shares
+
+
+@dataclass
+class Ruling:
+    sent: dict
+    route: tuple
+
+    def state(self, journey):
+        if self.sent["kind"] == "allow":
+            return "allowed" if journey and journey.route == self.route else "lapsed"
+        return {"query": "queried", "uphold": "upheld"}[self.sent["kind"]]
+
+
 def totals(entries):
     sums = dict.fromkeys(["fees", "travel", "paid", "due", "waiting"], 0)
     for entry, state in itertools.product(entries, ["paid", "due", "waiting"]):
@@ -200,6 +240,7 @@ class County:
         self.tokens = {id: call("POST", f"/accounts/{id}/token")["token"] for id in self.officials}
         self.appointments, self.teams, self.throw_ins = [], {}, set()
         self.reported, self.claimed = set(), set()
+        self.claimed_km, self.rulings = Counter(), defaultdict(list)  # by official and date
 
         self.figures, self.pairs = Figures(), list(itertools.combinations(self.places, 2))
         rng.shuffle(self.pairs)
@@ -249,11 +290,13 @@ class County:
     def fix_match(self):
         competition, venue = rng.choice(self.competitions), rng.choice(self.places)
         throw_in, teams = self.free_time(), rng.sample(list(TEAMS), 2)
+        spare, *officials = rng.sample(self.officials, 4)
+        if rng.random() < 0.1:
+            venue = self.figures.histories["home", officials[0]].get(SINCE, venue)
         fixture = add("/fixtures", competition_id=competition, venue_id=venue, throw_in=throw_in,
                       home_team=teams[0], away_team=teams[1])
         self.teams[fixture] = set(teams)
         slot = (fixture, competition, venue, throw_in)
-        spare, *officials = rng.sample(self.officials, 4)
         crew = [self.appoint(official, duty, *slot) for official, duty in zip(officials, DUTIES)]
 
         fate = rng.choice(["play", "play", "move", "move", "cancel", "stood_down", "withdrew"])
@@ -327,7 +370,7 @@ class County:
 
     def write_line(self, one, day):
         """Returns a claim's line for one of the day's appointments, and its right status."""
-        line = {"day": one.day, "fee": 99, "km": 999}
+        line = {"day": one.day, "fee": 99, "km": Decimal(rng.randint(0, 1800)) / 10}
         if rng.random() < 0.5:
             line["fixture_id"], named = one.fixture, {one.fixture}
         else:
@@ -342,6 +385,8 @@ class County:
         outing = (one.official, named.pop(), one.day)
         status = "already_claimed" if outing in self.claimed else "matched"
         self.claimed.add(outing)
+        if status == "matched":
+            self.claimed_km[one.official, one.day] += line["km"]
         return line, status
 
     def do_most_paperwork(self):
@@ -364,8 +409,24 @@ class County:
         with ThreadPoolExecutor(8) as pool:
             list(pool.map(send, sorted(claims)))
 
-    def travel_shares(self, official, on, day):
-        """Returns each of the day's appointments' travel in cents, by its id."""
+    def rule_on_some_days(self):
+        for (official, on), journey, _, _ in self.review():
+            if rng.random() < 0.85:
+                continue
+            sent = {"kind": rng.choice(["query", "allow", "allow", "uphold"]), "note": f"On {on}"}
+            if sent["kind"] == "allow":
+                sent["km"] = Decimal(rng.randint(0, 3000)) / 10
+                if rng.random() < 0.5:
+                    sent["expenses"] = Decimal(rng.randint(0, 2000)) / 100
+
+            is_refused = sent["kind"] == "allow" and not (journey and journey.grounds)
+            met["an allowance that's refused"] += is_refused
+            path = f"/accounts/{official}/days/{on}/rulings"
+            call("POST", path, sent, statuses=[409 if is_refused else 201])
+            if not is_refused:
+                self.rulings[official, on].append(Ruling(sent, journey and journey.route))
+
+    def journey(self, official, on, day):
         def road(a, b):
             return self.figures.road(on, a, b)
 
@@ -387,14 +448,20 @@ class County:
                 tenths, here = tenths + road(here, one.venue)[0], one.venue
                 met["a second call to the same match and ground"] += (one.fixture, here) in weights
                 weights.setdefault((one.fixture, here), (one.id, road(home, here)[0]))
-        cost = ((tenths + road(here, home)[0]) * self.figures.on(on, "rate") + 50) // 100
-        whole = sum(weight for _, weight in weights.values()) or 1
-        shares = Counter({id: cost * weight // whole for id, weight in weights.values()})
-        by_remainder = sorted(weights.values(), key=lambda pair: -(cost * pair[1] % whole))
-        shares.update(id for id, _ in by_remainder[:cost - sum(shares.values())])
-        return shares
+        return Journey(home, [one.venue for one in visited], tenths + road(here, home)[0],
+                       self.figures.on(on, "rate"), dict(weights.values()))
 
-    def entry(self, one, share):
+    def review(self):
+        """Yields each official and date, with its journey if priced, its state and appointments."""
+        for key, day in self.days().items():
+            try:
+                journey = self.journey(*key, day)
+            except Missing:
+                journey = None
+            rulings = self.rulings[key]
+            yield key, journey, rulings[-1].state(journey) if rulings else None, day
+
+    def entry(self, one, share, is_queried):
         try:
             scale = {} if one.reason else self.figures.on(one.day, "fees", one.competition)
             fee = scale.get(one.duty, 0) * 100
@@ -403,7 +470,12 @@ class County:
         unclaimed = (one.official, one.fixture, one.day) not in self.claimed
         unreported = one.duty == "referee" and not one.reason and one.fixture not in self.reported
         holds = {"claim": unclaimed and (fee, share) != (0, 0), "report": unreported,
-                 "fee_price": fee is None, "travel_price": share is None}
+                 "fee_price": fee is None, "travel_price": share is None,
+                 "query": is_queried and (share or 0) > one.paid_travel}
+        travel = balance(share, one.paid_travel, unclaimed)
+        if holds["query"]:
+            met["queried travel that waits"] += 1
+            travel.update(due=0, waiting=share - one.paid_travel)
 
         if one.paid_fee:
             met["a paid fee that's repriced"] += fee not in (0, one.paid_fee)
@@ -412,23 +484,29 @@ class County:
         if one.paid_travel:
             met["paid travel that's repriced"] += share not in (None, one.paid_travel)
             met["paid travel that can't be priced now"] += share is None
-        return Entry(one, balance(fee, one.paid_fee, unclaimed or unreported),
-                     balance(share, one.paid_travel, unclaimed),
+            met["queried travel that's taken back"] += is_queried and travel["due"] < 0
+        return Entry(one, balance(fee, one.paid_fee, unclaimed or unreported), travel,
                      [hold for hold, is_held in holds.items() if is_held])
 
     def ledger(self):
         entries = []
-        for (official, on), day in self.days().items():
-            try:
-                shares = self.travel_shares(official, on, day)
-            except Missing:
+        for key, journey, state, day in self.review():
+            met[state] += 1
+            if state == "allowed":
+                sent = self.rulings[key][-1].sent
+                shares = journey.shares(int(sent["km"] * 10), int(sent.get("expenses", 0) * 100))
+            elif journey:
+                shares = journey.shares(journey.tenths)
+            else:
                 shares = {one.id: None if one.sets_out(LONGEST_DRIVE) else 0 for one in day}
-            entries += [self.entry(one, shares[one.id]) for one in day]
+            is_queried = state in ("queried", "lapsed")
+            entries += [self.entry(one, shares[one.id], is_queried) for one in day]
         return entries
 
 
 def check_statements(county, ledger):
     months = grouped(ledger, lambda one: (one.official, f"{one.day:%Y-%m}"))
+    states = {key: state for key, _, state, _ in county.review()}
 
     def check(key):
         (official, month), entries = key, months[key]
@@ -440,6 +518,11 @@ def check_statements(county, ledger):
                      one.waiting_for) for one in entries]
         assert shown == expected, (path, shown, expected)
         assert in_cents(statement["totals"]) == totals(entries), path
+        for day in statement["days"]:
+            on = date.fromisoformat(day["day"])
+            assert day.get("state") == states[official, on], (path, day)
+            assert [{**one, "made_at": None} for one in day.get("rulings", [])] == [
+                {**one.sent, "made_by": 1, "made_at": None} for one in county.rulings[official, on]]
 
     with ThreadPoolExecutor(4) as pool:
         list(pool.map(check, months))
@@ -459,6 +542,21 @@ def check_overview(county, ledger):
         assert {one["fixture"]["id"] for one in listed if one[flag]} == fixtures, flag
     assert {held["id"]: held["waiting_for"] for one in listed for held in one["appointments"]} == {
         one.appointment.id: one.waiting_for for one in ledger if one.waiting_for}
+
+
+def check_differences(county, tolerance):
+    expected = []
+    for (official, on), journey, state, _ in county.review():
+        claimed = county.claimed_km.get((official, on))
+        table = journey and Decimal(journey.tenths) / 10
+        if not state and None not in (claimed, table) and abs(claimed - table) > tolerance:
+            state = "differs"
+        if state in ("queried", "lapsed", "differs"):
+            expected.append((str(on), official, state, claimed, table))
+
+    listed = call("GET", f"/differences?tolerance={tolerance}")["days"]
+    fields = ["day", "official_id", "state", "claimed_km", "table_km"]
+    assert [tuple(map(one.get, fields)) for one in listed] == sorted(expected), tolerance
 
 
 def check_payment_list(ledger):
@@ -494,6 +592,8 @@ def check_and_pay(county, runs):
     ledger = county.ledger()
     check_statements(county, ledger)
     check_overview(county, ledger)
+    for tolerance in [0, 50, 2000]:
+        check_differences(county, tolerance)
     listed = check_payment_list(ledger)
 
     # Corrections can leave everyone overpaid, and then there's no run to make.
@@ -515,8 +615,10 @@ def play_season(county):
         for _ in range(FIXTURES // 2):
             county.fix_match()
         county.do_most_paperwork()
+        county.rule_on_some_days()
         check_and_pay(county, runs)
 
+        county.rule_on_some_days()
         county.change_figures()
         county.correct_mistakes()
         check_and_pay(county, runs)
@@ -539,6 +641,8 @@ def send_largest_requests(county):
     assert len(call("GET", f"/claims/{claim['id']}", token=token)["lines"]) == 200
     score = dict.fromkeys(["home_goals", "home_points", "away_goals", "away_points"], 999)
     call("PUT", f"/fixtures/{one.fixture}/report", {**score, "remarks": "🏐" * 10_000}, token)
+    allowance = {"kind": "allow", "note": "🏐" * 500, "km": 2_000, "expenses": 500}
+    call("POST", f"/accounts/{one.official}/days/{one.day}/rulings", allowance)
     assert call("GET", f"/accounts/{one.official}/statements/{month}", token=token)["days"]
 
 
