@@ -156,8 +156,9 @@ pub fn Entry.waiting_for(self) -> List<Hold> {
   claim result.has(:fee_price) == (@fee.earned is none)
   claim result.has(:travel_price) == (@travel.earned is none)
 
-  // A query is named just if the travel has earned more than it's been paid.
+  // A query is named just if the travel has earned more than it's been paid, and comes last.
   claim result.has(:query) == (@is_queried and (@travel.earned else @travel.paid) > @travel.paid)
+  claim if result.has(:query) { result.last() is some(:query) }
 
   Hold.all.filter(hold => @lacks(hold))
 }

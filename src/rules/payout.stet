@@ -44,6 +44,16 @@ pub fn of_entries(entries: [Entry]) -> Payout {
     }
   }
 
+  // No line adds to the travel of an appointment whose day is queried or lapsed.
+  claim if result is :pay(payment) {
+    every line in payment.lines {
+      line.travel <= 0 or any entry in entries {
+        entry.appointment.id == line.appointment_id
+          and not (entry.is_queried and entry.travel.paid >= 0)
+      }
+    }
+  }
+
   lines = entries.filter(entry => entry.fee.due != 0 or entry.travel.due != 0).map(line_for)
   amount = Euro.units(lines.sum(line => line.fee.units + line.travel.units))
   if amount > 0 { return :pay(Payment { amount, lines }) }

@@ -201,3 +201,20 @@ pub fn of_day(
 
   Travel { home_id, journey: made, rate, is_allowed, cost, shares: share_out(cost, weights) }
 }
+
+// An allowance never changes the journey, and one for another route doesn't move a cent.
+pub proof fn is_only_for_its_route(
+  official_id: Int,
+  day: Date,
+  calls: [Call],
+  known: Prices,
+  allowance: Allowance,
+) {
+  claim if of_day(official_id, day, calls, known) succeeds {
+    by_table = of_day(official_id, day, calls, known)
+    ruled = of_day(official_id, day, calls, known, allowance)
+    ruled.journey == by_table.journey
+      and (ruled.shares == by_table.shares
+        or allowance.route.is_taken(by_table.home_id, calls, by_table.journey.legs))
+  }
+}
