@@ -1,12 +1,24 @@
 # Referees' Match Claims
 
-A county board's HTTP service, on Postgres, that matches officials' fee and travel claims to fixtures. The secretary records appointments and changes. Officials send match reports and monthly claims. The treasurer gets a payment list, costs by competition, and the fixtures that still lack a report or a claim.
+A county board's HTTP service, on Postgres, that matches officials' fee and travel claims to fixtures. The secretary records appointments and changes. Officials send match reports and monthly claims. The treasurer gets a payment list, costs by competition, and the fixtures that still lack a report or a claim, and can query a day's travel and rule on it.
 
 ## What it pays
 - **A fee** for each appointment that went ahead, by competition and duty. A referee's waits for the match report.
 - **One journey a day:** from home, to each ground in order of throw-in, and home again. Its cost is rounded to the cent, and shared among the matches by each ground's distance from home.
 - **Travel, but no fee, for late notice** of a postponement, cancellation, move or being stood down. Notice is late if it came after the official needed to leave, from home or their previous ground, to arrive 30 minutes before throw-in. An official who withdrew earns nothing.
 - **Nothing until it's claimed.** A payment is what's been earned and claimed, less what's been paid, so a late report or a correction turns up in the next one.
+
+### Rulings
+The treasurer can rule on one official's day, and only its latest ruling counts. Fees aren't affected, and travel still waits for its claim.
+
+| `kind` | The day's `state` | Its travel |
+|-|-|-|
+| `query` | `queried` | Is priced by the table. What an appointment has earned beyond what it's been paid waits, and what it's been paid beyond its earnings is corrected as usual |
+| `allow` | `allowed` | Costs `km` at the day's rate, plus `expenses`. That's shared as usual, or equally if every match that's travelled to is at the official's home place |
+| `allow` | `lapsed` | Is treated as if queried, while the route isn't the one that was allowed, or can't be priced |
+| `uphold` | `upheld` | Is paid by the table |
+
+A route is the home, and the grounds that are travelled to, in order, counting once a ground that follows itself.
 
 ## Running it
 With Postgres 14 or later installed, this serves on 127.0.0.1:8080, on a development database:
@@ -46,7 +58,7 @@ Amounts are in euro, and times are RFC 3339. A list that has `items` is paged by
 |-|-|
 | `PUT /fixtures/:id/report` | The score as above, and any `remarks`. Only its referee may send it |
 | `POST /claims` | `month`, and `lines` of `day`, `fee`, `km`, and `teams` or `fixture_id`. Each line comes back `matched`, `already_claimed`, `too_early`, `ambiguous` (give its `fixture_id`) or `no_appointment` |
-| `GET /accounts/:id/statements/:month` | Each day's journey beside what was claimed, and what each appointment has `earned`, been `paid`, is `due` and is `waiting_for` |
+| `GET /accounts/:id/statements/:month` | Each day's journey beside what was claimed, and what each appointment has `earned`, been `paid`, is `due` and is `waiting_for`. A day with rulings has its `state` and `rulings`, oldest first. The journey's `km` is always the table's, and its `cost` is the one that's shared |
 | `GET /appointments` | Filter by `from`, `to`, `fixture_id`, `official_id` |
 | `GET /claims`, `/claims/:id` | Filter by `month`, `official_id` |
 | `GET /fixtures`, `/fixtures/:id`, `/fixtures/:id/report` | Filter by `from`, `to` |
@@ -76,30 +88,35 @@ If a match is abandoned, leave it as played, and add its replay as a new fixture
 | `POST /payment-runs` | The payment list, as it was fetched. It records that as paid, or gets 409 if anyone's payment has changed or nothing is due |
 | `GET /payment-runs`, `/payment-runs/:id` | Earlier runs, and whom each paid |
 | `GET /costs` | Each competition's fees and travel, and how much is paid, due or waiting. Filter by `from`, `to` |
-| `GET /outstanding` | The fixtures that lack a report, a claim or a price. Filter by `from`, `to` |
+| `GET /outstanding` | The fixtures that lack a report, a claim or a price, or whose travel waits for a query. Filter by `from`, `to` |
+| `GET /differences` | The `days` that are `queried` or `lapsed`, and as `differs`, those with no ruling whose `claimed_km` and `table_km` are more than `tolerance` km apart (default 0). Filter by `from`, `to` |
+| `POST /accounts/:id/days/:day/rulings` | `kind`, and a `note` of up to 500 characters. `allow` also takes `km` (up to 2,000) and any `expenses` (up to 500). It gets 403 for the treasurer's own day, and 409 if no throw-in has come. An allowance also gets 409 if the table can't price the journey or no match is travelled to |
 
 ## What's proved, and what's tested
 **Proved,** of the calculations in src/rules, whenever they give an answer:
 - **Claims.** A line is matched exactly when its day, and the id or teams that it gives, fit just one of the official's fixtures, which has begun and wasn't claimed before. It's matched to that fixture, and no two lines match the same one. Any other line gets the status that says why not.
 - **Days.** Each appointment is settled once. All of those on a date are one journey, in order of throw-in.
 - **Journeys.** Each leg starts where the last one ended, at the table's distance, and the only trip home is at the end. A match that's off is travelled to exactly when the official didn't withdraw and notice came after they needed to leave the last place that was on their way, which is the time that its leg shows. Notice never earns travel if it came before they had to leave home for anything.
-- **Shares.** A journey's cost is right to the nearest cent, and its shares add up to it exactly. Each is less than a cent from its proportion by distance from home, and none is negative. A match that isn't travelled to has no share, and nor has a second trip to the same match and ground.
+- **Shares.** A journey's cost is right to the nearest cent, by the table or by an allowance, and its shares add up to it exactly. Each is less than a cent from its proportion by distance from home, or from an equal part if the official stays at their home place, and none is negative. A match that isn't travelled to has no share, and nor has a second trip to the same match and ground.
 - **Figures.** The fee, rate, home and distances that are used are the latest that had begun by the day. A day's travel is only left unpriced if the board really lacks the rate, the home, or a distance between two places that the official may have had to be at. None of it then has an amount, except that it's nothing for a withdrawal, or for notice of 12½ hours or more.
-- **What's due.** Once that's paid, an appointment has had nothing if it's unclaimed, and no fee if it was called off or is a referee's with no report. Otherwise it has had exactly what it earned, or what it had before if a price is missing. Nothing more is then due for it, until its facts or its earnings change.
+- **What's due.** Once that's paid, an appointment has had nothing if it's unclaimed, and no fee if it was called off or is a referee's with no report. Otherwise it has had exactly what it earned, or what it had before if a price is missing. On a queried or lapsed day, its travel is the lesser of those two. Nothing more is then due for it, until its facts, its earnings or its day's state change.
+- **Rulings.** A day has the state that its ruling gives it. An allowance sets the cost exactly when the day is priced and takes the allowance's route, and otherwise has lapsed. One for another route leaves every share as the table's. No payment's line adds to an appointment's travel while its day is queried or lapsed, given that what it's had so far isn't negative.
 - **Payments.** A payment is positive, and equals both the sum of its lines and all that the official is due. Each appointment's line has just its own fee and its own travel that are due, and there are no other lines.
 - **Totals.** Adding an appointment to a total adds all that it's known to have earned, as paid, due or waiting. One that isn't waiting for anything gets all that it earned.
-- **What's lacking.** An appointment waits for a claim exactly when it's unclaimed and has earned something, or can't be priced yet. It waits for a report exactly when it's a referee's that stands and has none, and for a price exactly when that's missing.
+- **What's lacking.** An appointment waits for a claim exactly when it's unclaimed and has earned something, or can't be priced yet. It waits for a report exactly when it's a referee's that stands and has none, and for a price exactly when that's missing. It waits for a query, which is listed last, exactly when its day is queried or lapsed and its travel has earned more than it's been paid.
 
-**Where the proofs stop.** They take the appointments, claims, reports, figures and earlier payments as they're given, and end at the calculation's answer. They say nothing of the SQL or the routes, or of a calculation that panics.
+**Where the proofs stop.** They take the appointments, claims, reports, figures, latest rulings and earlier payments as they're given, and end at the calculation's answer. They say nothing of the SQL or the routes, or of a calculation that panics.
 
 **Checked by the database** on every write, whichever route or program makes it:
 - An official claims a fixture once for each day, and a claim's lines are never changed or deleted.
 - A standing appointment is at its fixture's ground and time, and that fixture isn't off. A fixture has at most one referee, and a report is theirs.
-- A payment's line is for that official's own appointment. It only adds money if that's claimed, and only adds a fee if it still stands and, for a referee, is reported.
+- A payment's line is for that official's own appointment. It only adds money if that's claimed, and only adds a fee if it still stands and, for a referee, is reported. It adds no travel while the day's latest ruling is a query. The database doesn't know when an allowance has lapsed.
+- A ruling is never changed or deleted, and isn't made by the official whose day it is.
 - A run equals its payments, and a payment is positive and equals its lines. Once the run is made, none of those is changed, deleted or added to.
 
 **Only tested:**
 - Which spellings are the same team, which date a throw-in is on in Ireland, which of a competition's fees goes with each duty, and who gets the odd cents.
-- Reading the right facts from the database, and passing the answers on to the replies and the payment's rows. test/season.py takes a random season through five payment runs on the built server, with repricings, missing figures, deleted reports and overpayments. At each, it compares the statements, the costs, what's outstanding and the payment list with a separate model.
-- Who may see and do what. One test tries every route in each role, and one with a token that's replaced during the request. Another compares all that an official is sent, with and without a colleague's claim, report, new home and pay. It doesn't compare how long a reply takes.
+- Finding a day's latest ruling, storing an allowance's route, and which days are listed as differences.
+- Reading the right facts from the database, and passing the answers on to the replies and the payment's rows. test/season.py takes a random season through five payment runs on the built server, with repricings, missing figures, deleted reports, rulings and overpayments. At each, it compares the statements, the costs, what's outstanding, the differences and the payment list with a separate model.
+- Who may see and do what. One test tries every route in each role, and one with a token that's replaced during the request. Two more compare all that an official is sent, with and without a colleague's claim, report, new home and pay, or a ruling on their day. They don't compare how long a reply takes.
 - That two payment runs at once, or one that's retried after a crash, pay once, and that a run which follows or races another change pays just the list that was approved.
