@@ -1,10 +1,7 @@
 # Notes
 
 ## Open questions for the owner
-The ticket on rulings leaves these open. Each says what the service does until you decide otherwise.
-
-- **May a secretary see rulings?** Yes, on the statements that they already see, notes included, and even if they also officiate. "No other official" is taken to mean an account whose role is `official`.
-- **Is a ground at the official's home place part of the route?** Yes. So adding or dropping a match there can lapse an allowance, though the table's distance is the same.
+None.
 
 ## Rules that must always hold
 1. Nobody is paid twice for a match, or for one that they weren't appointed to or haven't claimed.
@@ -40,6 +37,8 @@ The ticket on rulings leaves these open. Each says what the service does until y
 - A figure that's corrected or backdated reprices matches that have been paid. An overpayment comes off that official's later payments.
 - A query holds each appointment's travel by itself. If a day's shares have moved, one match's excess is taken back while another's shortfall waits.
 - An allowance's route has only the matches whose throw-in has come. One that's made partway through a day lapses at a later throw-in on another ground.
+- A ground at the official's home place is part of the route. So adding or dropping a match there can lapse an allowance, though the table's distance is the same.
+- A secretary may see rulings, notes included, even if they also officiate. "No other official" means an account whose role is `official`.
 - A ruling's refusals come in the order 403, 404, 400, 409. A throw-in that was called off still counts as having come.
 - A ruling shows `expenses` only if they were sent. A statement doesn't show its id, which would count other officials' rulings.
 - A `tolerance` is in tenths of a km, like every other distance.
