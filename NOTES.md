@@ -1,7 +1,9 @@
 # Notes
 
 ## Open questions for the owner
-None.
+The ticket on paying one competition at a time leaves this open. It says what the service does until you decide otherwise.
+
+- **Does an overpayment for one competition's match come off a payment for another?** Yes, as it comes off any payment. If Ann has had 10.00 too much for a Minor match and is due 80.00 for League, League's list has 70.00 for her, and the costs then show League as having paid 80.00 and Minor 10.00 less. Otherwise a run could pay her more than she's owed, or pay again for part of a journey whose shares have moved. Each fee and each travel counts by itself, as under a query, so the 10.00 comes off even while Minor owes her more for something else.
 
 ## Rules that must always hold
 1. Nobody is paid twice for a match, or for one that they weren't appointed to or haven't claimed.
@@ -14,6 +16,8 @@ None.
 8. My travel differs from the table's only by a treasurer's allowance for that very route, and its shares add up to the cent.
 9. No run adds to an appointment's travel while its day is queried or lapsed.
 10. A ruling is never changed or removed, and no other official can learn of it.
+11. A run for one competition never adds to the fee or the travel of another competition's match.
+12. With no competition given, a list and its run pay all that's due, for every competition.
 
 ## Other rules
 - All of an official's matches on one day, by Irish time, are one journey, however long the gap between them.
@@ -35,6 +39,8 @@ None.
 - A late change of ground pays the way by the old ground, which keeps its place in the order of throw-ins. A fixture whose time is changed late counts once in the sharing.
 - A missing fee, rate, home or distance holds only the amounts that need it, and takes back nothing. A day's travel is held as a whole. Costs leave those amounts out until they can be priced. A distance is never guessed from others, and is the same both ways.
 - A figure that's corrected or backdated reprices matches that have been paid. An overpayment comes off that official's later payments.
+- A competition's list has an official as `overpaid` by what it can't take back from them, even if they have no match in that competition, or another owes them more. A change to `overpaid` alone doesn't stop a run.
+- An empty `competition_id` in a payment list's query gets 400. A null one in a run's body means no competition.
 - A query holds each appointment's travel by itself. If a day's shares have moved, one match's excess is taken back while another's shortfall waits.
 - An allowance's route has only the matches whose throw-in has come. One that's made partway through a day lapses at a later throw-in on another ground.
 - A ground at the official's home place is part of the route. So adding or dropping a match there can lapse an allowance, though the table's distance is the same.
