@@ -1,13 +1,26 @@
 // Turns what an official is due into one payment.
 import sql { Row }
-import ./ledger { Entry }
+import ./ledger { Balance, Entry }
 import ./prices { Euro }
 
 // What a payment adds to one appointment's fee and travel. A correction is negative.
 pub data Line is Row { appointment_id: Int, fee: Euro, travel: Euro }
 
-fn line_for(entry: Entry) -> Line {
-  Line { appointment_id: entry.appointment.id, fee: entry.fee.due, travel: entry.travel.due }
+// How many cents of an entry's fee or travel a payment has to settle.
+spec fn payable(balance: Balance, entry: Entry, competition_id: Int?) -> Int {
+  is_anothers = competition_id is some(chosen) and entry.appointment.competition_id != chosen
+  if is_anothers and balance.due > 0 { 0 } else { balance.due.units }
+}
+
+// Another competition's match gets nothing more, but what it's had too much is still taken back.
+fn line_for(entry: Entry, competition_id: Int?) -> Line {
+  claim result.appointment_id == entry.appointment.id
+  claim result.fee.units == payable(entry.fee, entry, competition_id)
+  claim result.travel.units == payable(entry.travel, entry, competition_id)
+
+  line = Line { appointment_id: entry.appointment.id, fee: entry.fee.due, travel: entry.travel.due }
+  if competition_id is none or competition_id == entry.appointment.competition_id { return line }
+  Line { ..line, fee: min(line.fee, 0), travel: min(line.travel, 0) }
 }
 
 pub data Payment { amount: Euro, lines: List<Line> }
@@ -15,23 +28,43 @@ pub data Payment { amount: Euro, lines: List<Line> }
 // What's been overpaid isn't asked for. It comes off the next payment that can bear it.
 pub type Payout = pay(Payment) | settled | overpaid(Euro)
 
-pub fn of_entries(entries: [Entry]) -> Payout {
+// Pays for one competition's matches, or for every match if none is given.
+pub fn of_entries(entries: [Entry], competition_id: Int? = none) -> Payout {
   spec cents_due = entries.sum(entry => entry.fee.due.units + entry.travel.due.units)
+  spec cents_payable = entries.sum(
+    entry => payable(entry.fee, entry, competition_id)
+      + payable(entry.travel, entry, competition_id)
+  )
+
   claim match result {
-    :pay(payment) => cents_due > 0
-      and payment.amount.units == cents_due
-      and payment.lines.sum(line => line.fee.units + line.travel.units) == cents_due
-    :settled => cents_due == 0
-    :overpaid(excess) => cents_due < 0 and excess.units == -cents_due
+    :pay(payment) => cents_payable > 0
+      and payment.amount.units == cents_payable
+      and payment.lines.sum(line => line.fee.units + line.travel.units) == cents_payable
+    :settled => cents_payable == 0
+    :overpaid(excess) => cents_payable < 0 and excess.units == -cents_payable
   }
 
-  // Each appointment's lines have just its own fee and its own travel that are due.
+  // With no competition, that's all that's due.
+  claim if competition_id is none {
+    match result {
+      :pay(payment) => payment.amount.units == cents_due
+      :settled => cents_due == 0
+      :overpaid(excess) => excess.units == -cents_due
+    }
+  }
+
+  // Whichever competition is chosen, nobody is paid more than they're due in all.
+  claim if result is :pay(payment) { payment.amount.units <= cents_due }
+
+  // Each appointment's lines have just its own fee and its own travel that are payable.
   claim if result is :pay(payment) {
     every id: Int {
       paid = payment.lines.filter(line => line.appointment_id == id)
       owed = entries.filter(entry => entry.appointment.id == id)
-      paid.sum(line => line.fee.units) == owed.sum(entry => entry.fee.due.units)
-        and paid.sum(line => line.travel.units) == owed.sum(entry => entry.travel.due.units)
+      paid.sum(line => line.fee.units)
+          == owed.sum(entry => payable(entry.fee, entry, competition_id))
+        and paid.sum(line => line.travel.units)
+          == owed.sum(entry => payable(entry.travel, entry, competition_id))
     }
   }
 
@@ -39,8 +72,19 @@ pub fn of_entries(entries: [Entry]) -> Payout {
   claim if result is :pay(payment) {
     every id: Int {
       payment.lines.count(line => line.appointment_id == id) == entries.count(
-        entry => entry.appointment.id == id and (entry.fee.due != 0 or entry.travel.due != 0)
+        entry => entry.appointment.id == id
+          and (payable(entry.fee, entry, competition_id) != 0
+            or payable(entry.travel, entry, competition_id) != 0)
       )
+    }
+  }
+
+  // No line adds to the fee or the travel of another competition's match.
+  claim if result is :pay(payment) and competition_id is some(chosen) {
+    every line in payment.lines {
+      (line.fee <= 0 and line.travel <= 0) or any entry in entries {
+        entry.appointment.id == line.appointment_id and entry.appointment.competition_id == chosen
+      }
     }
   }
 
@@ -54,7 +98,12 @@ pub fn of_entries(entries: [Entry]) -> Payout {
     }
   }
 
-  lines = entries.filter(entry => entry.fee.due != 0 or entry.travel.due != 0).map(line_for)
+  var lines = List<Line>()
+  for entry in entries {
+    line = line_for(entry, competition_id)
+    if line.fee != 0 or line.travel != 0 { lines.push(line) }
+  }
+
   amount = Euro.units(lines.sum(line => line.fee.units + line.travel.units))
   if amount > 0 { return :pay(Payment { amount, lines }) }
   if amount == 0 { :settled } else { :overpaid(-amount) }

@@ -2,7 +2,7 @@ import ./county { ann, far, league, match_day, played }
 import ./ledger { Appointment }
 
 // An umpire's trip to the far ground earns 10.00 and 33.44.
-fn after_paying(paid_fee: Euro, paid_travel: Euro) -> Payout {
+fn after_paying(paid_fee: Euro, paid_travel: Euro, competition_id: Int? = none) -> Payout {
   appointment = Appointment {
     id: 1,
     competition_id: league,
@@ -14,7 +14,7 @@ fn after_paying(paid_fee: Euro, paid_travel: Euro) -> Payout {
     paid_travel,
   }
 
-  of_entries(ledger.settle(ann, [appointment], county.figures(), Map())[0].entries)
+  of_entries(ledger.settle(ann, [appointment], county.figures(), Map())[0].entries, competition_id)
 }
 
 test "a payment makes up the difference, and is never zero or negative" {
@@ -23,4 +23,16 @@ test "a payment makes up the difference, and is never zero or negative" {
   expect after_paying(10, 33.44) == :settled
   expect after_paying(10, 40) == :overpaid(6.56)
   expect of_entries([]) == :settled
+}
+
+test "a payment for a match's own competition is the same as one for them all" {
+  (fee, travel) = (Euro.units(each(0, 1000, 1500)), Euro.units(each(0, 3344, 4000)))
+  expect after_paying(fee, travel, league) == after_paying(fee, travel)
+}
+
+test "another competition's match gets nothing, and gives back an excess of fee or of travel" {
+  minor = league + 1
+  expect after_paying(0, 0, minor) == :settled
+  expect after_paying(0, 40, minor) == :overpaid(6.56)
+  expect after_paying(15, 0, minor) == :overpaid(5)
 }
