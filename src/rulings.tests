@@ -3,7 +3,7 @@ import tasks
 import server/scenarios { Reply }
 import ./scene {
   Person, add_fixture, add_official, add_person, appoint, call_off, far, file_report, home, island,
-  league, near, object, pay, send_claim, set_rate, total_due, treasurer, with_server,
+  june_6, league, minor, near, object, pay, send_claim, set_rate, set_road, total_due, treasurer,
 }
 
 with scenarios
@@ -11,30 +11,10 @@ with Keys, keys.KeyChecks = scene.fake_keys()
 
 // ## The county of the board's own examples
 
-const june_6: Str = "2026-06-06"
-const minor = 2
-
 fn at(clock: Str) -> Text { "{june_6}T{clock}:00+01:00" }
 
-fn set_road(from_id: Int, to_id: Int, km: Int, minutes: Int) {
-  road = object("'from_id':{from_id},'to_id':{to_id},'km':{km},'minutes':{minutes}")
-  expect treasurer().put("/distances/2026-01-01", object("'distances':[{road}]")).status() == 204
-}
-
 fn with_official(name: Str, play: fn(Person)) {
-  with_server(() => {
-    scene.add_places()
-    set_road(home, far, km: 40, minutes: 45)
-    set_road(home, near, km: 10, minutes: 10)
-    set_road(near, far, km: 50, minutes: 55)
-    for competition in ["League", "Minor"] {
-      id = treasurer().post("/competitions", object("'name':'{competition}'")).int_at("id")
-      expect scene.set_fees(id, referee: 40).status() == 204
-    }
-
-    expect set_rate("0.50").status() == 204
-    play(add_official(name))
-  })
+  scene.with_example_county(() => play(add_official(name)))
 }
 
 fn claim_km(official: Person, fixture_id: Int, km: Int) {

@@ -91,6 +91,32 @@ pub fn add_official(name: Str) -> Person {
   official
 }
 
+// ## The county of the board's own examples
+
+pub const june_6: Str = "2026-06-06"
+pub const minor = 2
+
+pub fn set_road(from_id: Int, to_id: Int, km: Int, minutes: Int) {
+  road = object("'from_id':{from_id},'to_id':{to_id},'km':{km},'minutes':{minutes}")
+  expect treasurer().put("/distances/2026-01-01", object("'distances':[{road}]")).status() == 204
+}
+
+pub fn with_example_county(scene: fn()) {
+  with_server(() => {
+    add_places()
+    set_road(home, far, km: 40, minutes: 45)
+    set_road(home, near, km: 10, minutes: 10)
+    set_road(near, far, km: 50, minutes: 55)
+    for competition in ["League", "Minor"] {
+      id = treasurer().post("/competitions", object("'name':'{competition}'")).int_at("id")
+      expect set_fees(id, referee: 40).status() == 204
+    }
+
+    expect set_rate("0.50").status() == 204
+    scene()
+  })
+}
+
 // ## Fixtures
 // These are on a Saturday before the test's clock starts, so they can be reported and claimed.
 
