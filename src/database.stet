@@ -275,5 +275,9 @@ pub Migrations is db.Schema {
           where appointment.id = new.appointment_id order by ruling.id desc limit 1)
         """,
     ),
+    db.step(
+      "add_run_competition",
+      "alter table payment_run add column competition_id bigint references competition",
+    ),
   ]
 }

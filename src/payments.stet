@@ -6,7 +6,7 @@ import server/db { Page, Tx }
 import server/http { Created }
 import server/row
 import server/verbs { Verbs }
-import ./access { Treasurer, Viewer }
+import ./access { Competition, Treasurer, Viewer }
 import ./api { Paging, Period }
 import ./books
 import ./rules/payout { Line }
@@ -23,14 +23,22 @@ pub fn add_routes(edit router: access.Router) {
 }
 
 data Payee is Row { official_id: Int, name: Text, amount: Euro }
-data PaymentList is Json { total: Euro, payments: List<Payee>, overpaid: List<Payee> }
 
-// Returns all that's due, and its lines, each with its official's id.
-fn draw_up(edit tx: Tx, by: Treasurer) -> (PaymentList, List<(Int, Line)>) {
-  var list = PaymentList { total: 0, payments: [], overpaid: [] }, lines = List<(Int, Line)>()
+// A list or a run with no competition is for them all.
+data PaymentList is Json {
+  competition_id: Int?,
+  total: Euro,
+  payments: List<Payee>,
+  overpaid: List<Payee>,
+}
+
+// Returns the list, and its lines, each with its official's id.
+fn draw_up(edit tx: Tx, by: Treasurer, competition_id: Int?) -> (PaymentList, List<(Int, Line)>) {
+  var list = PaymentList { competition_id, total: 0, payments: [], overpaid: [] }
+  var lines = List<(Int, Line)>()
   books.each_official(edit tx, by, Period {}, (official, days) => {
     (official_id, name) = (official.id, official.name[..])
-    match payout.of_entries(days.flat_map(day => day.entries)) {
+    match payout.of_entries(days.flat_map(day => day.entries), competition_id) {
       :pay(payment) => {
         list.total += payment.amount
         list.payments.push(Payee { official_id, name, amount: payment.amount })
@@ -44,24 +52,39 @@ fn draw_up(edit tx: Tx, by: Treasurer) -> (PaymentList, List<(Int, Line)>) {
   (list, lines)
 }
 
-fn show_list(by: Treasurer, edit tx: Tx) -> PaymentList { draw_up(edit tx, by).0 }
+fn is_unknown(edit tx: Tx, competition_id: Int?) -> Bool {
+  competition_id is some(id) and tx.find<Competition>(access.competitions(), id) is none
+}
 
-data Run is Json, Row { id: Int, made_at: Moment, made_by: Int, total: Euro }
+// An empty value is refused, so that it isn't taken to mean every competition.
+data Filter { competition_id: Int? = none }
+Filter is http.Query { null_is_none = false }
+
+fn show_list(by: Treasurer, edit tx: Tx, filter: Filter) -> PaymentList {
+  if is_unknown(edit tx, filter.competition_id) { fail error.not_found() }
+  draw_up(edit tx, by, filter.competition_id).0
+}
+
+data Run is Json, Row { id: Int, made_at: Moment, made_by: Int, competition_id: Int?, total: Euro }
 data Payment is Json, Row { run_id: Int, official_id: Int, amount: Euro }
 data PaidLine is Row { run_id: Int, official_id: Int, line: Line }
 
 // The treasurer sends back the list that they saw, so that nobody is recorded as paid any other
 // amount. Changes since then may have cancelled out in its total.
 fn record_run(by: Treasurer, edit tx: Tx, approved: PaymentList) -> Created<Run> {
-  (list, lines) = draw_up(edit tx, by)
+  if is_unknown(edit tx, approved.competition_id) {
+    fail error.conflict("There's no such competition.", code: "unknown_competition")
+  }
+
+  (list, lines) = draw_up(edit tx, by, approved.competition_id)
   if list.payments.is_empty() { fail error.conflict("Nothing is due.", code: "nothing_due") }
   if list.payments != approved.payments or list.total != approved.total {
     fail error.conflict("That isn't the payment list now.", code: "list_changed")
   }
 
   run = row.required(tx.execute_one<Run>("""
-    insert into {access.payment_runs(by)} (made_by, total)
-    values ({by.id}, {list.total}) returning *
+    insert into {access.payment_runs(by)} (made_by, competition_id, total)
+    values ({by.id}, {list.competition_id}, {list.total}) returning *
     """))
 
   payments = list.payments.map(payee => Payment {

@@ -1,0 +1,185 @@
+// Payment lists and runs for one competition.
+import keys
+import server/scenarios { Reply }
+import ./scene {
+  Person, add_fixture, add_official, add_person, appoint, approve, far, file_report, june_6, league,
+  line_for, minor, near, object, send_claim, send_ruling, set_fees, statement_of, total_due,
+  treasurer, with_example_county,
+}
+
+with scenarios
+with Keys, keys.KeyChecks = scene.fake_keys()
+
+const june_7: Str = "2026-06-07"
+
+fn appointed(official: Person, duty: Str, competition_id: Int, venue_id: Int, day: Str) -> Int {
+  fixture = add_fixture(venue_id, "{day}T15:00:00+01:00", competition_id)
+  expect appoint(official, fixture, duty).status() == 201
+  fixture
+}
+
+fn claim_match(official: Person, fixture_id: Int, day: Str) {
+  reply = send_claim(official, [line_for(fixture_id, day)], "2026-06")
+  expect reply.text_at("lines.0.status") == "matched"
+}
+
+// A reported and claimed match, which earns 80.00 at the far ground and 50.00 at the near one.
+fn referee(official: Person, competition_id: Int, venue_id: Int, day: Str) {
+  fixture = appointed(official, "referee", competition_id, venue_id, day)
+  expect file_report(official, fixture).status() == 204
+  claim_match(official, fixture, day)
+}
+
+// Ann is due 80.00 for League, and Bo 20.00 for Minor.
+fn with_ann_and_bo(play: fn(Person)) {
+  with_example_county(() => {
+    (ann, bo) = (add_official("Ann"), add_official("Bo"))
+    referee(ann, league, far, june_6)
+    claim_match(bo, appointed(bo, "umpire", minor, near, june_6), june_6)
+    play(ann)
+  })
+}
+
+fn with_ann(play: fn(Person)) { with_example_county(() => play(add_official("Ann"))) }
+
+fn list_for(competition_id: Int) -> Reply {
+  treasurer().get("/payment-list?competition_id={competition_id}")
+}
+
+fn whole_list() -> Reply { treasurer().get("/payment-list") }
+
+// Each name and amount in a list's or a run's `payments`, or a list's `overpaid`.
+fn payees(reply: Reply, field: Str = "payments") -> List<Text> {
+  List.filled_by(reply.int_at("{field}.size"), index => {
+    "{reply.text_at("{field}.{index}.name")} {reply.json_at("{field}.{index}.amount")}"
+  })
+}
+
+// Makes a competition's run, and returns its total.
+fn pay_for(competition_id: Int) -> Text { approve(list_for(competition_id)).json_at("total") }
+
+fn conflict(reply: Reply) -> Text {
+  expect reply.status() == 409
+  reply.text_at("code")
+}
+
+fn paid_and_due(reply: Reply, totals: Str) -> Text {
+  "{reply.json_at("{totals}.paid")} paid, {reply.json_at("{totals}.due")} due"
+}
+
+fn cost_of(competition_id: Int) -> Text {
+  paid_and_due(treasurer().get("/costs"), "competitions.{competition_id - 1}.totals")
+}
+
+// ## The board's examples
+
+test "a competition's list has only its own matches, and its run is shown with its id" {
+  with_ann_and_bo(_ => {
+    expect list_for(league).body
+      == `{"competition_id":1,"total":80.00,"payments":[{"official_id":2,"name":"Ann","amount":80.00}],"overpaid":[]}`
+    expect payees(list_for(minor)) == ["Bo 20.00"]
+    expect total_due() == "100.00" and not whole_list().contains("competition_id")
+
+    run = approve(list_for(league))
+    expect run.status() == 201
+    expect run.json_at("total") == "80.00" and run.int_at("competition_id") == league
+    expect treasurer().get("/payment-runs").json_at("items.0") == run.body
+    expect treasurer().get("/payment-runs/{run.int_at("id")}").json_at("run") == run.body
+
+    expect list_for(league).body == `{"competition_id":1,"total":0.00,"payments":[],"overpaid":[]}`
+    expect payees(whole_list()) == ["Bo 20.00"]
+  })
+}
+
+test "what a competition's run leaves is still due, and a run for them all pays it" {
+  with_ann(ann => {
+    referee(ann, league, far, june_6)
+    referee(ann, minor, near, june_7)
+    expect pay_for(minor) == "50.00"
+    expect paid_and_due(statement_of(ann, "2026-06"), "totals") == "50.00 paid, 80.00 due"
+    expect cost_of(minor) == "50.00 paid, 0.00 due" and cost_of(league) == "0.00 paid, 80.00 due"
+
+    run = approve(whole_list())
+    expect run.json_at("total") == "80.00" and not run.contains("competition_id")
+    expect treasurer().get("/payment-runs").json_at("items.1") == run.body
+    expect treasurer().get("/payment-runs/{run.int_at("id")}").json_at("run") == run.body
+    expect ann.client.get("/payments").json_at("items")
+      == `[{"run_id":1,"official_id":2,"amount":50.00},{"run_id":2,"official_id":2,"amount":80.00}]`
+  })
+}
+
+test "a competition's list is paid once, though another's has the same payments" {
+  with_ann(ann => {
+    referee(ann, league, far, june_6)
+    referee(ann, minor, far, june_7)
+    for id in [league, minor] { expect payees(list_for(id)) == ["Ann 80.00"] }
+
+    listed = list_for(league)
+    unnamed = listed.body.replace(`"competition_id":1,`, "")
+    expect conflict(treasurer().post("/payment-runs", unnamed)) == "list_changed"
+    expect approve(listed).status() == 201
+    expect conflict(approve(listed)) == "nothing_due"
+    expect payees(list_for(minor)) == ["Ann 80.00"]
+  })
+}
+
+test "a run is stopped by a change to its competition's list, and not by one to another's" {
+  with_ann(ann => {
+    bo = add_official("Bo")
+    referee(ann, league, far, june_6)
+    unclaimed = appointed(bo, "umpire", minor, near, june_6)
+
+    first = list_for(league)
+    _ = set_fees(league, referee: 45)
+    expect first.json_at("total") == "80.00" and conflict(approve(first)) == "list_changed"
+
+    second = list_for(league)
+    claim_match(bo, unclaimed, june_6)
+    expect second.json_at("total") == "85.00" and approve(second).status() == 201
+  })
+}
+
+test "a competition's list waits for a report and for a query" {
+  with_ann(ann => {
+    fixture = appointed(ann, "referee", league, far, june_6)
+    claim_match(ann, fixture, june_6)
+    _ = send_ruling(ann, "'kind':'query','note':'Why?'", june_6)
+    expect payees(list_for(league)) == [] and conflict(approve(list_for(league))) == "nothing_due"
+
+    _ = file_report(ann, fixture)
+    expect payees(list_for(league)) == ["Ann 40.00"]
+    _ = send_ruling(ann, "'kind':'uphold','note':'Fine'", june_6)
+    expect payees(list_for(league)) == ["Ann 80.00"]
+  })
+}
+
+test "a competition's overpayment comes off its next payment" {
+  with_ann(ann => {
+    referee(ann, league, far, june_6)
+    expect pay_for(league) == "80.00"
+    _ = set_fees(league, referee: 30)
+    expect payees(list_for(league), "overpaid") == ["Ann 10.00"]
+
+    referee(ann, league, near, june_7)
+    expect payees(list_for(league)) == ["Ann 30.00"]
+  })
+}
+
+test "a list or a run needs a known competition, and a treasurer" {
+  with_ann_and_bo(ann => {
+    for id in [999, 0, -1] { expect list_for(id).status() == 404 }
+    for value in ["abc", "1.5", ""] {
+      expect treasurer().get("/payment-list?competition_id={value}").status() == 400
+    }
+
+    listed = list_for(league)
+    renamed = listed.body.replace(`"competition_id":1`, `"competition_id":999`)
+    expect conflict(treasurer().post("/payment-runs", renamed)) == "unknown_competition"
+    for caller in [ann, add_person("Sean", "secretary")] {
+      expect caller.client.get("/payment-list?competition_id={league}").status() == 403
+      expect caller.client.post("/payment-runs", listed.body).status() == 403
+    }
+
+    expect treasurer().get("/payment-runs").int_at("items.size") == 0
+  })
+}
