@@ -1,5 +1,6 @@
 // Payment lists and runs for one competition.
 import keys
+import tasks
 import server/scenarios { Reply }
 import ./scene {
   Person, add_fixture, add_official, add_person, appoint, approve, far, file_report, june_6, league,
@@ -181,5 +182,78 @@ test "a list or a run needs a known competition, and a treasurer" {
     }
 
     expect treasurer().get("/payment-runs").int_at("items.size") == 0
+  })
+}
+
+// ## Where competitions meet
+
+test "another competition's overpayment comes off a payment, and only once" {
+  with_ann(ann => {
+    referee(ann, minor, far, june_6)
+    expect pay_for(minor) == "80.00"
+    _ = set_fees(minor, referee: 30)
+    expect payees(list_for(league), "overpaid") == ["Ann 10.00"]
+    expect conflict(approve(list_for(league))) == "nothing_due"
+
+    referee(ann, league, far, june_7)
+    expect pay_for(league) == "70.00"
+    expect cost_of(league) == "80.00 paid, 0.00 due" and cost_of(minor) == "70.00 paid, 0.00 due"
+    expect whole_list().body == `{"total":0.00,"payments":[],"overpaid":[]}`
+  })
+}
+
+test "another competition's match gives back its excess fee while its rise in travel waits" {
+  with_ann(ann => {
+    referee(ann, minor, far, june_6)
+    expect pay_for(minor) == "80.00"
+    _ = (set_fees(minor, referee: 30), scene.set_rate("0.75"))
+
+    referee(ann, league, far, june_7)
+    expect pay_for(league) == "90.00"
+    expect cost_of(minor) == "70.00 paid, 20.00 due" and pay_for(minor) == "20.00"
+  })
+}
+
+test "a journey that two competitions share is paid once, even if one had paid for all of it" {
+  with_ann(ann => {
+    referee(ann, minor, far, june_6)
+    was_paid = each(false, true)
+    if was_paid { expect pay_for(minor) == "80.00" }
+
+    evening = add_fixture(far, "{june_6}T19:00:00+01:00", league)
+    _ = appoint(ann, evening, "umpire")
+    claim_match(ann, evening, june_6)
+    expect pay_for(league) == if was_paid { "10.00" } else { "30.00" }
+    if not was_paid { expect pay_for(minor) == "60.00" }
+    expect cost_of(league) == "30.00 paid, 0.00 due" and cost_of(minor) == "60.00 paid, 0.00 due"
+  })
+}
+
+test "two competitions' runs that are sent at once are both paid" {
+  set_time_limit(5m)
+  with_ann(ann => {
+    referee(ann, league, far, june_6)
+    referee(ann, minor, near, june_7)
+    lists = [list_for(league), list_for(minor)]
+    expect simulate(only: [], () => tasks.map_index(2, i => approve(lists[i]).status()))
+      == [201, 201]
+    expect paid_and_due(statement_of(ann, "2026-06"), "totals") == "130.00 paid, 0.00 due"
+  })
+}
+
+test "of several runs at once that would take back the same overpayment, just one is made" {
+  set_time_limit(5m)
+  with_ann(ann => {
+    referee(ann, minor, far, june_6)
+    _ = (pay_for(minor), set_fees(minor, referee: 30))
+    referee(ann, minor, near, june_7)
+    referee(ann, league, far, "2026-06-13")
+
+    lists = [list_for(league), list_for(minor), whole_list()]
+    statuses = simulate(only: [], () => tasks.map_index(3, i => approve(lists[i]).status()))
+    expect statuses.sorted() == [201, 409, 409]
+    for index, left in ["40.00", "80.00", "0.00"] {
+      if statuses[index] == 201 { expect total_due() == left }
+    }
   })
 }
