@@ -279,5 +279,19 @@ pub Migrations is db.Schema {
       "add_run_competition",
       "alter table payment_run add column competition_id bigint references competition",
     ),
+
+    // This is checked at the commit, and a run can't gain a line after that.
+    db_rules.on_insert(
+      "run_keeps_to_its_competition",
+      "payment_run",
+      """
+        new.competition_id is null or not exists (
+          select 1 from payment_line
+          join appointment on appointment.id = payment_line.appointment_id
+          join fixture on fixture.id = appointment.fixture_id
+          where payment_line.run_id = new.id and (payment_line.fee > 0 or payment_line.travel > 0)
+            and fixture.competition_id <> new.competition_id)
+        """,
+    ),
   ]
 }

@@ -71,9 +71,16 @@ test "nothing can be added to an old run, even if the sums are made to suit" {
 }
 
 // Records a second run, which pays one official for one appointment.
-fn second_run(total: Int, official_id: Int, appointment_id: Int, fee: Int, travel: Int) -> Text {
+fn second_run(
+  total: Int,
+  official_id: Int,
+  appointment_id: Int,
+  fee: Int,
+  travel: Int,
+  competition_id: Int? = none,
+) -> Text {
   refusal([
-    "insert into payment_run (id, made_by, total) values (2, 1, {total})",
+    "insert into payment_run values (2, now(), 1, {total}, {competition_id})",
     "insert into payment values (2, {official_id}, {fee + travel})",
     "insert into payment_line values (2, {official_id}, {appointment_id}, {fee}, {travel})",
   ])
@@ -160,5 +167,14 @@ test "no travel is paid while a query is its day's latest ruling, but a fee is" 
     for kind in ["uphold", "query"] { _ = send_ruling(ann, "'kind':'{kind}','note':'x'") }
     expect second_run(10, 2, 2, fee: 0, travel: 10) == broke("travel_waits_for_a_query")
     expect second_run(10, 2, 2, fee: 10, travel: 0) == "accepted"
+  })
+}
+
+test "a competition's run adds no fee or travel to another's match, whatever it takes back" {
+  with_a_run(_ => {
+    (fee, travel) = each((10, 0), (0, 10), (15, -5), (-5, 15))
+    expect second_run(10, 3, 3, fee, travel, scene.championship)
+      == broke("run_keeps_to_its_competition")
+    expect second_run(10, 3, 3, fee, travel, scene.league) == "accepted"
   })
 }
