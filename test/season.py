@@ -1,5 +1,5 @@
 #!/usr/bin/env python3
-# Plays a random season through the built server. At each payment run, it checks the statements,
+# Plays a random season through the built server. On each pay day, it checks the statements,
 # the costs, what's outstanding, the differences and the payment list against a model that's written
 # from the rules in README.md and NOTES.md. Then it sends the largest requests that the limits allow.
 # FIXTURES and OFFICIALS set the season's size, and SEED picks another.
@@ -47,7 +47,8 @@ CASES = ["a throw-in that's on the next day in summer time", "a move that keeps 
          "an overpaid official", "a payment that takes back an overpayment",
          "queried", "allowed", "lapsed", "upheld", "an allowance that's refused",
          "an allowance for matches at home", "queried travel that waits",
-         "queried travel that's taken back"]
+         "queried travel that's taken back", "another competition's match that waits",
+         "another competition's excess that's taken back"]
 
 
 def to_json(value):
@@ -235,6 +236,7 @@ class County:
     def __init__(self):
         self.places = [add("/places", name=f"Place {n}") for n in range(150)]
         self.competitions = [add("/competitions", name=f"Competition {n}") for n in range(8)]
+        self.next_to_pay = itertools.cycle(self.competitions)
         self.officials = [add("/accounts", name=f"Official {n}", role="official")
                           for n in range(OFFICIALS)]
         self.tokens = {id: call("POST", f"/accounts/{id}/token")["token"] for id in self.officials}
@@ -559,10 +561,22 @@ def check_differences(county, tolerance):
     assert [tuple(map(one.get, fields)) for one in listed] == sorted(expected), tolerance
 
 
-def check_payment_list(ledger):
+def payable(entry, competition):
+    """Returns the fee and the travel that a run settles. It never adds to another competition's."""
+    dues = [entry.fee["due"], entry.travel["due"]]
+    if competition in (None, entry.appointment.competition):
+        return dues
+    met["another competition's match that waits"] += max(dues) > 0
+    return [min(due, 0) for due in dues]
+
+
+def check_payment_list(ledger, competition=None):
     by_official = grouped(ledger, lambda one: one.official)
-    due = {official: totals(entries)["due"] for official, entries in sorted(by_official.items())}
-    listed = call("GET", "/payment-list")
+    due = {official: sum(sum(payable(entry, competition)) for entry in entries)
+           for official, entries in sorted(by_official.items())}
+    query = f"?competition_id={competition}" if competition else ""
+    listed = call("GET", f"/payment-list{query}")
+    assert listed.get("competition_id") == competition
     for name, sign in [("payments", 1), ("overpaid", -1)]:
         shown = [(one["official_id"], sign * one["amount"] * 100) for one in listed[name]]
         assert shown == [(id, cents) for id, cents in due.items() if sign * cents > 0], name
@@ -574,18 +588,34 @@ def pay(ledger, listed, runs):
     """`runs` has each earlier run as it was first shown, and who was left overpaid by it."""
     run = call("GET", f"/payment-runs/{add('/payment-runs', **listed)}")
     assert (run["run"]["total"], run["payments"]) == (listed["total"], listed["payments"])
+    competition = listed.get("competition_id")
+    assert run["run"].get("competition_id") == competition
 
     paid = {one["official_id"] for one in listed["payments"]}
     overpaid = {one["official_id"] for one in listed["overpaid"]}
     for entry in ledger:
         if entry.appointment.official in paid:
-            entry.appointment.paid_fee += entry.fee["due"]
-            entry.appointment.paid_travel += entry.travel["due"]
+            fee, travel = payable(entry, competition)
+            entry.appointment.paid_fee += fee
+            entry.appointment.paid_travel += travel
+            if competition not in (None, entry.appointment.competition):
+                met["another competition's excess that's taken back"] += fee + travel < 0
 
     met["an overpaid official"] += len(overpaid)
     for _, was_overpaid in runs:
         met["a payment that takes back an overpayment"] += len(paid & was_overpaid)
     runs.append((run, overpaid))
+
+
+def pay_competition(county, competition, runs):
+    ledger = county.ledger()
+    listed = check_payment_list(ledger, competition)
+    if listed["payments"]:
+        pay(ledger, listed, runs)
+
+    ledger = county.ledger()
+    assert not check_payment_list(ledger, competition)["payments"]
+    check_overview(county, ledger)
 
 
 def check_and_pay(county, runs):
@@ -594,6 +624,12 @@ def check_and_pay(county, runs):
     check_overview(county, ledger)
     for tolerance in [0, 50, 2000]:
         check_differences(county, tolerance)
+    check_payment_list(ledger)
+
+    for competition in itertools.islice(county.next_to_pay, 2):
+        pay_competition(county, competition, runs)
+
+    ledger = county.ledger()
     listed = check_payment_list(ledger)
 
     # Corrections can leave everyone overpaid, and then there's no run to make.
