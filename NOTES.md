@@ -3,7 +3,7 @@
 ## Open questions for the owner
 The ticket on paying one competition at a time leaves this open. It says what the service does until you decide otherwise.
 
-- **Does an overpayment for one competition's match come off a payment for another?** Yes, as it comes off any payment. If Ann has had 10.00 too much for a Minor match and is due 80.00 for League, League's list has 70.00 for her, and the costs then show League as having paid 80.00 and Minor 10.00 less. Otherwise a run could pay her more than she's owed, or pay again for part of a journey whose shares have moved. Each fee and each travel counts by itself, as under a query, so the 10.00 comes off even while Minor owes her more for something else.
+- **Does an overpayment for one competition's match come off a payment for another?** Yes, as it comes off any payment. If Ann has had 10.00 too much for a Minor match and is due 80.00 for League, League's list has 70.00 for her, and the costs then show League as having paid 80.00 and Minor 10.00 less. Otherwise a run could pay her more than she's owed, or pay again for part of a journey whose shares have moved. Each fee and each travel counts by itself, as under a query, so the 10.00 comes off even while Minor owes her more for something else. After a wide repricing, the first competition to be paid therefore takes back every fall, while the others' rises wait for their own runs.
 
 ## Rules that must always hold
 1. Nobody is paid twice for a match, or for one that they weren't appointed to or haven't claimed.

@@ -1,12 +1,15 @@
 # Referees' Match Claims
 
-A county board's HTTP service, on Postgres, that matches officials' fee and travel claims to fixtures. The secretary records appointments and changes. Officials send match reports and monthly claims. The treasurer gets a payment list, costs by competition, and the fixtures that still lack a report or a claim, and can query a day's travel and rule on it.
+A county board's HTTP service, on Postgres, that matches officials' fee and travel claims to fixtures. The secretary records appointments and changes. Officials send match reports and monthly claims. The treasurer gets a payment list for one competition or for all, costs by competition, and the fixtures that still lack a report or a claim, and can query a day's travel and rule on it.
 
 ## What it pays
 - **A fee** for each appointment that went ahead, by competition and duty. A referee's waits for the match report.
 - **One journey a day:** from home, to each ground in order of throw-in, and home again. Its cost is rounded to the cent, and shared among the matches by each ground's distance from home.
 - **Travel, but no fee, for late notice** of a postponement, cancellation, move or being stood down. Notice is late if it came after the official needed to leave, from home or their previous ground, to arrive 30 minutes before throw-in. An official who withdrew earns nothing.
 - **Nothing until it's claimed.** A payment is what's been earned and claimed, less what's been paid, so a late report or a correction turns up in the next one.
+
+### One competition at a time
+A list or a run with a `competition_id` pays that competition's fees and shares of travel, and adds nothing to any other's. An overpayment still comes off it, whichever competition's match it was for, so it can be less than the costs show as `due` for that competition. What it leaves is paid by a later run.
 
 ### Rulings
 The treasurer can rule on one official's day, and only its latest ruling counts. Fees aren't affected, and travel still waits for its claim.
@@ -84,9 +87,9 @@ If a match is abandoned, leave it as played, and add its replay as a new fixture
 |-|-|
 | `POST /accounts`, `/accounts/:id/token` | `name`, `role` (`official`, `secretary` or `treasurer`). A new token ends the last |
 | `PUT /distances/:since`, `/mileage-rates/:since`, `/competitions/:id/fees/:since`, `/accounts/:id/homes/:since` | As above |
-| `GET /payment-list` | What each official is due, and who has been `overpaid` |
-| `POST /payment-runs` | The payment list, as it was fetched. It records that as paid, or gets 409 if anyone's payment has changed or nothing is due |
-| `GET /payment-runs`, `/payment-runs/:id` | Earlier runs, and whom each paid |
+| `GET /payment-list` | What each official is due, and who has been `overpaid`. With `competition_id`, it's that competition's list, and gives the id back. An unknown one gets 404 |
+| `POST /payment-runs` | The payment list, as it was fetched. It records that as paid, or gets 409 if anyone's payment has changed, nothing is due or its competition is unknown |
+| `GET /payment-runs`, `/payment-runs/:id` | Earlier runs, and whom each paid. A run for one competition has its `competition_id` |
 | `GET /costs` | Each competition's fees and travel, and how much is paid, due or waiting. Filter by `from`, `to` |
 | `GET /outstanding` | The fixtures that lack a report, a claim or a price, or whose travel waits for a query. Filter by `from`, `to` |
 | `GET /differences` | The `days` that are `queried` or `lapsed`, and as `differs`, those with no ruling whose `claimed_km` and `table_km` are more than `tolerance` km apart (default 0). Filter by `from`, `to` |
@@ -101,7 +104,8 @@ If a match is abandoned, leave it as played, and add its replay as a new fixture
 - **Figures.** The fee, rate, home and distances that are used are the latest that had begun by the day. A day's travel is only left unpriced if the board really lacks the rate, the home, or a distance between two places that the official may have had to be at. None of it then has an amount, except that it's nothing for a withdrawal, or for notice of 12½ hours or more.
 - **What's due.** Once that's paid, an appointment has had nothing if it's unclaimed, and no fee if it was called off or is a referee's with no report. Otherwise it has had exactly what it earned, or what it had before if a price is missing. On a queried or lapsed day, its travel is the lesser of those two. Nothing more is then due for it, until its facts, its earnings or its day's state change.
 - **Rulings.** A day has the state that its ruling gives it. An allowance sets the cost exactly when the day is priced and takes the allowance's route, and otherwise has lapsed. One for another route leaves every share as the table's. No payment's line adds to an appointment's travel while its day is queried or lapsed, given that what it's had so far isn't negative.
-- **Payments.** A payment is positive, and equals both the sum of its lines and all that the official is due. Each appointment's line has just its own fee and its own travel that are due, and there are no other lines.
+- **Payments.** A payment is positive, and equals the sum of its lines. With no competition, it's all that the official is due. Each appointment's line then has just its own fee and its own travel that are due, and there are no other lines.
+- **One competition's payments.** That competition's appointments have those same lines. Any other's line only takes back an excess of its fee or of its travel, in full, and adds to neither. So the payment is never more than the official is due in all.
 - **Totals.** Adding an appointment to a total adds all that it's known to have earned, as paid, due or waiting. One that isn't waiting for anything gets all that it earned.
 - **What's lacking.** An appointment waits for a claim exactly when it's unclaimed and has earned something, or can't be priced yet. It waits for a report exactly when it's a referee's that stands and has none, and for a price exactly when that's missing. It waits for a query, which is listed last, exactly when its day is queried or lapsed and its travel has earned more than it's been paid.
 
@@ -111,12 +115,13 @@ If a match is abandoned, leave it as played, and add its replay as a new fixture
 - An official claims a fixture once for each day, and a claim's lines are never changed or deleted.
 - A standing appointment is at its fixture's ground and time, and that fixture isn't off. A fixture has at most one referee, and a report is theirs.
 - A payment's line is for that official's own appointment. It only adds money if that's claimed, and only adds a fee if it still stands and, for a referee, is reported. It adds no travel while the day's latest ruling is a query. The database doesn't know when an allowance has lapsed.
+- A run for one competition adds no fee or travel to another competition's match.
 - A ruling is never changed or deleted, and isn't made by the official whose day it is.
 - A run equals its payments, and a payment is positive and equals its lines. Once the run is made, none of those is changed, deleted or added to.
 
 **Only tested:**
 - Which spellings are the same team, which date a throw-in is on in Ireland, which of a competition's fees goes with each duty, and who gets the odd cents.
 - Finding a day's latest ruling, storing an allowance's route, and which days are listed as differences.
-- Reading the right facts from the database, and passing the answers on to the replies and the payment's rows. test/season.py takes a random season through five payment runs on the built server, with repricings, missing figures, deleted reports, rulings and overpayments. At each, it compares the statements, the costs, what's outstanding, the differences and the payment list with a separate model.
+- Reading the right facts from the database, giving the calculation the competition that was asked for, and passing the answers on to the replies and the payment's rows. test/season.py takes a random season through five pay days on the built server, with repricings, missing figures, deleted reports, rulings and overpayments. At each, it compares the statements, the costs, what's outstanding, the differences and the payment lists with a separate model, and pays two competitions by themselves and then the rest.
 - Who may see and do what. One test tries every route in each role, and one with a token that's replaced during the request. Two more compare all that an official is sent, with and without a colleague's claim, report, new home and pay, or a ruling on their day. They don't compare how long a reply takes.
-- That two payment runs at once, or one that's retried after a crash, pay once, and that a run which follows or races another change pays just the list that was approved.
+- That two payment runs at once, or one that's retried after a crash, pay once, that runs for different competitions take an overpayment back once, and that a run which follows or races another change pays just the list that was approved.
