@@ -98,18 +98,20 @@ If a match is abandoned, leave it as played, and add its replay as a new fixture
 ## What's proved, and what's tested
 **Proved,** of the calculations in src/rules, whenever they give an answer:
 - **Claims.** A line is matched exactly when its day, and the id or teams that it gives, fit just one of the official's fixtures, which has begun and wasn't claimed before. It's matched to that fixture, and no two lines match the same one. Any other line gets the status that says why not.
-- **Days.** Each appointment is settled once. All of those on a date are one journey, in order of throw-in.
-- **Journeys.** Each leg starts where the last one ended, at the table's distance, and the only trip home is at the end. A match that's off is travelled to exactly when the official didn't withdraw and notice came after they needed to leave the last place that was on their way, which is the time that its leg shows. Notice never earns travel if it came before they had to leave home for anything.
+- **Days.** Each appointment is counted once. All of an official's on one date are one journey, in order of throw-in.
+- **Journeys.** Each leg starts where the last one ended, at the table's distance, and the only trip home is at the end. A match that's off is travelled to exactly when the official didn't withdraw and notice came after they needed to leave. Its leg shows that time, which is from home or from the last ground that was on their way, as NOTES.md describes. Notice never earns travel if it came before they had to leave home for anything.
 - **Shares.** A journey's cost is right to the nearest cent, by the table or by an allowance, and its shares add up to it exactly. Each is less than a cent from its proportion by distance from home, or from an equal part if the official stays at their home place, and none is negative. A match that isn't travelled to has no share, and nor has a second trip to the same match and ground.
 - **Figures.** The fee, rate, home and distances that are used are the latest that had begun by the day. A day's travel is only left unpriced if the board really lacks the rate, the home, or a distance between two places that the official may have had to be at. None of it then has an amount, except that it's nothing for a withdrawal, or for notice of 12½ hours or more.
-- **What's due.** Once that's paid, an appointment has had nothing if it's unclaimed, and no fee if it was called off or is a referee's with no report. Otherwise it has had exactly what it earned, or what it had before if a price is missing. On a queried or lapsed day, its travel is the lesser of those two. Nothing more is then due for it, until its facts, its earnings or its day's state change.
+- **What's due.** Once all that's due is paid, an appointment has had nothing if it's unclaimed, and no fee if it was called off or is a referee's with no report. Otherwise it has had exactly what it earned, or keeps what it was paid before if a price is missing. On a queried or lapsed day, it keeps the travel that it was paid before, up to what it earned. Nothing more is then due for it, until its facts, its earnings or its day's state change.
 - **Rulings.** A day has the state that its ruling gives it. An allowance sets the cost exactly when the day is priced and takes the allowance's route, and otherwise has lapsed. One for another route leaves every share as the table's. No payment's line adds to an appointment's travel while its day is queried or lapsed, given that what it's had so far isn't negative.
 - **Payments.** A payment is positive, and equals the sum of its lines. With no competition, it's all that the official is due. Each appointment's line then has just its own fee and its own travel that are due, and there are no other lines.
-- **One competition's payments.** That competition's appointments have those same lines. Any other's line only takes back an excess of its fee or of its travel, in full, and adds to neither. So the payment is never more than the official is due in all.
-- **Totals.** Adding an appointment to a total adds all that it's known to have earned, as paid, due or waiting. One that isn't waiting for anything gets all that it earned.
+- **One competition's payments.** That competition's appointments have those same lines. Nothing is added to another competition's appointment, but any fee or travel that it's had beyond what it may keep is taken back. So the payment is never more than the official is due in all. It can be less than the competition owes them, or nothing.
+- **Totals.** Adding an appointment to a total adds all that it's known to have earned, as paid, due or waiting. If it isn't waiting for anything, all that it earned is paid or due.
 - **What's lacking.** An appointment waits for a claim exactly when it's unclaimed and has earned something, or can't be priced yet. It waits for a report exactly when it's a referee's that stands and has none, and for a price exactly when that's missing. It waits for a query, which is listed last, exactly when its day is queried or lapsed and its travel has earned more than it's been paid.
 
 **Where the proofs stop.** They take the appointments, claims, reports, figures, latest rulings and earlier payments as they're given, and end at the calculation's answer. They say nothing of the SQL or the routes, or of a calculation that panics.
+
+They also speak of each appointment, and not of each match. A move that keeps its officials ends their appointments and makes new ones, so what was paid on an old one can count as an overpayment, and be due again on the new. It isn't proved that a match keeps the pay that it earned. Another competition's run, a missing price or a query can take back the old amount while the new one waits, as REVIEWS.md shows.
 
 **Checked by the database** on every write, whichever route or program makes it:
 - An official claims a fixture once for each day, and a claim's lines are never changed or deleted.
