@@ -46,3 +46,58 @@ All on the running server, with Postgres.
 - **Repeats and races.** A run sent again with its idempotency key, with none, with another body and by an official. Nine runs at once, for League, Minor and all, over a shared journey: 15 rounds each paid exactly once.
 - **A restart.** A server that was killed during a run had paid nothing, and the retry paid once.
 - **Size.** 2,700 fixtures, 18,900 appointments, 300 officials and 11,175 distances. Lists and costs took 0.5 s. A run took 2.4 s while another competition's matches were being entered and claimed.
+
+## 2027-01-08, a second review, of 59e7f60
+Two more bugs, numbered on from those above. One pays the wrong travel with no warning. The other refuses a run, and loses nothing. The code hasn't changed since the first review, and its bugs weren't tried again.
+
+The county is the same, and Far is 50 km and 60 minutes from Near, which is 15 minutes from Home.
+
+### Bug 3. After a late move to an earlier throw-in, the next match is reckoned from the ground that was given up
+**Input.** Ann is to referee a League match at Far at 15:00 on Saturday. At 13:50, five minutes after she had to leave home, she's told that it's now at Near at 14:45:
+
+    POST /fixtures/:id/move
+    {"venue_id": <Near>, "throw_in": "2026-06-06T14:45:00+01:00", "notice_at": "2026-06-06T13:50:00+01:00", "keep_officials": true}
+
+She referees it there, and reports. She also has a Minor match at 17:00, as in the table, and claims both.
+
+**Right answer.** She goes by Far to Near, and is at Near when the League match ends. So the Minor match is reckoned from Near. That's what the service does if the same move keeps 15:00, and the right answers below are the ones that it then gives.
+
+**What it did.** It sends her from Near back to Far, for the match that she has just refereed, and reckons the Minor match from there.
+
+| The Minor match at 17:00 | She needed to leave Near | Right: the day, and Minor's part | What it did |
+|-|-|-|-|
+| At Far, postponed at 16:00 | 15:30 | 130.00, 40.00 | 90.00, nothing |
+| At Near, postponed at 15:45 | Never, and was due there at 16:30 | 90.00, nothing | 100.00, 10.00 |
+| At Far, played | 15:30 | 170.00, 80.00 | 130.00, 62.22 |
+| At Near, played | Never | 130.00, 48.33 | 140.00, 50.00 |
+
+The first two break SPEC.md's rule on postponements, and NOTES.md's rule that she leaves from her "previous ground". In the second, her statement says that she had to leave Far at 15:30, when she was refereeing at Near. NOTES.md does say that the old ground "keeps its place in the order of throw-ins", so that line would have to change too. It wasn't among the questions that the owner settled. A run paid these amounts.
+
+### Bug 4. After some seasons, one competition's run is refused while another's officials are busy
+**Input.** 200 officials, and seasons of 900 fixtures with 7 officials each, all paid but for League's latest. League's list is fetched and sent. Meanwhile, once a second, an official reports a third competition's match, claims it and fetches their statement.
+
+**Right answer.** 201. The ticket says that "a change that leaves that list the same doesn't stop it".
+
+**What it did.** With one to four seasons stored, it got 201, in 1 to 7 s. With each of five to nine, it got 503 "it can't be done now", after 20 to 48 s. With ten, that happened in three tries of four. Those three recorded no run, and the two whose list was still the same got 201 in 2 s once the officials had stopped.
+
+That's a heavy load for a county. With ten seasons, an official every 2 s made the run take 17 s, and one every 3 s didn't delay it.
+
+### For the owner to decide
+Each of these was tried, and follows README.md or NOTES.md, but could hurt someone.
+
+7. **A list that's been paid can be recorded as paid again.** League's list of 80.00 for Ann gets 201. She then claims another match at Far, and the old list, sent again with no idempotency key, gets 201 too. If that was a repeat, she's down as paid 160.00 and has had 80.00. Fixed fees make equal lists likely in a small competition. Should a list say which run it follows?
+8. **Notice during a match can pay for a trip that wasn't begun.** Ann referees at Near at 14:00, and her 16:00 match at Far is postponed at 14:35, in the first half. She "needed to leave" at 14:30, so she's paid for 100 km in place of 20. Should a match be taken to last some time?
+9. **A lapse takes back an allowance that's been paid.** Ann is allowed 160 km and 20.00 for Saturday at Far, and is paid 140.00. A match that evening at her home place is then entered, reported and claimed. She gets none of its 40.00 fee, and is `overpaid` by 20.00 until the treasurer rules again. `/differences` does list the day.
+10. **An upheld day is never listed as a difference again.** After Bo's day is upheld, a match at Near is added to it, and he claims 500 km for that. He's paid by the table, and `/differences` doesn't show it.
+
+Also seen: a misspelt filter is ignored, so `/payment-list?competition=1` is the list for every competition. A misspelt field in a body gets 400.
+
+### Tried, with nothing wrong
+All on the running server, with Postgres.
+- **An upgrade.** A database made by b91ba4b, from before rulings and competitions' runs. Its run shows no `competition_id`, and its tokens, idempotency key and fetched list all still work.
+- **Two copies of the server.** Six runs at once across both, for 20 rounds, with the database's connections cut in half of them. Each round paid once. A token that's replaced on one copy is refused by the other.
+- **Clocks.** Throw-ins near midnight at both changes of the clocks, at a month's end and in 2050. Another time zone for the server, and another zone and date style for the database, changed no reply.
+- **Team names.** Curly and other apostrophes, fadas as separate marks, wide digits, hard spaces, `NULL`, braces and backslashes all matched, and were stored as sent.
+- **Many callers.** 199 officials claiming, 100 at a time, all got 201. Of 40 copies of one claim at once, one matched and 16 were over the quota. Two officials who used the same idempotency key each got their own claim.
+- **Size.** With 463,200 distances, a statement, a list and a ruling each took 0.5 s. With up to ten seasons, and nobody else calling, a list, the costs and a run each took under 5 s.
+- **README.md's example** pays 73.44, as it says.
