@@ -1,7 +1,11 @@
 // Payment lists and runs for one competition.
 import keys
 import tasks
-import server/scenarios { Reply }
+import server/scenarios
+import ./examples {
+  appointed, claim_match, conflict, cost_of, june_7, list_for, paid_and_due, pay_for, payees,
+  referee, whole_list, with_ann,
+}
 import ./scene {
   Person, add_fixture, add_official, add_person, appoint, approve, far, file_report, june_6, league,
   line_for, minor, near, object, send_claim, send_ruling, set_fees, statement_of, total_due,
@@ -11,65 +15,14 @@ import ./scene {
 with scenarios
 with Keys, keys.KeyChecks = scene.fake_keys()
 
-const june_7: Str = "2026-06-07"
-
-fn appointed(official: Person, duty: Str, competition_id: Int, venue_id: Int, day: Str) -> Int {
-  fixture = add_fixture(venue_id, "{day}T15:00:00+01:00", competition_id)
-  expect appoint(official, fixture, duty).status() == 201
-  fixture
-}
-
-fn claim_match(official: Person, fixture_id: Int, day: Str) {
-  reply = send_claim(official, [line_for(fixture_id, day)], "2026-06")
-  expect reply.text_at("lines.0.status") == "matched"
-}
-
-// A reported and claimed match, which earns 80.00 at the far ground and 50.00 at the near one.
-fn referee(official: Person, competition_id: Int, venue_id: Int, day: Str) {
-  fixture = appointed(official, "referee", competition_id, venue_id, day)
-  expect file_report(official, fixture).status() == 204
-  claim_match(official, fixture, day)
-}
-
 // Ann is due 80.00 for League, and Bo 20.00 for Minor.
 fn with_ann_and_bo(play: fn(Person)) {
   with_example_county(() => {
     (ann, bo) = (add_official("Ann"), add_official("Bo"))
-    referee(ann, league, far, june_6)
+    _ = referee(ann, league, far, june_6)
     claim_match(bo, appointed(bo, "umpire", minor, near, june_6), june_6)
     play(ann)
   })
-}
-
-fn with_ann(play: fn(Person)) { with_example_county(() => play(add_official("Ann"))) }
-
-fn list_for(competition_id: Int) -> Reply {
-  treasurer().get("/payment-list?competition_id={competition_id}")
-}
-
-fn whole_list() -> Reply { treasurer().get("/payment-list") }
-
-// Each name and amount in a list's or a run's `payments`, or a list's `overpaid`.
-fn payees(reply: Reply, field: Str = "payments") -> List<Text> {
-  List.filled_by(reply.int_at("{field}.size"), index => {
-    "{reply.text_at("{field}.{index}.name")} {reply.json_at("{field}.{index}.amount")}"
-  })
-}
-
-// Makes a competition's run, and returns its total.
-fn pay_for(competition_id: Int) -> Text { approve(list_for(competition_id)).json_at("total") }
-
-fn conflict(reply: Reply) -> Text {
-  expect reply.status() == 409
-  reply.text_at("code")
-}
-
-fn paid_and_due(reply: Reply, totals: Str) -> Text {
-  "{reply.json_at("{totals}.paid")} paid, {reply.json_at("{totals}.due")} due"
-}
-
-fn cost_of(competition_id: Int) -> Text {
-  paid_and_due(treasurer().get("/costs"), "competitions.{competition_id - 1}.totals")
 }
 
 // ## The board's examples
@@ -94,8 +47,8 @@ test "a competition's list has only its own matches, and its run is shown with i
 
 test "what a competition's run leaves is still due, and a run for them all pays it" {
   with_ann(ann => {
-    referee(ann, league, far, june_6)
-    referee(ann, minor, near, june_7)
+    _ = referee(ann, league, far, june_6)
+    _ = referee(ann, minor, near, june_7)
     expect pay_for(minor) == "50.00"
     expect paid_and_due(statement_of(ann, "2026-06"), "totals") == "50.00 paid, 80.00 due"
     expect cost_of(minor) == "50.00 paid, 0.00 due" and cost_of(league) == "0.00 paid, 80.00 due"
@@ -111,8 +64,8 @@ test "what a competition's run leaves is still due, and a run for them all pays 
 
 test "a competition's list is paid once, though another's has the same payments" {
   with_ann(ann => {
-    referee(ann, league, far, june_6)
-    referee(ann, minor, far, june_7)
+    _ = referee(ann, league, far, june_6)
+    _ = referee(ann, minor, far, june_7)
     for id in [league, minor] { expect payees(list_for(id)) == ["Ann 80.00"] }
 
     listed = list_for(league)
@@ -127,7 +80,7 @@ test "a competition's list is paid once, though another's has the same payments"
 test "a run is stopped by a change to its competition's list, and not by one to another's" {
   with_ann(ann => {
     bo = add_official("Bo")
-    referee(ann, league, far, june_6)
+    _ = referee(ann, league, far, june_6)
     unclaimed = appointed(bo, "umpire", minor, near, june_6)
 
     first = list_for(league)
@@ -156,12 +109,12 @@ test "a competition's list waits for a report and for a query" {
 
 test "a competition's overpayment comes off its next payment" {
   with_ann(ann => {
-    referee(ann, league, far, june_6)
+    _ = referee(ann, league, far, june_6)
     expect pay_for(league) == "80.00"
     _ = set_fees(league, referee: 30)
     expect payees(list_for(league), "overpaid") == ["Ann 10.00"]
 
-    referee(ann, league, near, june_7)
+    _ = referee(ann, league, near, june_7)
     expect payees(list_for(league)) == ["Ann 30.00"]
   })
 }
@@ -189,13 +142,13 @@ test "a list or a run needs a known competition, and a treasurer" {
 
 test "another competition's overpayment comes off a payment, and only once" {
   with_ann(ann => {
-    referee(ann, minor, far, june_6)
+    _ = referee(ann, minor, far, june_6)
     expect pay_for(minor) == "80.00"
     _ = set_fees(minor, referee: 30)
     expect payees(list_for(league), "overpaid") == ["Ann 10.00"]
     expect conflict(approve(list_for(league))) == "nothing_due"
 
-    referee(ann, league, far, june_7)
+    _ = referee(ann, league, far, june_7)
     expect pay_for(league) == "70.00"
     expect cost_of(league) == "80.00 paid, 0.00 due" and cost_of(minor) == "70.00 paid, 0.00 due"
     expect whole_list().body == `{"total":0.00,"payments":[],"overpaid":[]}`
@@ -204,11 +157,11 @@ test "another competition's overpayment comes off a payment, and only once" {
 
 test "another competition's match gives back its excess fee while its rise in travel waits" {
   with_ann(ann => {
-    referee(ann, minor, far, june_6)
+    _ = referee(ann, minor, far, june_6)
     expect pay_for(minor) == "80.00"
     _ = (set_fees(minor, referee: 30), scene.set_rate("0.75"))
 
-    referee(ann, league, far, june_7)
+    _ = referee(ann, league, far, june_7)
     expect pay_for(league) == "90.00"
     expect cost_of(minor) == "70.00 paid, 20.00 due" and pay_for(minor) == "20.00"
   })
@@ -216,7 +169,7 @@ test "another competition's match gives back its excess fee while its rise in tr
 
 test "a journey that two competitions share is paid once, even if one had paid for all of it" {
   with_ann(ann => {
-    referee(ann, minor, far, june_6)
+    _ = referee(ann, minor, far, june_6)
     was_paid = each(false, true)
     if was_paid { expect pay_for(minor) == "80.00" }
 
@@ -232,8 +185,8 @@ test "a journey that two competitions share is paid once, even if one had paid f
 test "two competitions' runs that are sent at once are both paid" {
   set_time_limit(5m)
   with_ann(ann => {
-    referee(ann, league, far, june_6)
-    referee(ann, minor, near, june_7)
+    _ = referee(ann, league, far, june_6)
+    _ = referee(ann, minor, near, june_7)
     lists = [list_for(league), list_for(minor)]
     expect simulate(only: [], () => tasks.map_index(2, i => approve(lists[i]).status()))
       == [201, 201]
@@ -244,10 +197,10 @@ test "two competitions' runs that are sent at once are both paid" {
 test "of several runs at once that would take back the same overpayment, just one is made" {
   set_time_limit(5m)
   with_ann(ann => {
-    referee(ann, minor, far, june_6)
+    _ = referee(ann, minor, far, june_6)
     _ = (pay_for(minor), set_fees(minor, referee: 30))
-    referee(ann, minor, near, june_7)
-    referee(ann, league, far, "2026-06-13")
+    _ = referee(ann, minor, near, june_7)
+    _ = referee(ann, league, far, "2026-06-13")
 
     lists = [list_for(league), list_for(minor), whole_list()]
     statuses = simulate(only: [], () => tasks.map_index(3, i => approve(lists[i]).status()))
