@@ -61,6 +61,11 @@ spec fn Balance.costs(self) -> Int { @earned?.units else @settles_at() }
 
 spec fn Balance.is_worth_claiming(self) -> Bool { @waiting != 0 or @earned is none }
 
+// Whether this has had too much, while `other` is short or can't be priced.
+spec fn Balance.is_at_odds_with(self, other: Balance) -> Bool {
+  @earned is some(own) and @paid > own and not (other.earned is some(amount) and other.paid >= amount)
+}
+
 // `is_queried` is true while its day is queried, or the day's allowance has lapsed.
 pub type Entry {
   pub readonly appointment: Appointment,
@@ -115,6 +120,22 @@ fn Entry.new(appointment: Appointment, share: Euro?, is_queried: Bool, known: Pr
     travel: if is_queried and appointment.is_claimed { unqueried.under_query() } else { unqueried },
     is_queried,
   }
+}
+
+// Whether one match's entries have just what it's been paid between them. None has too much of the
+// fee, or of the travel, unless they all have enough. So only the whole match can be overpaid.
+spec fn is_paid_as_one(entries: [Entry]) -> Bool {
+  paid_fee = entries.sum(entry => entry.appointment.paid_fee.units)
+  paid_travel = entries.sum(entry => entry.appointment.paid_travel.units)
+  entries.sum(entry => entry.fee.paid.units) == paid_fee
+    and entries.sum(entry => entry.travel.paid.units) == paid_travel
+    and every one in entries {
+      (paid_fee < 0 or one.fee.paid >= 0)
+        and (paid_travel < 0 or one.travel.paid >= 0)
+        and every other in entries {
+          not one.fee.is_at_odds_with(other.fee) and not one.travel.is_at_odds_with(other.travel)
+        }
+    }
 }
 
 // Once an appointment has been paid what was due, the same facts leave nothing due.
@@ -287,6 +308,13 @@ spec fn Day.follows(self, ruling: Ruling?) -> Bool {
     and every entry in @entries { entry.is_queried == (@state is some(:queried | :lapsed)) }
 }
 
+// An official's appointments to one fixture on one day are one match.
+spec fn Day.pays_whole_matches(self) -> Bool {
+  every fixture_id: Int {
+    is_paid_as_one(@entries.filter(entry => entry.appointment.call.fixture_id == fixture_id))
+  }
+}
+
 fn settle_day(
   official_id: Int,
   date: Date,
@@ -297,6 +325,7 @@ fn settle_day(
   claim result.date == date and result.appointments() == appointments
   claim result.is_priced_right(official_id, known, ruling)
   claim result.follows(ruling)
+  claim result.pays_whole_matches()
 
   calls = appointments.map(appointment => appointment.call)
   pricing = Pricing.priced(
@@ -362,6 +391,7 @@ pub fn settle(
   }
 
   claim every day in result { day.follows(rulings.get(day.date)) }
+  claim every day in result { day.pays_whole_matches() }
 
   in_order = appointments.sorted_by(one => (one.call.throw_in, one.id))
   by_date = in_order.group_by(one => one.day)
