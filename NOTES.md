@@ -18,6 +18,7 @@ The ticket on paying one competition at a time leaves this open. It says what th
 10. A ruling is never changed or removed, and no other official can learn of it.
 11. A run for one competition never adds to the fee or the travel of another competition's match.
 12. With no competition given, a list and its run pay all that's due, for every competition.
+13. A correction that keeps my day, my route and each match's earnings changes nothing that any list pays me.
 
 ## Other rules
 - All of an official's matches on one day, by Irish time, are one journey, however long the gap between them.
@@ -30,7 +31,7 @@ The ticket on paying one competition at a time leaves this open. It says what th
 - A secretary or a treasurer may officiate. They can appoint themselves, set the time of their own notice, and still see everyone's claims. A treasurer can approve their own pay, but can't rule on their own day.
 - Distances are in kilometres, with one rate for everyone, in euro.
 - Payment runs are numbered in order, so a gap in an official's own payments shows that there was a run without them. It doesn't show who was paid, or how much.
-- An appointment counts toward pay, costs and statements only once its throw-in time has come.
+- An appointment counts toward pay, costs and statements only once its throw-in time has come. So a paid match that's moved to a time that's still to come is overpaid until then.
 - One claim line covers all of an official's appointments to a fixture on its day, and may be sent once the first of their throw-ins has come. A wasted trip and the refixed match on another day need a line each.
 - A claim is never changed, and a line that didn't match isn't tried again. The official sends it in another claim for that month. There's no deadline.
 - Team names match in either order, ignoring case, fadas, spaces and punctuation. One team is enough. Words aren't translated, so "Saint" isn't "St", and "and" isn't "&".
@@ -38,10 +39,11 @@ The ticket on paying one competition at a time leaves this open. It says what th
 - Odd cents go to the shares that lost most in rounding, and on a tie to the earlier match. Half a cent of a journey's cost rounds up.
 - A late change of ground pays the way by the old ground, which keeps its place in the order of throw-ins. A fixture whose time is changed late counts once in the sharing.
 - A missing fee, rate, home or distance holds only the amounts that need it, and takes back nothing. A day's travel is held as a whole. Costs leave those amounts out until they can be priced. A distance is never guessed from others, and is the same both ways.
+- A statement spreads what a match has been paid over its appointments in order, each up to what it earned. The rest is shown on one that can't be priced, or else on the last.
 - A figure that's corrected or backdated reprices matches that have been paid. An overpayment comes off that official's later payments.
 - A competition's list has an official as `overpaid` by what it can't take back from them, even if they have no match in that competition, or another owes them more. A change to `overpaid` alone doesn't stop a run.
 - An empty `competition_id` in a payment list's query gets 400. A null one in a run's body means no competition.
-- A query holds each appointment's travel by itself. If a day's shares have moved, one match's excess is taken back while another's shortfall waits.
+- A query holds each match's travel by itself. If a day's shares have moved, one match's excess is taken back while another's shortfall waits.
 - An allowance's route has only the matches whose throw-in has come. One that's made partway through a day lapses at a later throw-in on another ground.
 - A ground at the official's home place is part of the route. So adding or dropping a match there can lapse an allowance, though the table's distance is the same.
 - A secretary may see rulings, notes included, even if they also officiate. "No other official" means an account whose role is `official`.

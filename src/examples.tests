@@ -14,7 +14,14 @@ pub fn with_ann(play: fn(Person)) { with_example_county(() => play(add_official(
 // ## Matches
 
 // Returns the new fixture's id.
-pub fn appointed(official: Person, duty: Str, competition_id: Int, venue_id: Int, day: Str, clock: Str = "15:00") -> Int {
+pub fn appointed(
+  official: Person,
+  duty: Str,
+  competition_id: Int,
+  venue_id: Int,
+  day: Str,
+  clock: Str = "15:00",
+) -> Int {
   fixture = add_fixture(venue_id, irish(clock, day), competition_id)
   expect appoint(official, fixture, duty).status() == 201
   fixture
@@ -26,7 +33,13 @@ pub fn claim_match(official: Person, fixture_id: Int, day: Str) {
 }
 
 // A reported and claimed match, which earns 80.00 at the far ground and 50.00 at the near one.
-pub fn referee(official: Person, competition_id: Int, venue_id: Int, day: Str, clock: Str = "15:00") -> Int {
+pub fn referee(
+  official: Person,
+  competition_id: Int,
+  venue_id: Int,
+  day: Str,
+  clock: Str = "15:00",
+) -> Int {
   fixture = appointed(official, "referee", competition_id, venue_id, day, clock)
   expect file_report(official, fixture).status() == 204
   claim_match(official, fixture, day)

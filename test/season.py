@@ -48,7 +48,7 @@ CASES = ["a throw-in that's on the next day in summer time", "a move that keeps 
          "queried", "allowed", "lapsed", "upheld", "an allowance that's refused",
          "an allowance for matches at home", "queried travel that waits",
          "queried travel that's taken back", "another competition's match that waits",
-         "another competition's excess that's taken back"]
+         "another competition's excess that's taken back", "a paid match that's moved"]
 
 
 def to_json(value):
@@ -98,12 +98,14 @@ class Appointment:
     throw_in: datetime
     reason: str = None
     notice_at: datetime = None
-    paid_fee: int = 0
-    paid_travel: int = 0
 
     @cached_property
     def day(self):
         return irish_day(self.throw_in)
+
+    @property
+    def match(self):
+        return self.official, self.fixture, self.day
 
     def leave_by(self, drive):
         return self.throw_in - timedelta(minutes=30 + drive)
@@ -127,12 +129,18 @@ def in_cents(amounts):
     return {name: euro and int(euro * 100) for name, euro in amounts.items()}
 
 
+def sum_if_priced(amounts):
+    return None if None in amounts else sum(amounts)
+
+
 @dataclass
 class Entry:
-    appointment: Appointment
+    """A match, which is one official's appointments to a fixture on one day."""
+    appointment: Appointment  # the first of them
     fee: dict
     travel: dict
-    waiting_for: list
+    waits_for_query: bool
+    parts: dict  # by appointment's id: the fee and travel that it earned, and its other holds
 
 
 @dataclass
@@ -242,6 +250,7 @@ class County:
         self.tokens = {id: call("POST", f"/accounts/{id}/token")["token"] for id in self.officials}
         self.appointments, self.teams, self.throw_ins = [], {}, set()
         self.reported, self.claimed = set(), set()
+        self.paid_fees, self.paid_travel = Counter(), Counter()  # by match
         self.claimed_km, self.rulings = Counter(), defaultdict(list)  # by official and date
 
         self.figures, self.pairs = Figures(), list(itertools.combinations(self.places, 2))
@@ -310,14 +319,13 @@ class County:
             self.appoint(spare, old.duty, *slot, path=path, reason=fate, notice_at=told)
         if fate == "cancel":
             call("POST", f"/fixtures/{fixture}/cancel", {"notice_at": told})
+            for old in crew:
+                old.reason, old.notice_at = "cancelled", told
         if fate == "move":
             self.move(crew, told)
-        if fate in ("cancel", "move"):
-            for old in crew:
-                old.reason, old.notice_at = fate, told
 
     def move(self, crew, told):
-        was, keeps = crew[0], rng.random() < 0.5
+        was, keeps = crew[0], rng.random() < 0.5 or crew[0].fixture in self.reported
         ground = rng.choice([place for place in self.places if place != was.venue])
         change = rng.choice(["ground", "time", "both", "earlier"])
         if change == "ground":
@@ -330,6 +338,8 @@ class County:
             throw_in = self.free_time(was.throw_in - timedelta(minutes=15))
         call("POST", f"/fixtures/{was.fixture}/move",
              dict(venue_id=ground, throw_in=throw_in, notice_at=told, keep_officials=keeps))
+        for old in crew:
+            old.reason, old.notice_at = "postponed", told
 
         slot = (was.fixture, was.competition, ground, throw_in)
         if keeps:
@@ -343,6 +353,15 @@ class County:
         else:
             for old in crew:
                 self.appoint(old.official, old.duty, *slot)
+
+    def move_some_again(self):
+        crews = defaultdict(list)
+        for one in self.appointments:
+            if not one.reason:
+                crews[one.fixture].append(one)
+        for crew in rng.sample(list(crews.values()), len(crews) // 4):
+            met["a paid match that's moved"] += any(self.paid_fees[one.match] for one in crew)
+            self.move(crew, some_notice(crew[0].throw_in))
 
     def correct_mistakes(self):
         """Deletes some reports, cancels some of those matches, and corrects some notices."""
@@ -463,32 +482,41 @@ class County:
             rulings = self.rulings[key]
             yield key, journey, rulings[-1].state(journey) if rulings else None, day
 
-    def entry(self, one, share, is_queried):
+    def part(self, one, share):
         try:
             scale = {} if one.reason else self.figures.on(one.day, "fees", one.competition)
             fee = scale.get(one.duty, 0) * 100
         except Missing:
             fee = None
-        unclaimed = (one.official, one.fixture, one.day) not in self.claimed
         unreported = one.duty == "referee" and not one.reason and one.fixture not in self.reported
-        holds = {"claim": unclaimed and (fee, share) != (0, 0), "report": unreported,
-                 "fee_price": fee is None, "travel_price": share is None,
-                 "query": is_queried and (share or 0) > one.paid_travel}
-        travel = balance(share, one.paid_travel, unclaimed)
-        if holds["query"]:
-            met["queried travel that waits"] += 1
-            travel.update(due=0, waiting=share - one.paid_travel)
+        holds = {"claim": one.match not in self.claimed and (fee, share) != (0, 0),
+                 "report": unreported, "fee_price": fee is None, "travel_price": share is None}
+        return fee, share, [hold for hold, is_held in holds.items() if is_held]
 
-        if one.paid_fee:
-            met["a paid fee that's repriced"] += fee not in (0, one.paid_fee)
+    def entry(self, match, shares, is_queried):
+        parts = {one.id: self.part(one, shares[one.id]) for one in match}
+        fees, travels, holds = zip(*parts.values())
+        fee, share = sum_if_priced(fees), sum_if_priced(travels)
+        paid_fee, paid_travel = self.paid_fees[match[0].match], self.paid_travel[match[0].match]
+        unclaimed = match[0].match not in self.claimed
+        unreported = any("report" in one for one in holds)
+
+        travel = balance(share, paid_travel, unclaimed)
+        waits_for_query = is_queried and (share or 0) > paid_travel
+        if waits_for_query:
+            met["queried travel that waits"] += 1
+            travel.update(due=0, waiting=share - paid_travel)
+
+        if paid_fee:
+            met["a paid fee that's repriced"] += fee not in (0, paid_fee)
             met["a paid fee whose report is deleted"] += unreported
-            met["a paid fee for a match that's now off"] += bool(one.reason)
-        if one.paid_travel:
-            met["paid travel that's repriced"] += share not in (None, one.paid_travel)
+            met["a paid fee for a match that's now off"] += all(one.reason for one in match)
+        if paid_travel:
+            met["paid travel that's repriced"] += share not in (None, paid_travel)
             met["paid travel that can't be priced now"] += share is None
             met["queried travel that's taken back"] += is_queried and travel["due"] < 0
-        return Entry(one, balance(fee, one.paid_fee, unclaimed or unreported), travel,
-                     [hold for hold, is_held in holds.items() if is_held])
+        return Entry(match[0], balance(fee, paid_fee, unclaimed or unreported), travel,
+                     waits_for_query, parts)
 
     def ledger(self):
         entries = []
@@ -502,23 +530,45 @@ class County:
             else:
                 shares = {one.id: None if one.sets_out(LONGEST_DRIVE) else 0 for one in day}
             is_queried = state in ("queried", "lapsed")
-            entries += [self.entry(one, shares[one.id], is_queried) for one in day]
+            for fixture in {one.fixture for one in day}:
+                match = [one for one in day if one.fixture == fixture]
+                entries.append(self.entry(match, shares, is_queried))
         return entries
+
+
+def but_query(holds):
+    """A query comes last, and any of a match's appointments may be the one to show it."""
+    return holds[:-1] if holds[-1:] == ["query"] else holds
+
+
+def check_match(entry, shown):
+    """`shown` has the match's appointments from a statement, by id."""
+    fees, travels = ([in_cents(one[name]) for one in shown.values()] for name in ["fee", "travel"])
+    holds = [one["waiting_for"] for one in shown.values()]
+    assert [(fee["earned"], travel["earned"], but_query(held)) for fee, travel, held
+            in zip(fees, travels, holds)] == list(entry.parts.values()), (entry, shown)
+    assert any("query" in held for held in holds) == entry.waits_for_query, (entry, shown)
+    for state in ["paid", "due", "waiting"]:
+        for parts, whole in [(fees, entry.fee), (travels, entry.travel)]:
+            assert sum(part[state] for part in parts) == whole[state], (entry, shown)
 
 
 def check_statements(county, ledger):
     months = grouped(ledger, lambda one: (one.official, f"{one.day:%Y-%m}"))
     states = {key: state for key, _, state, _ in county.review()}
+    days = sorted(county.days().items())
 
     def check(key):
         (official, month), entries = key, months[key]
         path = f"/accounts/{official}/statements/{month}"
         statement = call("GET", path, token=county.tokens[official])
-        shown = [(day["day"], one["id"], in_cents(one["fee"]), in_cents(one["travel"]),
-                  one["waiting_for"]) for day in statement["days"] for one in day["appointments"]]
-        expected = [(str(one.appointment.day), one.appointment.id, one.fee, one.travel,
-                     one.waiting_for) for one in entries]
-        assert shown == expected, (path, shown, expected)
+        listed = [(day["day"], one) for day in statement["days"] for one in day["appointments"]]
+        expected = [(str(on), one.id) for (whose, on), day in days
+                    if whose == official and f"{on:%Y-%m}" == month for one in day]
+        assert [(on, one["id"]) for on, one in listed] == expected, (path, listed, expected)
+        by_id = {one["id"]: one for _, one in listed}
+        for entry in entries:
+            check_match(entry, {id: by_id[id] for id in entry.parts})
         assert in_cents(statement["totals"]) == totals(entries), path
         for day in statement["days"]:
             on = date.fromisoformat(day["day"])
@@ -539,11 +589,14 @@ def check_overview(county, ledger):
 
     listed = call("GET", "/outstanding")["fixtures"]
     played = {one.fixture for one in county.appointments if not one.reason}
-    unclaimed = {one.appointment.fixture for one in ledger if "claim" in one.waiting_for}
+    holds = {id: held for entry in ledger for id, (_, _, held) in entry.parts.items() if held}
+    unclaimed = {one.fixture for one in county.appointments if "claim" in holds.get(one.id, [])}
     for flag, fixtures in [("lacks_report", played - county.reported), ("lacks_claim", unclaimed)]:
         assert {one["fixture"]["id"] for one in listed if one[flag]} == fixtures, flag
-    assert {held["id"]: held["waiting_for"] for one in listed for held in one["appointments"]} == {
-        one.appointment.id: one.waiting_for for one in ledger if one.waiting_for}
+    shown = {held["id"]: held["waiting_for"] for one in listed for held in one["appointments"]}
+    assert {id: but_query(held) for id, held in shown.items() if held != ["query"]} == holds
+    for entry in ledger:
+        assert any("query" in shown.get(id, []) for id in entry.parts) == entry.waits_for_query
 
 
 def check_differences(county, tolerance):
@@ -584,7 +637,7 @@ def check_payment_list(ledger, competition=None):
     return listed
 
 
-def pay(ledger, listed, runs):
+def pay(county, ledger, listed, runs):
     """`runs` has each earlier run as it was first shown, and who was left overpaid by it."""
     run = call("GET", f"/payment-runs/{add('/payment-runs', **listed)}")
     assert (run["run"]["total"], run["payments"]) == (listed["total"], listed["payments"])
@@ -596,8 +649,8 @@ def pay(ledger, listed, runs):
     for entry in ledger:
         if entry.appointment.official in paid:
             fee, travel = payable(entry, competition)
-            entry.appointment.paid_fee += fee
-            entry.appointment.paid_travel += travel
+            county.paid_fees[entry.appointment.match] += fee
+            county.paid_travel[entry.appointment.match] += travel
             if competition not in (None, entry.appointment.competition):
                 met["another competition's excess that's taken back"] += fee + travel < 0
 
@@ -611,7 +664,7 @@ def pay_competition(county, competition, runs):
     ledger = county.ledger()
     listed = check_payment_list(ledger, competition)
     if listed["payments"]:
-        pay(ledger, listed, runs)
+        pay(county, ledger, listed, runs)
 
     ledger = county.ledger()
     assert not check_payment_list(ledger, competition)["payments"]
@@ -634,7 +687,7 @@ def check_and_pay(county, runs):
 
     # Corrections can leave everyone overpaid, and then there's no run to make.
     if listed["payments"]:
-        pay(ledger, listed, runs)
+        pay(county, ledger, listed, runs)
 
     settled = check_payment_list(county.ledger())
     assert not settled["payments"]
@@ -656,6 +709,7 @@ def play_season(county):
 
         county.rule_on_some_days()
         county.change_figures()
+        county.move_some_again()
         county.correct_mistakes()
         check_and_pay(county, runs)
 

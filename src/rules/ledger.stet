@@ -3,6 +3,7 @@
 // difference that the next payment makes good.
 import json { Json }
 import time { Date }
+import ./credit { Part }
 import ./journey { Call, Route }
 import ./prices { Duty, Euro, Prices }
 import ./travel { Allowance, Missing, Travel }
@@ -21,6 +22,10 @@ pub data Appointment {
 
 fn Appointment.awaits_report(self) -> Bool {
   @duty == :referee and @call.notice is none and not @has_report
+}
+
+fn Appointment.fee(self, known: Prices) -> Euro? {
+  if @call.notice is none { known.fee(@competition_id, @duty, @day) } else { Euro.units(0) }
 }
 
 // `earned` is none while a price is missing. `due` is negative if too much has been paid.
@@ -61,19 +66,14 @@ spec fn Balance.costs(self) -> Int { @earned?.units else @settles_at() }
 
 spec fn Balance.is_worth_claiming(self) -> Bool { @waiting != 0 or @earned is none }
 
-// Whether this has had too much, while `other` is short or can't be priced.
-spec fn Balance.is_at_odds_with(self, other: Balance) -> Bool {
-  @earned is some(own) and @paid > own and not (other.earned is some(amount) and other.paid >= amount)
-}
-
-// `is_queried` is true while its day is queried, or the day's allowance has lapsed.
+// The balances have the appointment's part of what its match has been paid, whichever appointments
+// the payments named. `is_queried` is true while its day is queried, or its allowance has lapsed.
 pub type Entry {
   pub readonly appointment: Appointment,
   pub readonly fee: Balance,
   pub readonly travel: Balance,
   pub readonly is_queried: Bool,
 }
-  claim @fee.paid == @appointment.paid_fee and @travel.paid == @appointment.paid_travel
   claim @fee.adds_up() and @travel.adds_up()
 
   // Nothing is paid without a claim.
@@ -103,42 +103,23 @@ spec fn has_listed_fee(entry: Entry, known: Prices) -> Bool {
   if appointment.call.notice is none { entry.fee.earned == listed } else { entry.fee.earned == 0 }
 }
 
-fn Entry.new(appointment: Appointment, share: Euro?, is_queried: Bool, known: Prices) -> Entry {
+fn Entry.new(appointment: Appointment, fee: Part, share: Part, is_queried: Bool) -> Entry {
+  proved require appointment.call.notice is none or fee.earned == 0
   claim result.appointment == appointment and result.is_queried == is_queried
-  claim has_listed_fee(result, known) and result.travel.earned == share
-
-  fee: Euro? = match appointment.call.notice {
-    none => known.fee(appointment.competition_id, appointment.duty, appointment.day)
-    some(_) => Euro.units(0)
-  }
+  claim result.fee.earned == fee.earned and result.travel.earned == share.earned
+  claim result.fee.paid == fee.paid and result.travel.paid == share.paid
 
   is_unclaimed = not appointment.is_claimed
-  unqueried = Balance(share, appointment.paid_travel, is_unclaimed)
+  unqueried = Balance(share.earned, share.paid, is_unclaimed)
   Entry {
     appointment,
-    fee: Balance(fee, appointment.paid_fee, is_unclaimed or appointment.awaits_report()),
+    fee: Balance(fee.earned, fee.paid, is_unclaimed or appointment.awaits_report()),
     travel: if is_queried and appointment.is_claimed { unqueried.under_query() } else { unqueried },
     is_queried,
   }
 }
 
-// Whether one match's entries have just what it's been paid between them. None has too much of the
-// fee, or of the travel, unless they all have enough. So only the whole match can be overpaid.
-spec fn is_paid_as_one(entries: [Entry]) -> Bool {
-  paid_fee = entries.sum(entry => entry.appointment.paid_fee.units)
-  paid_travel = entries.sum(entry => entry.appointment.paid_travel.units)
-  entries.sum(entry => entry.fee.paid.units) == paid_fee
-    and entries.sum(entry => entry.travel.paid.units) == paid_travel
-    and every one in entries {
-      (paid_fee < 0 or one.fee.paid >= 0)
-        and (paid_travel < 0 or one.travel.paid >= 0)
-        and every other in entries {
-          not one.fee.is_at_odds_with(other.fee) and not one.travel.is_at_odds_with(other.travel)
-        }
-    }
-}
-
-// Once an appointment has been paid what was due, the same facts leave nothing due.
+// Once an appointment is credited with what was due, the same facts leave nothing due.
 pub proof fn is_paid_once(before: Entry, after: Entry) {
   require after.fee.earned == before.fee.earned and after.travel.earned == before.travel.earned
   require after.appointment.call == before.appointment.call
@@ -146,8 +127,8 @@ pub proof fn is_paid_once(before: Entry, after: Entry) {
   require after.appointment.is_claimed == before.appointment.is_claimed
     and after.appointment.has_report == before.appointment.has_report
   require after.is_queried == before.is_queried
-  require after.appointment.paid_fee.units == before.fee.settles_at()
-  require after.appointment.paid_travel.units == before.travel.settles_at()
+  require after.fee.paid.units == before.fee.settles_at()
+  require after.travel.paid.units == before.travel.settles_at()
   claim after.fee.due == 0 and after.travel.due == 0
 }
 
@@ -308,11 +289,23 @@ spec fn Day.follows(self, ruling: Ruling?) -> Bool {
     and every entry in @entries { entry.is_queried == (@state is some(:queried | :lapsed)) }
 }
 
-// An official's appointments to one fixture on one day are one match.
+spec fn Entry.part(self, balance: Balance) -> Part {
+  Part { fixture_id: @appointment.call.fixture_id, earned: balance.earned, paid: balance.paid }
+}
+
+// Whether each match's fee, and separately its travel, go by what the whole match has been paid.
 spec fn Day.pays_whole_matches(self) -> Bool {
-  every fixture_id: Int {
-    is_paid_as_one(@entries.filter(entry => entry.appointment.call.fixture_id == fixture_id))
-  }
+  credit.is_spread(
+    @entries.map(entry => entry.part(entry.fee)),
+    @entries.map(entry => Part { ..entry.part(entry.fee), paid: entry.appointment.paid_fee }),
+  )
+    and credit.is_spread(
+      @entries.map(entry => entry.part(entry.travel)),
+      @entries.map(entry => Part {
+        ..entry.part(entry.travel),
+        paid: entry.appointment.paid_travel,
+      }),
+    )
 }
 
 fn settle_day(
@@ -336,14 +329,35 @@ fn settle_day(
 
   state = ruling.map(latest => latest.state(pricing))
 
-  entries = List.filled_by(appointments.size, at => {
-    share = if pricing is :priced(trip) {
+  paid_fees = appointments.map(one => Part {
+    fixture_id: one.call.fixture_id,
+    earned: one.fee(known),
+    paid: one.paid_fee,
+  })
+
+  paid_shares = List.filled_by(appointments.size, at => {
+    earned = if pricing is :priced(trip) {
       some(trip.shares[at])
     } else {
       share_if_unpriced(calls[at])
     }
 
-    Entry(appointments[at], share, state?.holds_travel else false, known)
+    Part { fixture_id: calls[at].fixture_id, earned, paid: appointments[at].paid_travel }
+  })
+
+  (fees, shares) = (credit.spread(paid_fees), credit.spread(paid_shares))
+  is_queried = state?.holds_travel else false
+  entries = List.filled_by(
+    appointments.size,
+    at => Entry(appointments[at], fees[at], shares[at], is_queried),
+  )
+  prove fees == entries.map(entry => entry.part(entry.fee))
+  prove shares == entries.map(entry => entry.part(entry.travel))
+  prove paid_fees
+    == entries.map(entry => Part { ..entry.part(entry.fee), paid: entry.appointment.paid_fee })
+  prove paid_shares == entries.map(entry => Part {
+    ..entry.part(entry.travel),
+    paid: entry.appointment.paid_travel,
   })
 
   Day { date, travel: pricing, state, entries }

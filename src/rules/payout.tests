@@ -134,3 +134,24 @@ test "a correction that keeps my route and each match's earnings changes nothing
     }
   }
 }
+
+test "however a match is moved between payments, each payment leaves nothing due for it" (
+  matches: Matches,
+  moves: Moves,
+) {
+  for ruling in [Ruling.uphold, :query] {
+    rulings = Map.of_pairs([(match_day, ruling)])
+    var appointments = List.filled_by(matches.size, id => matches[id].appointment(id))
+    for move in moves {
+      move.make(edit appointments)
+      for entry in ledger.settle(ann, appointments, county.figures(), rulings)[0].entries {
+        expect entry.fee.due <= 0 or entry.appointment.call.notice is none
+        appointments[entry.appointment.id].paid_fee += entry.fee.due
+        appointments[entry.appointment.id].paid_travel += entry.travel.due
+      }
+
+      after = ledger.settle(ann, appointments, county.figures(), rulings)[0]
+      expect after.entries.all(entry => entry.fee.due == 0 and entry.travel.due == 0)
+    }
+  }
+}
