@@ -210,3 +210,30 @@ test "of several runs at once that would take back the same overpayment, just on
     }
   })
 }
+
+// ## Lists that are sent again
+
+test "a paid list is refused, though the same amounts have come due again" {
+  with_ann(ann => {
+    _ = (referee(ann, league, far, june_6), referee(ann, minor, near, june_7))
+    lists = [list_for(league), whole_list(), list_for(minor)]
+    expect lists.map(list => list.json_at("total")) == ["80.00", "130.00", "50.00"]
+    first_run = approve(lists[0]).int_at("id")
+
+    _ = referee(ann, league, far, "2026-06-08")
+    for stale in lists[..2] { expect conflict(approve(stale)) == "list_changed" }
+    expect approve(lists[2]).status() == 201
+    for list in lists { expect list.int_at("after_run") == 0 }
+
+    fresh = list_for(league)
+    expect fresh.json_at("total") == "80.00" and fresh.int_at("after_run") == first_run
+    for (member, status) in [("", 400), (`"after_run":null,`, 400), (`"after_run":2,`, 409)] {
+      altered = fresh.body.replace("\"after_run\":{first_run},", member)
+      expect treasurer().post("/payment-runs", altered).status() == status
+    }
+
+    expect approve(fresh).status() == 201
+    expect paid_and_due(statement_of(ann, "2026-06"), "totals") == "210.00 paid, 0.00 due"
+    expect ann.client.get("/payments").int_at("items.size") == 3
+  })
+}
