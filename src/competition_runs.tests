@@ -1,7 +1,7 @@
 // Payment lists and runs for one competition.
 import keys
 import tasks
-import server/scenarios
+import server/scenarios { Reply }
 import ./examples {
   appointed, claim_match, conflict, cost_of, june_7, list_for, paid_and_due, pay_for, payees,
   referee, whole_list, with_ann,
@@ -235,5 +235,67 @@ test "a paid list is refused, though the same amounts have come due again" {
     expect approve(fresh).status() == 201
     expect paid_and_due(statement_of(ann, "2026-06"), "totals") == "210.00 paid, 0.00 due"
     expect ann.client.get("/payments").int_at("items.size") == 3
+  })
+}
+
+type Scope = for_league | for_minor | for_all
+type Scopes = List<Scope> where 1 <= it.size <= 4
+
+fn Scope.list(self) -> Reply {
+  match self {
+    :for_league => list_for(league)
+    :for_minor => list_for(minor)
+    :for_all => whole_list()
+  }
+}
+
+fn Scope.overlaps(self, other: Scope) -> Bool {
+  self == other or self == :for_all or other == :for_all
+}
+
+// Each competition in the scope comes to owe the official 20.00 more, on a day of its own.
+fn Scope.earn(self, official: Person, round: Int) {
+  for (scope, id) in [(Scope.for_league, league), (:for_minor, minor)] {
+    day = "2026-06-{10 * id + round}"
+    if @overlaps(scope) {
+      claim_match(official, appointed(official, "umpire", id, near, day), day)
+    }
+  }
+}
+
+test "whichever runs are made, and though their amounts come due again, no list is paid twice" (
+  scopes: Scopes,
+) {
+  set_time_limit(5m)
+  with_ann(ann => {
+    Scope.for_all.earn(ann, 0)
+    var paid = List<Reply>()
+    for round, scope in scopes {
+      list = scope.list()
+      keyed = treasurer().with_header("idempotency-key", "round-{round}")
+      run = keyed.post("/payment-runs", list.body)
+      expect run.status() == 201
+
+      scope.earn(ann, round + 1)
+      expect keyed.post("/payment-runs", list.body).body == run.body
+      paid.push(list)
+      for again in paid { expect approve(again).status() == 409 }
+    }
+
+    expect ann.client.get("/payments").int_at("items.size") == scopes.size
+  })
+}
+
+test "a list with the right amounts is stopped by just the runs that overlap it" {
+  with_ann(ann => {
+    (listed, paid) = (each(Scope.all), each(Scope.all))
+    Scope.for_all.earn(ann, 0)
+    list = listed.list()
+    run_id = approve(paid.list()).int_at("id")
+    paid.earn(ann, 1)
+
+    (after_run, status) = if listed.overlaps(paid) { (run_id, 409) } else { (0, 201) }
+    fresh = listed.list()
+    expect approve(list).status() == status and fresh.int_at("after_run") == after_run
   })
 }
