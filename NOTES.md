@@ -19,6 +19,7 @@ The ticket on paying one competition at a time leaves this open. It says what th
 11. A run for one competition never adds to the fee or the travel of another competition's match.
 12. With no competition given, a list and its run pay all that's due, for every competition.
 13. A correction that keeps my day, my route and each match's earnings changes nothing that any list pays me.
+14. No list is recorded as paid twice.
 
 ## Other rules
 - All of an official's matches on one day, by Irish time, are one journey, however long the gap between them.
@@ -42,6 +43,7 @@ The ticket on paying one competition at a time leaves this open. It says what th
 - A statement spreads what a match has been paid over its appointments in order, each up to what it earned. The rest is shown on one that can't be priced, or else on the last.
 - A figure that's corrected or backdated reprices matches that have been paid. An overpayment comes off that official's later payments.
 - A competition's list has an official as `overpaid` by what it can't take back from them, even if they have no match in that competition, or another owes them more. A change to `overpaid` alone doesn't stop a run.
+- A list whose `after_run` is wrong gets the code `list_changed`, or `nothing_due` if nobody is due a payment.
 - An empty `competition_id` in a payment list's query gets 400. A null one in a run's body means no competition.
 - A query holds each match's travel by itself. If a day's shares have moved, one match's excess is taken back while another's shortfall waits.
 - An allowance's route has only the matches whose throw-in has come. One that's made partway through a day lapses at a later throw-in on another ground.

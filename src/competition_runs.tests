@@ -30,7 +30,7 @@ fn with_ann_and_bo(play: fn(Person)) {
 test "a competition's list has only its own matches, and its run is shown with its id" {
   with_ann_and_bo(_ => {
     expect list_for(league).body
-      == `{"competition_id":1,"total":80.00,"payments":[{"official_id":2,"name":"Ann","amount":80.00}],"overpaid":[]}`
+      == `{"competition_id":1,"after_run":0,"total":80.00,"payments":[{"official_id":2,"name":"Ann","amount":80.00}],"overpaid":[]}`
     expect payees(list_for(minor)) == ["Bo 20.00"]
     expect total_due() == "100.00" and not whole_list().contains("competition_id")
 
@@ -40,7 +40,8 @@ test "a competition's list has only its own matches, and its run is shown with i
     expect treasurer().get("/payment-runs").json_at("items.0") == run.body
     expect treasurer().get("/payment-runs/{run.int_at("id")}").json_at("run") == run.body
 
-    expect list_for(league).body == `{"competition_id":1,"total":0.00,"payments":[],"overpaid":[]}`
+    expect list_for(league).body
+      == `{"competition_id":1,"after_run":1,"total":0.00,"payments":[],"overpaid":[]}`
     expect payees(whole_list()) == ["Bo 20.00"]
   })
 }
@@ -151,7 +152,7 @@ test "another competition's overpayment comes off a payment, and only once" {
     _ = referee(ann, league, far, june_7)
     expect pay_for(league) == "70.00"
     expect cost_of(league) == "80.00 paid, 0.00 due" and cost_of(minor) == "70.00 paid, 0.00 due"
-    expect whole_list().body == `{"total":0.00,"payments":[],"overpaid":[]}`
+    expect whole_list().body == `{"after_run":2,"total":0.00,"payments":[],"overpaid":[]}`
   })
 }
 

@@ -27,14 +27,26 @@ data Payee is Row { official_id: Int, name: Text, amount: Euro }
 // A list or a run with no competition is for them all.
 data PaymentList is Json {
   competition_id: Int?,
+  after_run: Int,
   total: Euro,
   payments: List<Payee>,
   overpaid: List<Payee>,
 }
 
+// The latest run that could have paid for any of the same matches, or 0 if there's none.
+fn latest_run(edit tx: Tx, by: Treasurer, competition_id: Int?) -> Int {
+  var runs = access.payment_runs(by).read_only()
+  if competition_id is some(id) {
+    runs = runs.where("competition_id is null or competition_id = {id}")
+  }
+
+  row.required(tx.one<Int>("select coalesce(max(id), 0) from {runs}"))
+}
+
 // Returns the list, and its lines, each with its official's id.
 fn draw_up(edit tx: Tx, by: Treasurer, competition_id: Int?) -> (PaymentList, List<(Int, Line)>) {
-  var list = PaymentList { competition_id, total: 0, payments: [], overpaid: [] }
+  after_run = latest_run(edit tx, by, competition_id)
+  var list = PaymentList { competition_id, after_run, total: 0, payments: [], overpaid: [] }
   var lines = List<(Int, Line)>()
   books.each_official(edit tx, by, Period {}, (official, days) => {
     (official_id, name) = (official.id, official.name[..])
@@ -70,7 +82,8 @@ data Payment is Json, Row { run_id: Int, official_id: Int, amount: Euro }
 data PaidLine is Row { run_id: Int, official_id: Int, line: Line }
 
 // The treasurer sends back the list that they saw, so that nobody is recorded as paid any other
-// amount. Changes since then may have cancelled out in its total.
+// amount. Changes since then may have cancelled out in its total. Its own run changes `after_run`,
+// so it can't be paid again, even if the same amounts come due.
 fn record_run(by: Treasurer, edit tx: Tx, approved: PaymentList) -> Created<Run> {
   if is_unknown(edit tx, approved.competition_id) {
     fail error.conflict("There's no such competition.", code: "unknown_competition")
@@ -78,7 +91,9 @@ fn record_run(by: Treasurer, edit tx: Tx, approved: PaymentList) -> Created<Run>
 
   (list, lines) = draw_up(edit tx, by, approved.competition_id)
   if list.payments.is_empty() { fail error.conflict("Nothing is due.", code: "nothing_due") }
-  if list.payments != approved.payments or list.total != approved.total {
+  if list.after_run != approved.after_run
+      or list.payments != approved.payments
+      or list.total != approved.total {
     fail error.conflict("That isn't the payment list now.", code: "list_changed")
   }
 

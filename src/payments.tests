@@ -44,7 +44,8 @@ test "an overpayment comes off that official's next payment, and nobody else's" 
 
     _ = file_report(ann, claimed_match(ann, "2027-02-13"))
     expect pay("40").status() == 201
-    expect treasurer().get("/payment-list").body == `{"total":0.00,"payments":[],"overpaid":[]}`
+    expect treasurer().get("/payment-list").body
+      == `{"after_run":3,"total":0.00,"payments":[],"overpaid":[]}`
     expect ann.client.get("/payments").json_at("items.0.amount") == "33.44"
   })
 }

@@ -198,6 +198,7 @@ pub fn approve(listed: Reply) -> Reply { treasurer().post("/payment-runs", liste
 
 // Asks for a run of the payments that are due now, which is refused unless they come to `total`.
 pub fn pay(total: Str) -> Reply {
-  payments = treasurer().get("/payment-list").json_at("payments")
-  treasurer().post("/payment-runs", object("'total':{total},'payments':{payments},'overpaid':[]"))
+  list = treasurer().get("/payment-list")
+  listed = "'after_run':{list.int_at("after_run")},'payments':{list.json_at("payments")}"
+  treasurer().post("/payment-runs", object("'total':{total},{listed},'overpaid':[]"))
 }

@@ -623,13 +623,16 @@ def payable(entry, competition):
     return [min(due, 0) for due in dues]
 
 
-def check_payment_list(ledger, competition=None):
+def check_payment_list(ledger, runs, competition=None):
     by_official = grouped(ledger, lambda one: one.official)
     due = {official: sum(sum(payable(entry, competition)) for entry in entries)
            for official, entries in sorted(by_official.items())}
     query = f"?competition_id={competition}" if competition else ""
     listed = call("GET", f"/payment-list{query}")
     assert listed.get("competition_id") == competition
+    overlapping = [run["run"]["id"] for run, _ in runs
+                   if competition in (None, run["run"].get("competition_id", competition))]
+    assert listed["after_run"] == [0, *overlapping][-1]
     for name, sign in [("payments", 1), ("overpaid", -1)]:
         shown = [(one["official_id"], sign * one["amount"] * 100) for one in listed[name]]
         assert shown == [(id, cents) for id, cents in due.items() if sign * cents > 0], name
@@ -662,12 +665,12 @@ def pay(county, ledger, listed, runs):
 
 def pay_competition(county, competition, runs):
     ledger = county.ledger()
-    listed = check_payment_list(ledger, competition)
+    listed = check_payment_list(ledger, runs, competition)
     if listed["payments"]:
         pay(county, ledger, listed, runs)
 
     ledger = county.ledger()
-    assert not check_payment_list(ledger, competition)["payments"]
+    assert not check_payment_list(ledger, runs, competition)["payments"]
     check_overview(county, ledger)
 
 
@@ -677,19 +680,19 @@ def check_and_pay(county, runs):
     check_overview(county, ledger)
     for tolerance in [0, 50, 2000]:
         check_differences(county, tolerance)
-    check_payment_list(ledger)
+    check_payment_list(ledger, runs)
 
     for competition in itertools.islice(county.next_to_pay, 2):
         pay_competition(county, competition, runs)
 
     ledger = county.ledger()
-    listed = check_payment_list(ledger)
+    listed = check_payment_list(ledger, runs)
 
     # Corrections can leave everyone overpaid, and then there's no run to make.
     if listed["payments"]:
         pay(county, ledger, listed, runs)
 
-    settled = check_payment_list(county.ledger())
+    settled = check_payment_list(county.ledger(), runs)
     assert not settled["payments"]
     assert call("POST", "/payment-runs", settled, statuses=[409])["code"] == "nothing_due"
     assert call("GET", "/payment-runs")["items"] == [run["run"] for run, _ in runs]
