@@ -2,11 +2,12 @@
 import keys
 import server/scenarios
 import ./examples {
-  cost_of, irish, june_7, list_for, pay_for, payees, referee, whole_list, with_ann,
+  appointed, claim_match, cost_of, irish, june_7, list_for, pay_for, payees, referee, whole_list,
+  with_ann,
 }
 import ./scene {
-  approve, call_off, far, home, island, june_6, league, minor, move_fixture, near, send_ruling,
-  set_fees, set_road, treasurer,
+  Person, approve, call_off, far, file_report, home, island, june_6, league, minor, move_fixture,
+  near, send_ruling, set_fees, set_road, statement_of, total_due, treasurer,
 }
 
 with scenarios
@@ -86,5 +87,51 @@ test "a corrected match's fee can rise, fall and be taken back, in runs that the
     expect call_off(paid, "cancel", irish("15:20")).status() == 204
     _ = referee(ann, league, far, "2026-06-08")
     expect pay_for(league) == "50.00" and cost_of(minor) == "40.00 paid, 0.00 due"
+  })
+}
+
+// ## A match is moved to an earlier throw-in
+
+// Ann's match at Far, for which she has to leave home at 13:45, is played at Near at 14:45.
+fn bring_forward(ann: Person, told: Str) {
+  fixture = appointed(ann, "referee", league, far, june_6)
+  expect move_fixture(fixture, near, irish("14:45"), irish(told)).status() == 204
+  expect file_report(ann, fixture).status() == 204
+  claim_match(ann, fixture, june_6)
+}
+
+fn journey_km(official: Person) -> Text {
+  statement_of(official, "2026-06").json_at("days.0.journey.km")
+}
+
+test "after a late move to an earlier throw-in, the next match is reckoned from the new ground" {
+  // Each has the Minor match's ground and when it was postponed, if it was. Then come the day's km,
+  // all that's due, and Minor's list.
+  (ground, told, expected) = each(
+    (far, "16:00", ["180.0", "130.00", "40.00"]),
+    (near, "15:45", ["100.0", "90.00", "0.00"]),
+    (far, "", ["180.0", "170.00", "80.00"]),
+    (near, "", ["100.0", "130.00", "48.33"]),
+  )
+
+  with_ann(ann => {
+    bring_forward(ann, told: "13:50")
+    next = appointed(ann, "referee", minor, ground, june_6, "17:00")
+    ended = if told.is_empty() {
+      file_report(ann, next)
+    } else {
+      call_off(next, "postpone", irish(told))
+    }
+
+    expect ended.status() == 204
+    claim_match(ann, next, june_6)
+    expect [journey_km(ann), total_due(), list_for(minor).json_at("total")] == expected
+  })
+}
+
+test "whether notice of a move to an earlier throw-in is late goes by the old throw-in" {
+  with_ann(ann => {
+    bring_forward(ann, told: "13:45")
+    expect journey_km(ann) == "20.0" and total_due() == "50.00"
   })
 }

@@ -105,8 +105,8 @@ pub fn with_example_county(scene: fn()) {
   with_server(() => {
     add_places()
     set_road(home, far, km: 40, minutes: 45)
-    set_road(home, near, km: 10, minutes: 10)
-    set_road(near, far, km: 50, minutes: 55)
+    set_road(home, near, km: 10, minutes: 15)
+    set_road(near, far, km: 50, minutes: 60)
     for competition in ["League", "Minor"] {
       id = treasurer().post("/competitions", object("'name':'{competition}'")).int_at("id")
       expect set_fees(id, referee: 40).status() == 204
