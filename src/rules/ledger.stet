@@ -377,6 +377,16 @@ spec fn is_in_order(appointments: [Appointment]) -> Bool {
   }
 }
 
+// A move makes a new appointment, so a wasted trip is one that was made before its match's last.
+spec fn has_wasted_trips_first(appointments: [Appointment]) -> Bool {
+  every later in 0..appointments.size {
+    every first in 0..later {
+      (a, b) = (appointments[first], appointments[later])
+      a.call.fixture_id != b.call.fixture_id or a.id <= b.id
+    }
+  }
+}
+
 // Settles one official's appointments, which may be in any order, but have to be whole days.
 // `rulings` has the latest for each day that has any.
 pub fn settle(
@@ -400,6 +410,7 @@ pub fn settle(
   }
 
   claim every day in result { is_in_order(day.appointments()) }
+  claim every day in result { has_wasted_trips_first(day.appointments()) }
   claim every day in result {
     day.is_priced_right(official_id, known, rulings.get(day.date))
   }
