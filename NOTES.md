@@ -20,6 +20,7 @@ The ticket on paying one competition at a time leaves this open. It says what th
 12. With no competition given, a list and its run pay all that's due, for every competition.
 13. A correction that keeps my day, my route and each match's earnings changes nothing that any list pays me.
 14. No list is recorded as paid twice.
+15. My wasted trip for a moved match never comes after that match in the day's journey.
 
 ## Other rules
 - All of an official's matches on one day, by Irish time, are one journey, however long the gap between them.
@@ -37,8 +38,9 @@ The ticket on paying one competition at a time leaves this open. It says what th
 - A claim is never changed, and a line that didn't match isn't tried again. The official sends it in another claim for that month. There's no deadline.
 - Team names match in either order, ignoring case, fadas, spaces and punctuation. One team is enough. Words aren't translated, so "Saint" isn't "St", and "and" isn't "&".
 - An unclaimed match keeps its share of the day's journey, which waits for its claim.
-- Odd cents go to the shares that lost most in rounding, and on a tie to the earlier match. Half a cent of a journey's cost rounds up.
-- A late change of ground pays the way by the old ground, which keeps its place in the order of throw-ins. A fixture whose time is changed late counts once in the sharing.
+- Odd cents go to the shares that lost most in rounding, and on a tie to the one that comes first in the journey. Half a cent of a journey's cost rounds up.
+- A late change of ground pays the way by the old ground. A fixture whose time is changed late counts once in the sharing.
+- An appointment counts as given up for any that the official gets afterwards to the same fixture on the same day, whatever reason its notice gives.
 - A missing fee, rate, home or distance holds only the amounts that need it, and takes back nothing. A day's travel is held as a whole. Costs leave those amounts out until they can be priced. A distance is never guessed from others, and is the same both ways.
 - A statement spreads what a match has been paid over its appointments in order, each up to what it earned. The rest is shown on one that can't be priced, or else on the last.
 - A figure that's corrected or backdated reprices matches that have been paid. An overpayment comes off that official's later payments.

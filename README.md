@@ -4,7 +4,7 @@ A county board's HTTP service, on Postgres, that matches officials' fee and trav
 
 ## What it pays
 - **A fee** for each appointment that went ahead, by competition and duty. A referee's waits for the match report.
-- **One journey a day:** from home, to each ground in order of throw-in, and home again. Its cost is rounded to the cent, and shared among the matches by each ground's distance from home.
+- **One journey a day:** from home, to each ground in order of throw-in, and home again. An appointment that was given up for an earlier throw-in, of the same fixture on the same day, goes just before the new one. The journey's cost is rounded to the cent, and shared among the matches by each ground's distance from home.
 - **Travel, but no fee, for late notice** of a postponement, cancellation, move or being stood down. Notice is late if it came after the official needed to leave, from home or their previous ground, to arrive 30 minutes before throw-in. An official who withdrew earns nothing.
 - **Nothing until it's claimed.** A payment is what's been earned and claimed, less what's been paid, so a late report or a correction turns up in the next one.
 

@@ -48,7 +48,8 @@ CASES = ["a throw-in that's on the next day in summer time", "a move that keeps 
          "queried", "allowed", "lapsed", "upheld", "an allowance that's refused",
          "an allowance for matches at home", "queried travel that waits",
          "queried travel that's taken back", "another competition's match that waits",
-         "another competition's excess that's taken back", "a paid match that's moved"]
+         "another competition's excess that's taken back", "a paid match that's moved",
+         "a match that's brought forward after another move"]
 
 
 def to_json(value):
@@ -383,11 +384,18 @@ class County:
                 call("PUT", f"/appointments/{one.id}/notice", notice)
 
     def days(self):
-        """Returns the appointments by official and date, each day's in order of throw-in."""
-        days = defaultdict(list)
-        for one in sorted(self.appointments, key=lambda one: (one.throw_in, one.id)):
-            days[one.official, one.day].append(one)
-        return days
+        """Returns the appointments by official and date, each day's in its journey's order."""
+        # A block is an appointment, preceded by those that were given up for its earlier throw-in.
+        blocks = defaultdict(list)
+        for new in sorted(self.appointments, key=lambda one: one.id):
+            of_day = blocks[new.official, new.day]
+            given_up = [block for block in of_day
+                        if block[-1].fixture == new.fixture and block[-1].throw_in > new.throw_in]
+            of_day[:] = [block for block in of_day if block not in given_up]
+            of_day.append(sum(given_up, []) + [new])
+            met["a match that's brought forward after another move"] += len(of_day[-1]) > 2
+        return {key: sum(sorted(of_day, key=lambda block: block[-1].throw_in), [])
+                for key, of_day in blocks.items()}
 
     def write_line(self, one, day):
         """Returns a claim's line for one of the day's appointments, and its right status."""

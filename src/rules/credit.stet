@@ -45,8 +45,6 @@ pub fn spread(parts: [Part]) -> List<Part> {
 
   var credited = List<Part>()
   for at, part in parts {
-    invariant credited.size == at
-
     invariant every id: Int {
       cents_paid(id, credited) == cents_paid(id, parts)
         or any later in at..parts.size { parts[later].fixture_id == id }

@@ -224,7 +224,7 @@ fn next_start(home_id: Int, calls: [Call], legs: [Leg], roads: Roads, day: Date)
   home_id
 }
 
-// Follows `calls` in the order that they're given, which should be that of their throw-ins.
+// Follows `calls` in the order that they're given, which order.stet decides.
 pub fn rebuild(home_id: Int, calls: [Call], roads: Roads, day: Date) -> Journey {
   claim if succeeds { result.follows(home_id, calls, roads, day) }
   claim if fails gap { gap.is_gap(home_id, calls, roads, day) }

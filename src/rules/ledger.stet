@@ -5,6 +5,7 @@ import json { Json }
 import time { Date }
 import ./credit { Part }
 import ./journey { Call, Route }
+import ./order
 import ./prices { Duty, Euro, Prices }
 import ./travel { Allowance, Missing, Travel }
 
@@ -367,26 +368,6 @@ fn share_if_unpriced(call: Call) -> Euro? {
   if call.could_earn_travel() { none } else { Euro.units(0) }
 }
 
-// By throw-in, and on a tie, in the order that they were made.
-spec fn is_in_order(appointments: [Appointment]) -> Bool {
-  every later in 0..appointments.size {
-    every first in 0..later {
-      (a, b) = (appointments[first], appointments[later])
-      a.call.throw_in < b.call.throw_in or (a.call.throw_in == b.call.throw_in and a.id <= b.id)
-    }
-  }
-}
-
-// A move makes a new appointment, so a wasted trip is one that was made before its match's last.
-spec fn has_wasted_trips_first(appointments: [Appointment]) -> Bool {
-  every later in 0..appointments.size {
-    every first in 0..later {
-      (a, b) = (appointments[first], appointments[later])
-      a.call.fixture_id != b.call.fixture_id or a.id <= b.id
-    }
-  }
-}
-
 // Settles one official's appointments, which may be in any order, but have to be whole days.
 // `rulings` has the latest for each day that has any.
 pub fn settle(
@@ -400,7 +381,7 @@ pub fn settle(
     result.sum(day => day.appointments().count_of(one)) == appointments.count_of(one)
   }
 
-  // A date has one journey, which goes to that date's appointments in order of throw-in.
+  // A date has one journey, which goes to that date's appointments in their right order.
   claim every later in 0..result.size {
     every first in 0..later { result[first].date != result[later].date }
   }
@@ -409,8 +390,7 @@ pub fn settle(
     every entry in day.entries { entry.appointment.day == day.date }
   }
 
-  claim every day in result { is_in_order(day.appointments()) }
-  claim every day in result { has_wasted_trips_first(day.appointments()) }
+  claim every day in result { order.is_right(day.appointments()) }
   claim every day in result {
     day.is_priced_right(official_id, known, rulings.get(day.date))
   }
@@ -418,29 +398,29 @@ pub fn settle(
   claim every day in result { day.follows(rulings.get(day.date)) }
   claim every day in result { day.pays_whole_matches() }
 
-  in_order = appointments.sorted_by(one => (one.call.throw_in, one.id))
-  by_date = in_order.group_by(one => one.day)
-  prove is_in_order(in_order)
-  prove every date, of_day in by_date { is_in_order(of_day) } by { keeps_order(in_order, date) }
+  sorted = appointments.sorted_by(one => one.day)
+  by_date = sorted.group_by(one => one.day)
   prove every one: Appointment {
     by_date.entry_list().sum(group => group.value.count_of(one)) == appointments.count_of(one)
   } by {
-    counted_by_date(in_order, by_date, one)
-    permutation_count_of(in_order, appointments, one)
+    counted_by_date(sorted, by_date, one)
+    permutation_count_of(sorted, appointments, one)
   }
 
-  days =
-    by_date.map((date, of_day) => settle_day(official_id, date, of_day, known, rulings.get(date)))
+  days = by_date.map(
+    (date, of_day) => settle_day(
+      official_id,
+      date,
+      order.of_journey(of_day),
+      known,
+      rulings.get(date),
+    )
+  )
   prove every at, day in days {
-    identical(day.appointments(), by_date.entry_list()[at].value)
+    is_permutation(day.appointments(), by_date.entry_list()[at].value)
   }
 
   days
-}
-
-proof fn keeps_order(appointments: [Appointment], date: Date) {
-  require is_in_order(appointments)
-  claim is_in_order(appointments.filter(one => one.day == date))
 }
 
 proof fn counted_by_date(
