@@ -135,3 +135,21 @@ test "whether notice of a move to an earlier throw-in is late goes by the old th
     expect journey_km(ann) == "20.0" and total_due() == "50.00"
   })
 }
+
+// ## A reported match is moved to another day
+
+test "an abandoned match's report doesn't free the fee for its replay" {
+  with_ann(ann => {
+    (fixture, june_13) = (referee(ann, league, far, june_6), "2026-06-13")
+    (replay, told) = (irish("15:00", june_13), irish("15:50"))
+    expect move_fixture(fixture, far, replay, told).status() == 409 and total_due() == "80.00"
+
+    expect treasurer().delete("/fixtures/{fixture}/report").status() == 204
+    expect move_fixture(fixture, far, replay, told).status() == 204
+    claim_match(ann, fixture, june_13)
+    expect total_due() == "80.00"
+    expect treasurer().get("/outstanding").json_at("fixtures.0.lacks_report") == "true"
+
+    expect file_report(ann, fixture).status() == 204 and total_due() == "120.00"
+  })
+}
