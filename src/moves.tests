@@ -153,3 +153,36 @@ test "an abandoned match's report doesn't free the fee for its replay" {
     expect file_report(ann, fixture).status() == 204 and total_due() == "120.00"
   })
 }
+
+// In summer, an Irish day's first hour is on the day before by UTC.
+table Hour  | clock: Str {
+  first     | "00:00"
+  second    | "01:00"
+  afternoon | "15:00"
+  last      | "23:59"
+}
+
+type DayOfJune = Int where 5 <= it <= 7
+type Slots = List<(DayOfJune, Hour)> where 1 <= it.size <= 5
+
+test "however a reported match is moved, its report never reaches a later day" (slots: Slots) {
+  set_time_limit(5m)
+  with_ann(ann => {
+    fixture = referee(ann, league, far, june_6)
+    records = ["/fixtures/{fixture}", "/fixtures/{fixture}/report", "/appointments"]
+    var match_day = 6, ground = far
+    for (day, hour) in slots {
+      before = records.map(path => treasurer().get(path).body)
+      other_ground = if ground == far { near } else { far }
+      throw_in = irish(hour.clock, "2026-06-0{day}")
+      status = move_fixture(fixture, other_ground, throw_in, irish("15:50")).status()
+      if day > match_day {
+        expect status == 409 and records.map(path => treasurer().get(path).body) == before
+      } else {
+        expect status == 204
+        match_day = day
+        ground = other_ground
+      }
+    }
+  })
+}
