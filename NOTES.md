@@ -56,7 +56,7 @@ The ticket on paying one competition at a time leaves this open. It says what th
 - A `tolerance` is in tenths of a km, like every other distance.
 - Officials who are kept in a move are appointed again in the same order, and so are listed in it.
 - Cancelling a fixture that's already postponed keeps the first notice. A fixture that's refixed after being off has no officials until they're appointed again.
-- A reported match can't be called off, lose its referee or move to a time after the report, until the report is deleted. Deleting it takes the fee back until another is filed.
+- A reported match can't be called off, lose its referee, or move to a later day or a time after the report, until the report is deleted. Deleting it takes the fee back until another is filed.
 - A fixture has one referee.
 - A claim's id is random, so that it doesn't count other officials' claims. Claims are listed in the order that they were sent.
 - `ADMIN_TOKEN` is only ended by changing that setting. A token that's issued for account 1 works beside it, until it's replaced.

@@ -74,7 +74,7 @@ Amounts are in euro, and times are RFC 3339. A list that has `items` is paged by
 | `POST /places`, `/competitions`, `/fixtures` | As above |
 | `POST /fixtures/:id/appointments` | `official_id`, `duty` (`referee`, `linesman`, `umpire` or `sideline`) |
 | `POST /fixtures/:id/postpone`, `/fixtures/:id/cancel` | `notice_at` |
-| `POST /fixtures/:id/move` | `venue_id`, `throw_in`, `notice_at`, `keep_officials`. It also refixes a fixture that's off |
+| `POST /fixtures/:id/move` | `venue_id`, `throw_in`, `notice_at`, `keep_officials`. It also refixes a fixture that's off. Moving a reported match to a later day, by Irish time, gets 409 until its report is deleted |
 | `POST /appointments/:id/substitute` | `official_id`, `reason` (`stood_down` or `withdrew`), `notice_at` |
 | `PUT /appointments/:id/notice` | `reason` (those, `postponed` or `cancelled`), `notice_at`. It ends one appointment, or corrects its notice |
 | `DELETE /fixtures/:id/report` | For a report that was filed in error |

@@ -293,5 +293,13 @@ pub Migrations is db.Schema {
             and fixture.competition_id <> new.competition_id)
         """,
     ),
+
+    // A report that was filed late would otherwise pass for the replay's.
+    db_rules.on_update(
+      "reported_match_is_not_replayed",
+      "fixture",
+      "new.day <= old.day or not exists (select 1 from report where fixture_id = new.id)",
+      message: "The referee has reported on that match. If that was a mistake, delete the report.",
+    ),
   ]
 }

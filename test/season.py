@@ -49,7 +49,8 @@ CASES = ["a throw-in that's on the next day in summer time", "a move that keeps 
          "an allowance for matches at home", "queried travel that waits",
          "queried travel that's taken back", "another competition's match that waits",
          "another competition's excess that's taken back", "a paid match that's moved",
-         "a match that's brought forward after another move"]
+         "a match that's brought forward after another move",
+         "a reported match that can't move to a later day"]
 
 
 def to_json(value):
@@ -337,8 +338,15 @@ class County:
             throw_in = self.free_time()
         if change == "earlier":
             throw_in = self.free_time(was.throw_in - timedelta(minutes=15))
+
+        is_refused = was.fixture in self.reported and irish_day(throw_in) > was.day
         call("POST", f"/fixtures/{was.fixture}/move",
-             dict(venue_id=ground, throw_in=throw_in, notice_at=told, keep_officials=keeps))
+             dict(venue_id=ground, throw_in=throw_in, notice_at=told, keep_officials=keeps),
+             statuses=[409 if is_refused else 204])
+        if is_refused:
+            met["a reported match that can't move to a later day"] += 1
+            return
+
         for old in crew:
             old.reason, old.notice_at = "postponed", told
 
