@@ -183,6 +183,22 @@ test "a journey that two competitions share is paid once, even if one had paid f
   })
 }
 
+test "a competition's list only calls an official overpaid if they are in all" {
+  with_ann(ann => {
+    _ = referee(ann, minor, far, june_6)
+    expect pay_for(minor) == "80.00"
+    _ = referee(ann, minor, far, june_6, "13:00")
+    lists = [list_for(league), list_for(minor), whole_list()]
+    expect lists.map(list => payees(list)) == [[], ["Ann 40.00"], ["Ann 40.00"]]
+    for list in lists { expect payees(list, "overpaid") == [] }
+
+    _ = set_fees(minor, referee: 10)
+    for list in [list_for(league), list_for(minor), whole_list()] {
+      expect payees(list) == [] and payees(list, "overpaid") == ["Ann 20.00"]
+    }
+  })
+}
+
 test "two competitions' runs that are sent at once are both paid" {
   set_time_limit(5m)
   with_ann(ann => {
