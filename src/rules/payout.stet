@@ -56,6 +56,13 @@ pub fn of_entries(entries: [Entry], competition_id: Int? = none) -> Payout {
   // Whichever competition is chosen, nobody is paid more than they're due in all.
   claim if result is :pay(payment) { payment.amount.units <= cents_due }
 
+  // Nor does the competition change who is called overpaid, or by how much.
+  claim if result is :overpaid(excess) {
+    excess > 0 and excess.units == -cents_due
+  } else {
+    cents_due >= 0
+  }
+
   // Each appointment's lines have just its own fee and its own travel that are payable.
   claim if result is :pay(payment) {
     every id: Int {
