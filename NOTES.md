@@ -44,7 +44,7 @@ The ticket on paying one competition at a time leaves this open. It says what th
 - A missing fee, rate, home or distance holds only the amounts that need it, and takes back nothing. A day's travel is held as a whole. Costs leave those amounts out until they can be priced. A distance is never guessed from others, and is the same both ways.
 - A statement spreads what a match has been paid over its appointments in order, each up to what it earned. The rest is shown on one that can't be priced, or else on the last.
 - A figure that's corrected or backdated reprices matches that have been paid. An overpayment comes off that official's later payments.
-- A competition's list has an official as `overpaid` by what it can't take back from them, even if they have no match in that competition, or another owes them more. A change to `overpaid` alone doesn't stop a run.
+- A change to `overpaid` alone doesn't stop a run.
 - A list whose `after_run` is wrong gets the code `list_changed`, or `nothing_due` if nobody is due a payment.
 - An empty `competition_id` in a payment list's query gets 400. A null one in a run's body means no competition.
 - A query holds each match's travel by itself. If a day's shares have moved, one match's excess is taken back while another's shortfall waits.

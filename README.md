@@ -87,7 +87,7 @@ If a match is abandoned, leave it as played, and add its replay as a new fixture
 |-|-|
 | `POST /accounts`, `/accounts/:id/token` | `name`, `role` (`official`, `secretary` or `treasurer`). A new token ends the last |
 | `PUT /distances/:since`, `/mileage-rates/:since`, `/competitions/:id/fees/:since`, `/accounts/:id/homes/:since` | As above |
-| `GET /payment-list` | What each official is due, and who has been `overpaid`. With `competition_id`, it's that competition's list, and gives the id back. An unknown one gets 404. `after_run` is the id of the latest run for that competition or for all, or 0. With no competition, every run counts |
+| `GET /payment-list` | What each official is due, and who has been `overpaid`. With `competition_id`, it has that competition's payments and the same `overpaid`, and gives the id back. An unknown id gets 404. `after_run` is the id of the latest run for that competition or for all, or 0. With no competition, every run counts |
 | `POST /payment-runs` | The payment list, as it was fetched. It records that as paid, or gets 409 if its `after_run` or anyone's payment has changed, nothing is due or its competition is unknown. With no `after_run`, it gets 400 |
 | `GET /payment-runs`, `/payment-runs/:id` | Earlier runs, and whom each paid. A run for one competition has its `competition_id` |
 | `GET /costs` | Each competition's fees and travel, and how much is paid, due or waiting. Filter by `from`, `to` |

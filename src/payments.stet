@@ -57,7 +57,7 @@ fn draw_up(edit tx: Tx, by: Treasurer, competition_id: Int?) -> (PaymentList, Li
         for line in payment.lines { lines.push((official_id, line)) }
       }
       :overpaid(amount) => list.overpaid.push(Payee { official_id, name, amount })
-      :settled => {}
+      :nothing => {}
     }
   })
 

@@ -649,9 +649,10 @@ def check_payment_list(ledger, runs, competition=None):
     overlapping = [run["run"]["id"] for run, _ in runs
                    if competition in (None, run["run"].get("competition_id", competition))]
     assert listed["after_run"] == [0, *overlapping][-1]
-    for name, sign in [("payments", 1), ("overpaid", -1)]:
+    due_in_all = {official: totals(by_official[official])["due"] for official in due}
+    for name, sign, sums in [("payments", 1, due), ("overpaid", -1, due_in_all)]:
         shown = [(one["official_id"], sign * one["amount"] * 100) for one in listed[name]]
-        assert shown == [(id, cents) for id, cents in due.items() if sign * cents > 0], name
+        assert shown == [(id, cents) for id, cents in sums.items() if sign * cents > 0], name
     assert listed["total"] * 100 == sum(cents for cents in due.values() if cents > 0)
     return listed
 

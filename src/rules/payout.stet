@@ -26,7 +26,7 @@ fn line_for(entry: Entry, competition_id: Int?) -> Line {
 pub data Payment { amount: Euro, lines: List<Line> }
 
 // What's been overpaid isn't asked for. It comes off the next payment that can bear it.
-pub type Payout = pay(Payment) | settled | overpaid(Euro)
+pub type Payout = pay(Payment) | nothing | overpaid(Euro)
 
 // Pays for one competition's matches, or for every match if none is given.
 pub fn of_entries(entries: [Entry], competition_id: Int? = none) -> Payout {
@@ -40,15 +40,14 @@ pub fn of_entries(entries: [Entry], competition_id: Int? = none) -> Payout {
     :pay(payment) => cents_payable > 0
       and payment.amount.units == cents_payable
       and payment.lines.sum(line => line.fee.units + line.travel.units) == cents_payable
-    :settled => cents_payable == 0
-    :overpaid(excess) => cents_payable < 0 and excess.units == -cents_payable
+    :nothing | :overpaid(_) => cents_payable <= 0
   }
 
   // With no competition, that's all that's due.
   claim if competition_id is none {
     match result {
       :pay(payment) => payment.amount.units == cents_due
-      :settled => cents_due == 0
+      :nothing => cents_due == 0
       :overpaid(excess) => excess.units == -cents_due
     }
   }
@@ -113,5 +112,7 @@ pub fn of_entries(entries: [Entry], competition_id: Int? = none) -> Payout {
 
   amount = Euro.units(lines.sum(line => line.fee.units + line.travel.units))
   if amount > 0 { return :pay(Payment { amount, lines }) }
-  if amount == 0 { :settled } else { :overpaid(-amount) }
+
+  due_in_all = Euro.units(entries.sum(entry => entry.fee.due.units + entry.travel.due.units))
+  if due_in_all < 0 { :overpaid(-due_in_all) } else { :nothing }
 }
