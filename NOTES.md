@@ -1,10 +1,5 @@
 # Notes
 
-## Open questions for the owner
-The ticket on paying one competition at a time leaves this open. It says what the service does until you decide otherwise.
-
-- **Does an overpayment for one competition's match come off a payment for another?** Yes, as it comes off any payment. If Ann has had 10.00 too much for a Minor match and is due 80.00 for League, League's list has 70.00 for her, and the costs then show League as having paid 80.00 and Minor 10.00 less. Otherwise a run could pay her more than she's owed, or pay again for part of a journey whose shares have moved. Each fee and each travel counts by itself, as under a query, so the 10.00 comes off even while Minor owes her more for something else. After a wide repricing, the first competition to be paid therefore takes back every fall, while the others' rises wait for their own runs.
-
 ## Rules that must always hold
 1. Nobody is paid twice for a match, or for one that they weren't appointed to or haven't claimed.
 2. My matches on one day are paid as one journey, and the competitions' shares of it add up to the cent.
@@ -44,6 +39,7 @@ The ticket on paying one competition at a time leaves this open. It says what th
 - A missing fee, rate, home or distance holds only the amounts that need it, and takes back nothing. A day's travel is held as a whole. Costs leave those amounts out until they can be priced. A distance is never guessed from others, and is the same both ways.
 - A statement spreads what a match has been paid over its appointments in order, each up to what it earned. The rest is shown on one that can't be priced, or else on the last.
 - A figure that's corrected or backdated reprices matches that have been paid. An overpayment comes off that official's later payments.
+- An overpayment for one competition's match comes off a payment for another. Each match's fee and travel count separately, so it comes off even while the first competition owes that official more for something else. After a wide repricing, the first competition to be paid therefore takes back every fall, while the others' rises wait for their own runs.
 - A change to `overpaid` alone doesn't stop a run.
 - A list whose `after_run` is wrong gets the code `list_changed`, or `nothing_due` if nobody is due a payment.
 - An empty `competition_id` in a payment list's query gets 400. A null one in a run's body means no competition.
