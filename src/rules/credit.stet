@@ -16,10 +16,35 @@ spec fn cents_paid(fixture_id: Int, parts: [Part]) -> Int {
   parts.sum(part => if part.fixture_id == fixture_id { part.paid.units } else { 0 })
 }
 
-fn paid_for(fixture_id: Int, parts: [Part]) -> Euro {
-  claim result.units == cents_paid(fixture_id, parts)
+// What a match has been paid and not yet credited with, and where its last part is.
+data Pool { left: Euro, last_at: Int }
 
-  Euro.units(parts.sum(part => if part.fixture_id == fixture_id { part.paid.units } else { 0 }))
+fn pools_by_fixture(parts: [Part]) -> Map<Int, Pool> {
+  claim every at, part in parts {
+    result.get(part.fixture_id) is some(pool) and at <= pool.last_at
+  }
+
+  claim every id, pool in result {
+    pool.left.units == cents_paid(id, parts) and parts.get(pool.last_at)?.fixture_id == some(id)
+  }
+
+  var pools = Map<Int, Pool>()
+  for at, part in parts {
+    invariant every id: Int {
+      (pools.get(id)?.left else 0).units == cents_paid(id, parts[..at])
+    }
+
+    invariant every id, pool in pools { parts.get(pool.last_at)?.fixture_id == some(id) }
+    invariant every done in 0..at {
+      pools.get(parts[done].fixture_id) is some(pool) and done <= pool.last_at
+    }
+
+    edit pool = pools.get_or_insert(part.fixture_id, Pool { left: 0, last_at: at })
+    pool.left += part.paid
+    pool.last_at = at
+  }
+
+  pools
 }
 
 // Whether each match's parts have just what it's been paid between them, and none has too much
@@ -43,8 +68,15 @@ pub fn spread(parts: [Part]) -> List<Part> {
   proved require every part in parts { (part.earned else 0) >= 0 }
   claim is_spread(result, parts)
 
-  var credited = List<Part>()
+  var pools = pools_by_fixture(parts), credited = List<Part>()
+  spec full = pools
   for at, part in parts {
+    invariant every id, was in full {
+      pools.get(id) is some(pool)
+        and pool.last_at == was.last_at
+        and pool.left.units == cents_paid(id, parts) - cents_paid(id, credited)
+    }
+
     invariant every id: Int {
       cents_paid(id, credited) == cents_paid(id, parts)
         or any later in at..parts.size { parts[later].fixture_id == id }
@@ -64,9 +96,14 @@ pub fn spread(parts: [Part]) -> List<Part> {
         or every later in at..parts.size { parts[later].fixture_id != one.fixture_id }
     }
 
-    left = paid_for(part.fixture_id, parts) - paid_for(part.fixture_id, credited)
-    is_last = parts[at + 1..].all(later => later.fixture_id != part.fixture_id)
-    paid = if part.earned is some(earned) and not is_last { min(earned, left) } else { left }
+    edit pool = pools.get(part.fixture_id) else panic("each match has a pool")
+    paid = if part.earned is some(earned) and at < pool.last_at {
+      min(earned, pool.left)
+    } else {
+      pool.left
+    }
+
+    pool.left -= paid
     credited.push(Part { ..part, paid })
   }
 

@@ -347,11 +347,16 @@ fn settle_day(
   })
 
   (fees, shares) = (credit.spread(paid_fees), credit.spread(paid_shares))
+
+  // This is what a new entry requires.
+  prove every at, one in appointments { one.call.notice is none or fees[at].earned == 0 }
+
   is_queried = state?.holds_travel else false
   entries = List.filled_by(
     appointments.size,
     at => Entry(appointments[at], fees[at], shares[at], is_queried),
   )
+
   prove fees == entries.map(entry => entry.part(entry.fee))
   prove shares == entries.map(entry => entry.part(entry.travel))
   prove paid_fees
@@ -398,7 +403,7 @@ pub fn settle(
   claim every day in result { day.follows(rulings.get(day.date)) }
   claim every day in result { day.pays_whole_matches() }
 
-  sorted = appointments.sorted_by(one => one.day)
+  sorted = appointments.sorted_by(one => one.call.throw_in)
   by_date = sorted.group_by(one => one.day)
   prove every one: Appointment {
     by_date.entry_list().sum(group => group.value.count_of(one)) == appointments.count_of(one)

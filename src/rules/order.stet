@@ -60,33 +60,54 @@ fn replaces(newer: Appointment, one: Appointment) -> Bool {
 }
 
 // Its own slot, or else the earliest that it was given up for.
-fn slot(one: Appointment, day: [Appointment]) -> Slot {
+fn slot(one: Appointment, moved: [Appointment]) -> Slot {
   claim result <= own_slot(one)
-    and every newer in day { not replaces(newer, one) or result <= own_slot(newer) }
+    and every newer in moved { not replaces(newer, one) or result <= own_slot(newer) }
   claim result == own_slot(one)
-    or any newer in day { replaces(newer, one) and result == own_slot(newer) }
+    or any newer in moved { replaces(newer, one) and result == own_slot(newer) }
 
   var earliest = own_slot(one)
-  for newer in day {
+  for newer in moved {
     if replaces(newer, one) and own_slot(newer) < earliest { earliest = own_slot(newer) }
   }
 
   earliest
 }
 
+// The appointments that replace another. Most days have none.
+fn replacements(day: [Appointment]) -> List<Appointment> {
+  claim every one in result { day.has(one) }
+  claim every one in day {
+    every newer in day { not replaces(newer, one) or result.has(newer) }
+  }
+
+  var first_ids = Map<Int, Int>()
+  for at, one in day {
+    invariant every done in day[..at] {
+      first_ids.get(done.call.fixture_id) is some(id) and id <= done.id
+    }
+
+    edit first_id = first_ids.get_or_insert(one.call.fixture_id, one.id)
+    first_id = min(first_id, one.id)
+  }
+
+  day.filter(one => first_ids.get(one.call.fixture_id) != one.id)
+}
+
 pub fn of_journey(day: [Appointment]) -> List<Appointment> {
   claim is_permutation(result, day) and every one in result { day.has(one) }
   claim is_right(result)
 
-  sorted = day.sorted_by(one => (slot(one, day), one.id))
+  moved = replacements(day)
+  sorted = day.sorted_by(one => (slot(one, moved), one.id))
 
   // Each shares its slot with the appointment of its match that ends that run of moves.
   prove every one in sorted {
     any last in sorted {
       last.call.fixture_id == one.call.fixture_id
-        and slot(one, day) == own_slot(last)
-        and slot(last, day) == own_slot(last)
-        and (last.id > one.id or slot(one, day) == own_slot(one))
+        and slot(one, moved) == own_slot(last)
+        and slot(last, moved) == own_slot(last)
+        and (last.id > one.id or slot(one, moved) == own_slot(one))
     }
   }
 
