@@ -2,7 +2,7 @@
 # Plays a random season through the built server. On each pay day, it checks the statements,
 # the costs, what's outstanding, the differences and the payment list against a model that's written
 # from the rules in README.md and NOTES.md. Then it sends the largest requests that the limits allow.
-# FIXTURES and OFFICIALS set the season's size, and SEED picks another.
+# FIXTURES, OFFICIALS and PLACES set the season's size, and SEED picks another.
 import http.client
 import itertools
 import json
@@ -20,6 +20,7 @@ from functools import cached_property
 
 FIXTURES = int(os.environ.get("FIXTURES", 600))
 OFFICIALS = int(os.environ.get("OFFICIALS", 40))
+PLACES = int(os.environ.get("PLACES", 95))  # enough for a request of 4,000 distances
 TREASURER = "the-treasurer's-token-for-this-test"
 SINCE = date(2020, 1, 1)
 LONGEST_DRIVE = 720
@@ -244,7 +245,7 @@ class Figures:
 
 class County:
     def __init__(self):
-        self.places = [add("/places", name=f"Place {n}") for n in range(150)]
+        self.places = [add("/places", name=f"Place {n}") for n in range(PLACES)]
         self.competitions = [add("/competitions", name=f"Competition {n}") for n in range(8)]
         self.next_to_pay = itertools.cycle(self.competitions)
         self.officials = [add("/accounts", name=f"Official {n}", role="official")
@@ -257,10 +258,11 @@ class County:
 
         self.figures, self.pairs = Figures(), list(itertools.combinations(self.places, 2))
         rng.shuffle(self.pairs)
+        self.gaps = len(self.pairs) // 22
 
         # The first week has no rate, and a few of each other kind of figure are left until later.
         self.figures.set_rate(SATURDAYS[1].date(), 418)
-        self.set_figures(self.pairs[500:], self.competitions[1:], self.officials[2:])
+        self.set_figures(self.pairs[self.gaps:], self.competitions[1:], self.officials[2:])
         self.change_figures()
 
     def set_figures(self, pairs, competitions, officials):
@@ -272,11 +274,11 @@ class County:
 
     def set_missing_figures(self):
         self.figures.set_rate(SINCE, 400)
-        self.set_figures(self.pairs[:500], self.competitions[:1], self.officials[:2])
+        self.set_figures(self.pairs[:self.gaps], self.competitions[:1], self.officials[:2])
 
     def change_figures(self):
         """Changes some figures of each kind, from dates in the season."""
-        self.figures.set_roads(some_match_day(), rng.sample(self.pairs, 3000))
+        self.figures.set_roads(some_match_day(), rng.sample(self.pairs, len(self.pairs) // 4))
         self.figures.set_rate(some_match_day(), rng.randint(300, 500))
         for competition in rng.sample(self.competitions, 3):
             self.figures.set_fees(some_match_day(), competition)
