@@ -45,6 +45,7 @@
 - An empty `competition_id` in a payment list's query gets 400. A null one in a run's body means no competition.
 - A query holds each match's travel by itself. If a day's shares have moved, one match's excess is taken back while another's shortfall waits.
 - An allowance's route has only the matches whose throw-in has come. One that's made partway through a day lapses at a later throw-in on another ground.
+- An allowance's route has its grounds in the journey's order, so it lapses if that order changes, even for the same distance.
 - A ground at the official's home place is part of the route. So adding or dropping a match there can lapse an allowance, though the table's distance is the same.
 - A secretary may see rulings, notes included, even if they also officiate. "No other official" means an account whose role is `official`.
 - A ruling's refusals come in the order 403, 404, 400, 409. A throw-in that was called off still counts as having come.

@@ -7,6 +7,7 @@ A county board's HTTP service, on Postgres, that matches officials' fee and trav
 - **One journey a day:** from home, to each ground in order of throw-in, and home again. An appointment that was given up for an earlier throw-in, of the same fixture on the same day, goes just before the new one. The journey's cost is rounded to the cent, and shared among the matches by each ground's distance from home.
 - **Travel, but no fee, for late notice** of a postponement, cancellation, move or being stood down. Notice is late if it came after the official needed to leave, from home or their previous ground, to arrive 30 minutes before throw-in. An official who withdrew earns nothing.
 - **Nothing until it's claimed.** A payment is what's been earned and claimed, less what's been paid, so a late report or a correction turns up in the next one.
+- **By the whole match.** An official's appointments to one fixture on one day are one match. Its fee, and separately its travel, are due, held or taken back by what the whole match has earned and been paid.
 
 ### One competition at a time
 A list or a run with a `competition_id` pays that competition's fees and shares of travel, and adds nothing to any other's. An overpayment still comes off it, whichever competition's match it was for, so it can be less than the costs show as `due` for that competition. What it leaves is paid by a later run.
@@ -16,7 +17,7 @@ The treasurer can rule on one official's day, and only its latest ruling counts.
 
 | `kind` | The day's `state` | Its travel |
 |-|-|-|
-| `query` | `queried` | Is priced by the table. What an appointment has earned beyond what it's been paid waits, and what it's been paid beyond its earnings is corrected as usual |
+| `query` | `queried` | Is priced by the table. What a match has earned beyond what it's been paid waits, and what it's been paid beyond its earnings is corrected as usual |
 | `allow` | `allowed` | Costs `km` at the day's rate, plus `expenses`. That's shared as usual, or equally if every match that's travelled to is at the official's home place |
 | `allow` | `lapsed` | Is treated as if queried, while the route isn't the one that was allowed, or can't be priced |
 | `uphold` | `upheld` | Is paid by the table |
@@ -61,7 +62,7 @@ Amounts are in euro, and times are RFC 3339. A list that has `items` is paged by
 |-|-|
 | `PUT /fixtures/:id/report` | The score as above, and any `remarks`. Only its referee may send it |
 | `POST /claims` | `month`, and `lines` of `day`, `fee`, `km`, and `teams` or `fixture_id`. Each line comes back `matched`, `already_claimed`, `too_early`, `ambiguous` (give its `fixture_id`) or `no_appointment` |
-| `GET /accounts/:id/statements/:month` | Each day's journey beside what was claimed, and what each appointment has `earned`, been `paid`, is `due` and is `waiting_for`. A day with rulings has its `state` and `rulings`, oldest first. The journey's `km` is always the table's, and its `cost` is the one that's shared |
+| `GET /accounts/:id/statements/:month` | Each day's journey beside what was claimed, and what each appointment has `earned`, been `paid`, is `due` and is `waiting_for`. A moved match's pay may be shown on any of its appointments. A day with rulings has its `state` and `rulings`, oldest first. The journey's `km` is always the table's, and its `cost` is the one that's shared |
 | `GET /appointments` | Filter by `from`, `to`, `fixture_id`, `official_id` |
 | `GET /claims`, `/claims/:id` | Filter by `month`, `official_id` |
 | `GET /fixtures`, `/fixtures/:id`, `/fixtures/:id/report` | Filter by `from`, `to` |
@@ -98,24 +99,24 @@ If a match is abandoned, leave it as played, and add its replay as a new fixture
 ## What's proved, and what's tested
 **Proved,** of the calculations in src/rules, whenever they give an answer:
 - **Claims.** A line is matched exactly when its day, and the id or teams that it gives, fit just one of the official's fixtures, which has begun and wasn't claimed before. It's matched to that fixture, and no two lines match the same one. Any other line gets the status that says why not.
-- **Days.** Each appointment is counted once. All of an official's on one date are one journey, in order of throw-in.
+- **Days.** Each appointment is counted once. All of an official's on one date are one journey. A match's appointments are in the order that they were made, so no wasted trip comes after it. One that was given up for an earlier throw-in comes just before its match's next, and the rest are in order of throw-in.
 - **Journeys.** Each leg starts where the last one ended, at the table's distance, and the only trip home is at the end. A match that's off is travelled to exactly when the official didn't withdraw and notice came after they needed to leave. Its leg shows that time, which is from home or from the last ground that was on their way, as NOTES.md describes. Notice never earns travel if it came before they had to leave home for anything.
 - **Shares.** A journey's cost is right to the nearest cent, by the table or by an allowance, and its shares add up to it exactly. Each is less than a cent from its proportion by distance from home, or from an equal part if the official stays at their home place, and none is negative. A match that isn't travelled to has no share, and nor has a second trip to the same match and ground.
 - **Figures.** The fee, rate, home and distances that are used are the latest that had begun by the day. A day's travel is only left unpriced if the board really lacks the rate, the home, or a distance between two places that the official may have had to be at. None of it then has an amount, except that it's nothing for a withdrawal, or for notice of 12½ hours or more.
-- **What's due.** Once all that's due is paid, an appointment has had nothing if it's unclaimed, and no fee if it was called off or is a referee's with no report. Otherwise it has had exactly what it earned, or keeps what it was paid before if a price is missing. On a queried or lapsed day, it keeps the travel that it was paid before, up to what it earned. Nothing more is then due for it, until its facts, its earnings or its day's state change.
+- **Matches.** A match's appointments are credited with exactly what it's been paid between them, for the fee and for the travel. One only has more than it earned if the whole match is priced and has too. One only has less if the whole match has too, or can't be priced.
+- **What's due.** What an appointment is credited with and what it's due come to nothing if it's unclaimed, and to no fee if it was called off or is a referee's with no report. Otherwise they come to exactly what it earned, or it keeps its credit if a price is missing. On a queried or lapsed day, it keeps the travel that it's credited with, up to what it earned. If it's then credited with those amounts, nothing more is due until its facts, its earnings or its day's state change.
 - **Rulings.** A day has the state that its ruling gives it. An allowance sets the cost exactly when the day is priced and takes the allowance's route, and otherwise has lapsed. One for another route leaves every share as the table's. No payment's line adds to an appointment's travel while its day is queried or lapsed, given that what it's had so far isn't negative.
 - **Payments.** A payment is positive, and equals the sum of its lines. With no competition, it's all that the official is due. Each appointment's line then has just its own fee and its own travel that are due, and there are no other lines.
 - **One competition's payments.** That competition's appointments have those same lines. Nothing is added to another competition's appointment, but any fee or travel that it's had beyond what it may keep is taken back. So the payment is never more than the official is due in all. It can be less than the competition owes them, or nothing.
+- **Overpaid.** Whichever competition is chosen, an official is called overpaid exactly when they are in all, and by that amount.
 - **Totals.** Adding an appointment to a total adds all that it's known to have earned, as paid, due or waiting. If it isn't waiting for anything, all that it earned is paid or due.
-- **What's lacking.** An appointment waits for a claim exactly when it's unclaimed and has earned something, or can't be priced yet. It waits for a report exactly when it's a referee's that stands and has none, and for a price exactly when that's missing. It waits for a query, which is listed last, exactly when its day is queried or lapsed and its travel has earned more than it's been paid.
+- **What's lacking.** An appointment waits for a claim exactly when it's unclaimed and has earned something, or can't be priced yet. It waits for a report exactly when it's a referee's that stands and has none, and for a price exactly when that's missing. It waits for a query, which is listed last, exactly when its day is queried or lapsed and its travel has earned more than it's credited with.
 
 **Where the proofs stop.** They take the appointments, claims, reports, figures, latest rulings and earlier payments as they're given, and end at the calculation's answer. They say nothing of the SQL or the routes, or of a calculation that panics.
 
-They also speak of each appointment, and not of each match. A move that keeps its officials ends their appointments and makes new ones, so what was paid on an old one can count as an overpayment, and be due again on the new. It isn't proved that a match keeps the pay that it earned. Another competition's run, a missing price or a query can take back the old amount while the new one waits, as REVIEWS.md shows.
-
 **Checked by the database** on every write, whichever route or program makes it:
 - An official claims a fixture once for each day, and a claim's lines are never changed or deleted.
-- A standing appointment is at its fixture's ground and time, and that fixture isn't off. A fixture has at most one referee, and a report is theirs.
+- A standing appointment is at its fixture's ground and time, and that fixture isn't off. A fixture has at most one referee, and a report is theirs. A reported fixture isn't moved to a later day.
 - A payment's line is for that official's own appointment. It only adds money if that's claimed, and only adds a fee if it still stands and, for a referee, is reported. It adds no travel while the day's latest ruling is a query. The database doesn't know when an allowance has lapsed.
 - A run for one competition adds no fee or travel to another competition's match.
 - A ruling is never changed or deleted, and isn't made by the official whose day it is.
@@ -123,7 +124,9 @@ They also speak of each appointment, and not of each match. A move that keeps it
 
 **Only tested:**
 - Which spellings are the same team, which date a throw-in is on in Ireland, which of a competition's fees goes with each duty, and who gets the odd cents.
+- That a correction which keeps the route and each match's earnings changes no list's payment, and that paying a moved match leaves nothing due. Both are tried on generated days and moves.
 - Finding a day's latest ruling, storing an allowance's route, and which days are listed as differences.
-- Reading the right facts from the database, giving the calculation the competition that was asked for, and passing the answers on to the replies and the payment's rows. test/season.py takes a random season through five pay days on the built server, with repricings, missing figures, deleted reports, rulings and overpayments. At each, it compares the statements, the costs, what's outstanding, the differences and the payment lists with a separate model, and pays two competitions by themselves and then the rest.
+- Reading the right facts from the database, giving the calculation the competition that was asked for, and passing the answers on to the replies and the payment's rows. test/season.py takes a random season through five pay days on the built server, with moves of paid matches, repricings, missing figures, deleted reports, rulings and overpayments. At each, it compares the statements, the costs, what's outstanding, the differences and the payment lists with a separate model, and pays two competitions by themselves and then the rest.
 - Who may see and do what. One test tries every route in each role, and one with a token that's replaced during the request. Two more compare all that an official is sent, with and without a colleague's claim, report, new home and pay, or a ruling on their day. They don't compare how long a reply takes.
+- That a paid list is refused, though its amounts come due again, and which runs change a list's `after_run`.
 - That two payment runs at once, or one that's retried after a crash, pay once, that runs for different competitions take an overpayment back once, and that a run which follows or races another change pays just the list that was approved.

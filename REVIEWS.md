@@ -1,4 +1,5 @@
 # Reviews
+Bugs 1 to 3 have since been fixed, and questions 2, 3 and 7 answered by those rules in README.md that cover `overpaid`, whole matches and `after_run`. Bug 4 is still open.
 
 ## 2027-01-08, of 30cd21c
 Two bugs, both after a paid match's throw-in is corrected. In each, an official is paid too little for a time. Nobody was paid more than they were due in all.
