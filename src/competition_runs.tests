@@ -2,14 +2,13 @@
 import keys
 import tasks
 import server/scenarios { Reply }
-import ./examples {
-  appointed, claim_match, conflict, cost_of, june_7, list_for, paid_and_due, pay_for, payees,
-  referee, whole_list, with_ann,
+import ./example_county {
+  appointed, claim_match, conflict, cost_of, june_6, june_7, list_for, paid_and_due, pay_for,
+  payees, referee, whole_list, with_ann,
 }
 import ./scene {
-  Person, add_fixture, add_official, add_person, appoint, approve, far, file_report, june_6, league,
-  line_for, minor, near, object, send_claim, send_ruling, set_fees, statement_of, total_due,
-  treasurer, with_example_county,
+  Person, add_official, add_person, approve, far, file_report, league, minor, near, send_ruling,
+  set_fees, set_rate, statement_of, total_due, treasurer,
 }
 
 with scenarios
@@ -17,8 +16,8 @@ with Keys, keys.KeyChecks = scene.fake_keys()
 
 // Ann is due 80.00 for League, and Bo 20.00 for Minor.
 fn with_ann_and_bo(play: fn(Person)) {
-  with_example_county(() => {
-    (ann, bo) = (add_official("Ann"), add_official("Bo"))
+  with_ann(ann => {
+    bo = add_official("Bo")
     _ = referee(ann, league, far, june_6)
     claim_match(bo, appointed(bo, "umpire", minor, near, june_6), june_6)
     play(ann)
@@ -160,7 +159,7 @@ test "another competition's match gives back its excess fee while its rise in tr
   with_ann(ann => {
     _ = referee(ann, minor, far, june_6)
     expect pay_for(minor) == "80.00"
-    _ = (set_fees(minor, referee: 30), scene.set_rate("0.75"))
+    _ = (set_fees(minor, referee: 30), set_rate("0.75"))
 
     _ = referee(ann, league, far, june_7)
     expect pay_for(league) == "90.00"
@@ -174,8 +173,7 @@ test "a journey that two competitions share is paid once, even if one had paid f
     was_paid = each(false, true)
     if was_paid { expect pay_for(minor) == "80.00" }
 
-    evening = add_fixture(far, "{june_6}T19:00:00+01:00", league)
-    _ = appoint(ann, evening, "umpire")
+    evening = appointed(ann, "umpire", league, far, june_6, "19:00")
     claim_match(ann, evening, june_6)
     expect pay_for(league) == if was_paid { "10.00" } else { "30.00" }
     if not was_paid { expect pay_for(minor) == "60.00" }

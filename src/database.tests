@@ -4,8 +4,8 @@ import sql
 import server/scenarios { wait }
 import server/test_db
 import ./scene {
-  Person, add_fixture, add_official, appoint, at, call_off, far, file_report, line_for,
-  move_fixture, near, pay, send_claim, send_ruling, with_county,
+  Person, add_fixture, add_official, appoint, at, call_off, far, file_report, league, line_for,
+  minor, move_fixture, near, pay, send_claim, send_ruling, with_county,
 }
 
 with scenarios
@@ -173,8 +173,7 @@ test "no travel is paid while a query is its day's latest ruling, but a fee is" 
 test "a competition's run adds no fee or travel to another's match, whatever it takes back" {
   with_a_run(_ => {
     (fee, travel) = each((10, 0), (0, 10), (15, -5), (-5, 15))
-    expect second_run(10, 3, 3, fee, travel, scene.championship)
-      == broke("run_keeps_to_its_competition")
-    expect second_run(10, 3, 3, fee, travel, scene.league) == "accepted"
+    expect second_run(10, 3, 3, fee, travel, minor) == broke("run_keeps_to_its_competition")
+    expect second_run(10, 3, 3, fee, travel, league) == "accepted"
   })
 }

@@ -2,8 +2,9 @@ import server/access_test { Customer }
 import server/scenarios
 import server/two_worlds
 import ./scene {
-  add_fixture, add_official, add_person, appoint, at, far, file_report, line_for, near, object, pay,
-  send_claim, send_ruling, statement_of, total_due, treasurer, with_county,
+  add_fixture, add_official, add_person, appoint, at, far, file_report, line_for, move_fixture,
+  near, object, pay, replace_with, send_claim, send_ruling, set_home, statement_of, total_due,
+  treasurer, with_county,
 }
 
 with scenarios
@@ -39,8 +40,8 @@ fn set_up_official(name: Str) -> Customer {
 
   // The test can't make up requests like these by itself.
   spare = appoint(add_person("spare"), add_fixture(far, at("19:00"))).int_at("id")
-  _ = scene.replace_with(official, spare, "withdrew", at("09:00"))
-  _ = scene.move_fixture(add_fixture(far, at("20:00")), near, at("20:00"), at("09:00"), keep: false)
+  _ = replace_with(official, spare, "withdrew", at("09:00"))
+  _ = move_fixture(add_fixture(far, at("20:00")), near, at("20:00"), at("09:00"), keep: false)
   distances = [1, 2].map(id => object("'from_id':{id},'to_id':4,'km':9,'minutes':9"))
   _ = treasurer().put("/distances/2026-01-01", object("'distances':[{distances.join(",")}]"))
   _ = send_ruling(official, "'kind':'query','note':'a lift for {name}?'")
@@ -77,7 +78,7 @@ test "Bo can't tell what Ann has claimed or been paid, even for a match that the
     (ann, bo, fixture) = (add_official("ann"), add_official("bo"), add_fixture(far, at("15:00")))
     _ = (appoint(ann, fixture), appoint(bo, fixture, "umpire"))
     _ = worlds.secretly(owner: ann.client, outsiders: [bo.client], () => {
-      _ = (scene.set_home(ann.id, near), file_report(ann, fixture))
+      _ = (set_home(ann.id, near), file_report(ann, fixture))
       send_claim(ann, [line_for(fixture)])
     })
 

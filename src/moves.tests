@@ -1,13 +1,13 @@
 // What a match earns, and what the lists pay for it, once it has been moved.
 import keys
 import server/scenarios
-import ./examples {
-  appointed, claim_match, cost_of, irish, june_7, list_for, pay_for, payees, referee, whole_list,
-  with_ann,
+import ./example_county {
+  appointed, claim_match, cost_of, irish, june_6, june_7, list_for, pay_for, payees, referee,
+  whole_list, with_ann,
 }
 import ./scene {
-  Person, approve, call_off, far, file_report, home, island, june_6, league, minor, move_fixture,
-  near, send_ruling, set_fees, set_road, statement_of, total_due, treasurer,
+  Person, approve, call_off, far, file_report, home, island, league, minor, move_fixture, near,
+  send_ruling, set_distance, set_fees, statement_of, total_due, treasurer,
 }
 
 with scenarios
@@ -48,8 +48,8 @@ test "correcting a paid match takes back no travel while a distance is missing" 
     correct_throw_in(paid)
     expect payees(whole_list()) == ["Ann 40.00"]
 
-    set_road(home, island, km: 40, minutes: 45)
-    set_road(far, island, km: 80, minutes: 90)
+    expect set_distance(home, island, km: 40, minutes: 45).status() == 204
+    expect set_distance(far, island, km: 80, minutes: 90).status() == 204
     expect payees(whole_list()) == ["Ann 80.00"]
   })
 }

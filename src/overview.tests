@@ -1,8 +1,8 @@
 import keys
 import server/scenarios
 import ./scene {
-  add_fixture, add_official, appoint, at, call_off, championship, far, file_report, home, island,
-  line_for, near, object, pay, send_claim, set_distance, set_fees, treasurer, with_county,
+  add_fixture, add_official, appoint, at, call_off, far, file_report, home, island, line_for, minor,
+  near, object, pay, send_claim, set_distance, set_fees, total_due, treasurer, with_county,
 }
 
 with scenarios
@@ -12,7 +12,7 @@ test "two competitions share a journey, even if one had paid for the whole trip"
   with_county(() => {
     (ann, first) = (add_official("ann"), add_fixture(near, at("12:00")))
     _ = (appoint(ann, first), send_claim(ann, [line_for(first)]), pay("16.72"))
-    second = add_fixture(far, at("15:00"), championship)
+    second = add_fixture(far, at("15:00"), minor)
     _ = (appoint(ann, second), send_claim(ann, [line_for(second)]), file_report(ann, second))
 
     costs = treasurer().get("/costs")
@@ -68,6 +68,6 @@ test "a fixture is outstanding while it can't be priced" {
     expect listed.int_at("fixtures.0.appointments.0.missing.to_id") == island
 
     _ = (set_fees(cup, 30), set_distance(home, island, 50))
-    expect lacking() == [] and scene.total_due() == "71.80"
+    expect lacking() == [] and total_due() == "71.80"
   })
 }

@@ -3,14 +3,14 @@ import tasks
 import server/scenarios
 import ./scene {
   Person, add_fixture, add_official, appoint, approve, at, call_off, far, file_report, line_for,
-  pay, send_claim, statement_of, total_due, treasurer, with_county,
+  pay, saturday, send_claim, send_ruling, set_rate, statement_of, total_due, treasurer, with_county,
 }
 
 with scenarios
 with Keys, keys.KeyChecks = scene.fake_keys()
 
 // A referee's trip to the far ground earns 33.44, and 40.00 more with its report.
-fn claimed_match(referee: Person, day: Str = scene.saturday) -> Int {
+fn claimed_match(referee: Person, day: Str = saturday) -> Int {
   fixture = add_fixture(far, at("15:00", day))
   _ = (appoint(referee, fixture), send_claim(referee, [line_for(fixture, day)]))
   fixture
@@ -156,7 +156,7 @@ test "a run that races a claim, a report or a correction pays the total that was
       match change {
         :new_claim => send_claim(ann, [line_for(later, "2027-02-13")]).status()
         :delete_report => treasurer().delete("/fixtures/{paid_for}/report").status()
-        :new_rate => scene.set_rate("0.5").status()
+        :new_rate => set_rate("0.5").status()
       }
     }))
 
@@ -182,7 +182,7 @@ test "once a query has been answered, no run that it raced pays the day's travel
         return if run.status() == 409 { "0.00" } else { run.json_at("total") }
       }
 
-      expect scene.send_ruling(ann, "'kind':'query','note':'Why?'").status() == 201
+      expect send_ruling(ann, "'kind':'query','note':'Why?'").status() == 201
       statement_of(ann).json_at("totals.paid")
     }))
 

@@ -1,13 +1,12 @@
 import keys
 import server/scenarios
-import ./scene { add_places, far, home, near, object, set_distance, treasurer, with_server }
+import ./scene { far, home, near, object, set_distance, treasurer, with_county }
 
 with scenarios
 with Keys, keys.KeyChecks = scene.fake_keys()
 
 test "a distance is corrected from either end, or changed from a later date" {
-  with_server(() => {
-    add_places()
+  with_county(() => {
     expect set_distance(near, home, 22).status() == 204
     expect set_distance(near, home, 18, since: "2027-01-01").status() == 204
 
@@ -20,8 +19,7 @@ test "a distance is corrected from either end, or changed from a later date" {
 }
 
 test "a place or a distance that makes no sense is refused" {
-  with_server(() => {
-    add_places()
+  with_county(() => {
     expect treasurer().post("/places", object("'name':'Far'")).status() == 409
     expect treasurer().post("/places", object("'name':' '")).status() == 400
     expect set_distance(home, home, 5).status() == 400

@@ -1,50 +1,22 @@
 import keys
 import tasks
 import server/scenarios { Reply }
+import ./example_county {
+  appointed, claim_match, conflict, irish, june_6, june_7, referee, with_ann,
+}
 import ./scene {
-  Person, add_fixture, add_official, add_person, appoint, call_off, far, file_report, home, island,
-  june_6, league, minor, near, object, pay, send_claim, set_rate, set_road, total_due, treasurer,
+  Person, add_fixture, add_official, add_person, appoint, at, call_off, far, home, island, league,
+  minor, near, object, pay, send_ruling, set_distance, set_home, set_rate, statement_of, total_due,
+  treasurer,
 }
 
 with scenarios
 with Keys, keys.KeyChecks = scene.fake_keys()
 
-// ## The county of the board's own examples
-
-fn at(clock: Str) -> Text { "{june_6}T{clock}:00+01:00" }
-
-fn with_official(name: Str, play: fn(Person)) {
-  scene.with_example_county(() => play(add_official(name)))
-}
-
-fn claim_km(official: Person, fixture_id: Int, km: Int) {
-  line = object("'day':'{june_6}','fixture_id':{fixture_id},'fee':0,'km':{km}")
-  expect send_claim(official, [line], "2026-06").text_at("lines.0.status") == "matched"
-}
-
-fn appointed(
-  official: Person,
-  duty: Str,
-  venue_id: Int,
-  clock: Str,
-  competition_id: Int = league,
-) -> Int {
-  fixture = add_fixture(venue_id, at(clock), competition_id)
-  expect appoint(official, fixture, duty).status() == 201
-  fixture
-}
-
-// A match that the official has refereed and reported, and claimed 80 km for.
-fn referee(official: Person, venue_id: Int, clock: Str, competition_id: Int = league) {
-  fixture = appointed(official, "referee", venue_id, clock, competition_id)
-  expect file_report(official, fixture).status() == 204
-  claim_km(official, fixture, 80)
-}
-
 const a_query: Str = "'kind':'query','note':'Why?'"
 const an_allowance: Str = "'kind':'allow','note':'Agreed','km':90"
 
-fn send(official: Person, terms: Str) -> Reply { scene.send_ruling(official, terms, june_6) }
+fn send(official: Person, terms: Str) -> Reply { send_ruling(official, terms, june_6) }
 fn query(official: Person) { expect send(official, a_query).status() == 201 }
 
 fn uphold(official: Person) {
@@ -57,12 +29,10 @@ fn allow(official: Person, figures: Str) {
 
 // Part of the day on the official's own statement, as JSON.
 fn shown(official: Person, path: Str) -> Text {
-  scene.statement_of(official, "2026-06").json_at("days.0.{path}")
+  statement_of(official, "2026-06").json_at("days.0.{path}")
 }
 
-fn state(official: Person) -> Text {
-  scene.statement_of(official, "2026-06").text_at("days.0.state")
-}
+fn state(official: Person) -> Text { statement_of(official, "2026-06").text_at("days.0.state") }
 
 fn overpaid() -> Text { treasurer().get("/payment-list").json_at("overpaid") }
 
@@ -78,9 +48,9 @@ fn differences(tolerance: Str = "0") -> List<Text> {
 // ## What rulings pay
 
 test "a referee who went home between matches is allowed both trips and her tolls" {
-  with_official("Ann", ann => {
-    referee(ann, far, "10:30", minor)
-    referee(ann, far, "19:30")
+  with_ann(ann => {
+    _ = referee(ann, minor, far, june_6, "10:30", km: 80)
+    _ = referee(ann, league, far, june_6, "19:30", km: 80)
     for tolerance in ["0", "79.9"] { expect differences(tolerance) == ["differs 160.0 80.0"] }
     expect differences("80") == []
     expect pay("120").status() == 201
@@ -95,31 +65,31 @@ test "a referee who went home between matches is allowed both trips and her toll
 }
 
 test "an umpire who got a lift is queried, allowed nothing, and then paid by the table" {
-  with_official("Bo", bo => {
-    claim_km(bo, appointed(bo, "umpire", far, "15:00"), 0)
-    query(bo)
+  with_ann(ann => {
+    claim_match(ann, appointed(ann, "umpire", league, far, june_6), june_6, km: 0)
+    query(ann)
     for tolerance in ["0", "2000"] { expect differences(tolerance) == ["queried 0.0 80.0"] }
-    expect state(bo) == "queried" and pay("10").status() == 201
-    expect shown(bo, "appointments.0.travel.waiting") == "40.00"
+    expect state(ann) == "queried" and pay("10").status() == 201
+    expect shown(ann, "appointments.0.travel.waiting") == "40.00"
     expect treasurer().get("/outstanding").json_at("fixtures.0.appointments.0.waiting_for")
       == `["query"]`
 
-    allow(bo, "'km':0")
-    expect shown(bo, "appointments.0.travel")
+    allow(ann, "'km':0")
+    expect shown(ann, "appointments.0.travel")
       == `{"earned":0.00,"paid":0.00,"due":0.00,"waiting":0.00}`
     expect total_due() == "0.00"
       and treasurer().get("/outstanding").json_at("fixtures.0.appointments") == "[]"
-    expect state(bo) == "allowed"
-    expect shown(bo, "rulings.0.kind") == `"query"` and shown(bo, "rulings.1.kind") == `"allow"`
+    expect state(ann) == "allowed"
+    expect shown(ann, "rulings.0.kind") == `"query"` and shown(ann, "rulings.1.kind") == `"allow"`
 
-    uphold(bo)
-    expect state(bo) == "upheld" and pay("40").status() == 201
+    uphold(ann)
+    expect state(ann) == "upheld" and pay("40").status() == 201
   })
 }
 
 test "a query of a paid day holds a rise, and still takes back a fall" {
-  with_official("Ann", ann => {
-    referee(ann, far, "15:00")
+  with_ann(ann => {
+    _ = referee(ann, league, far, june_6)
     expect pay("80").status() == 201
     query(ann)
     expect total_due() == "0.00" and overpaid() == "[]"
@@ -135,12 +105,12 @@ test "a query of a paid day holds a rise, and still takes back a fall" {
 }
 
 test "an allowance lapses when another ground is added to its day" {
-  with_official("Ann", ann => {
-    referee(ann, far, "15:00")
+  with_ann(ann => {
+    _ = referee(ann, league, far, june_6, km: 80)
     allow(ann, "'km':90")
     expect pay("85").status() == 201
 
-    referee(ann, near, "12:00")
+    _ = referee(ann, league, near, june_6, "12:00", km: 80)
     expect differences() == ["lapsed 160.0 100.0"]
     expect state(ann) == "lapsed" and shown(ann, "appointments.0.travel.waiting") == "10.00"
     expect shown(ann, "appointments.1.travel.due") == "-5.00" and total_due() == "35.00"
@@ -152,13 +122,13 @@ test "an allowance lapses when another ground is added to its day" {
 }
 
 test "an allowance for a wasted trip follows its notice and the rate, but not the distance" {
-  with_official("Ann", ann => {
-    fixture = appointed(ann, "referee", far, "15:00")
-    _ = call_off(fixture, "postpone", told: at("14:00"))
-    claim_km(ann, fixture, 30)
+  with_ann(ann => {
+    fixture = appointed(ann, "referee", league, far, june_6)
+    _ = call_off(fixture, "postpone", told: irish("14:00"))
+    claim_match(ann, fixture, june_6, km: 30)
     allow(ann, "'km':30")
     expect total_due() == "15.00" and shown(ann, "appointments.0.fee.earned") == "0.00"
-    set_road(home, far, km: 42, minutes: 45)
+    expect set_distance(home, far, km: 42, minutes: 45).status() == 204
     expect total_due() == "15.00"
 
     correct_notice("13:00")
@@ -173,38 +143,36 @@ test "an allowance for a wasted trip follows its notice and the rate, but not th
 }
 
 fn correct_notice(clock: Str) {
-  notice = object("'reason':'postponed','notice_at':'{at(clock)}'")
+  notice = object("'reason':'postponed','notice_at':'{irish(clock)}'")
   expect treasurer().put("/appointments/1/notice", notice).status() == 204
 }
 
 test "an allowance lapses while the official's home is another" {
-  with_official("Ann", ann => {
-    referee(ann, far, "15:00")
+  with_ann(ann => {
+    _ = referee(ann, league, far, june_6)
     allow(ann, "'km':90")
-    _ = scene.set_home(ann.id, near)
+    _ = set_home(ann.id, near)
     expect state(ann) == "lapsed" and total_due() == "40.00"
-    _ = scene.set_home(ann.id, home)
+    _ = set_home(ann.id, home)
     expect state(ann) == "allowed" and total_due() == "85.00"
   })
 }
 
 test "expenses for matches at home are shared equally, and each share waits for its claim" {
-  with_official("Bo", bo => {
-    claim_km(bo, appointed(bo, "umpire", home, "12:00"), 0)
-    _ = appointed(bo, "umpire", home, "14:00")
-    allow(bo, "'km':0,'expenses':5.01")
-    expect shown(bo, "appointments.0.travel.due") == "2.51" and total_due() == "12.51"
-    expect shown(bo, "appointments.1.travel.waiting") == "2.50"
-    expect shown(bo, "appointments.1.waiting_for") == `["claim"]`
+  with_ann(ann => {
+    claim_match(ann, appointed(ann, "umpire", league, home, june_6, "12:00"), june_6, km: 0)
+    _ = appointed(ann, "umpire", league, home, june_6, "14:00")
+    allow(ann, "'km':0,'expenses':5.01")
+    expect shown(ann, "appointments.0.travel.due") == "2.51" and total_due() == "12.51"
+    expect shown(ann, "appointments.1.travel.waiting") == "2.50"
+    expect shown(ann, "appointments.1.waiting_for") == `["claim"]`
   })
 }
 
 test "only the latest ruling counts, and only for its own official and day" {
-  with_official("Ann", ann => {
-    (bo, next_day) = (add_official("Bo"), add_fixture(far, "2026-06-07T15:00:00+01:00"))
-    for official in [ann, bo] { referee(official, far, "15:00") }
-    _ = appoint(ann, next_day, "umpire")
-    _ = send_claim(ann, [scene.line_for(next_day, "2026-06-07")], "2026-06")
+  with_ann(ann => {
+    for official in [ann, add_official("Bo")] { _ = referee(official, league, far, june_6) }
+    claim_match(ann, appointed(ann, "umpire", league, far, june_7), june_7)
 
     allow(ann, "'km':2000,'expenses':500")
     expect total_due() == "1670.00"
@@ -220,9 +188,9 @@ test "only the latest ruling counts, and only for its own official and day" {
 // ## What's shown
 
 test "a statement has a day's rulings as they were sent, oldest first, with who made each and when" {
-  with_official("Ann", ann => {
+  with_ann(ann => {
     tom = add_person("Tom", "treasurer")
-    referee(ann, far, "15:00")
+    _ = referee(ann, league, far, june_6)
     sent = [
       a_query,
       "'kind':'allow','note':'Lift','km':0.0",
@@ -244,10 +212,10 @@ test "a statement has a day's rulings as they were sent, oldest first, with who 
 }
 
 test "rulings that are sent at once are all kept, and the last that's shown is the one that counts" {
-  with_official("Ann", ann => {
-    referee(ann, far, "15:00")
+  with_ann(ann => {
+    _ = referee(ann, league, far, june_6)
     _ = simulate(only: [], () => tasks.map_index(3, i => allow(ann, "'km':0,'expenses':{i}")))
-    expect scene.statement_of(ann, "2026-06").int_at("days.0.rulings.size") == 3
+    expect statement_of(ann, "2026-06").int_at("days.0.rulings.size") == 3
     expect shown(ann, "journey.cost") == shown(ann, "rulings.2.expenses")
   })
 }
@@ -255,16 +223,16 @@ test "rulings that are sent at once are all kept, and the last that's shown is t
 // ## Refusals
 
 test "only a treasurer rules, and never on their own day" {
-  with_official("Ann", ann => {
+  with_ann(ann => {
     (sean, tom) = (add_person("Sean", "secretary"), add_person("Tom", "treasurer"))
     for official in [ann, tom] {
-      _ = appointed(official, "umpire", far, "15:00")
+      _ = appointed(official, "umpire", league, far, june_6)
       for caller in [ann, sean, official] {
         path = "/accounts/{official.id}/days/{june_6}/rulings"
         expect caller.client.post(path, object(a_query)).status() == 403
       }
 
-      expect not scene.statement_of(official, "2026-06").contains("rulings")
+      expect not statement_of(official, "2026-06").contains("rulings")
       query(official)
     }
 
@@ -273,8 +241,8 @@ test "only a treasurer rules, and never on their own day" {
 }
 
 test "a ruling needs a note, and has figures just if it's an allowance" {
-  with_official("Ann", ann => {
-    referee(ann, far, "15:00")
+  with_ann(ann => {
+    _ = referee(ann, league, far, june_6)
     for note in ["", "  ", `\u00a0\n`, `a\u0000`, "é".repeat(501)] {
       expect send(ann, "'kind':'query','note':'{note}'").status() == 400
     }
@@ -297,29 +265,24 @@ test "a ruling needs a note, and has figures just if it's an allowance" {
     }
 
     expect send(ann, "'kind':'query'").status() == 400
-    expect not scene.statement_of(ann, "2026-06").contains("rulings")
+    expect not statement_of(ann, "2026-06").contains("rulings")
     expect send(ann, "'kind':'query','note':'{"é".repeat(500)}'").status() == 201
   })
 }
 
-fn conflict(reply: Reply) -> Text {
-  expect reply.status() == 409
-  reply.text_at("code")
-}
-
 test "a ruling needs a throw-in that has come, and an allowance a priced journey to a match" {
-  with_official("Ann", ann => {
-    fixture = appointed(ann, "umpire", island, "15:00")
-    _ = appoint(ann, add_fixture(far, scene.at("15:00", "2027-03-01")))
-    for day in ["2026-06-07", "2027-03-01"] {
-      expect conflict(scene.send_ruling(ann, a_query, day)) == "no_throw_in"
+  with_ann(ann => {
+    fixture = appointed(ann, "umpire", league, island, june_6)
+    _ = appoint(ann, add_fixture(far, at("15:00", "2027-03-01")))
+    for day in [june_7, "2027-03-01"] {
+      expect conflict(send_ruling(ann, a_query, day)) == "no_throw_in"
     }
 
     expect conflict(send(ann, an_allowance)) == "not_priced"
-    expect not scene.statement_of(ann, "2026-06").contains("rulings")
+    expect not statement_of(ann, "2026-06").contains("rulings")
     query(ann)
 
-    _ = call_off(fixture, "cancel", told: at("01:00"))
+    _ = call_off(fixture, "cancel", told: irish("01:00"))
     expect conflict(send(ann, an_allowance)) == "not_travelled"
     uphold(ann)
   })

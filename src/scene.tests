@@ -33,30 +33,38 @@ pub fn add_person(name: Str, role: Str = "official") -> Person {
   Person { id, client: with_token(name, token) }
 }
 
-// ## A small county
+// ## Places, competitions and figures
+// Every county in these tests has the same ids, and sets its own figures.
 
 pub const home = 1
-pub const near = 2    // 20 km and 20 minutes from home
-pub const far = 3     // 40 from home, and 25 from near
+pub const near = 2
+pub const far = 3
 pub const island = 4  // It isn't in the table of distances.
 
-pub fn set_distance(from_id: Int, to_id: Int, km: Int, since: Str = "2026-01-01") -> Reply {
-  distance = object("'from_id':{from_id},'to_id':{to_id},'km':{km},'minutes':{km}")
-  treasurer().put("/distances/{since}", object("'distances':[{distance}]"))
-}
+pub const league = 1
+pub const minor = 2
 
-pub fn add_places() {
+pub fn add_places_and_competitions() {
   for name in ["Home", "Near", "Far", "Island"] {
     expect treasurer().post("/places", object("'name':'{name}'")).status() == 201
   }
 
-  for (from_id, to_id, km) in [(home, near, 20), (home, far, 40), (far, near, 25)] {
-    expect set_distance(from_id, to_id, km).status() == 204
+  for name in ["League", "Minor"] {
+    expect treasurer().post("/competitions", object("'name':'{name}'")).status() == 201
   }
 }
 
-pub const league = 1        // A referee gets 40, a linesman 20 and an umpire 10.
-pub const championship = 2  // A referee gets 60, and the others as in the league.
+// With no `minutes`, the drive takes one for each kilometre.
+pub fn set_distance(
+  from_id: Int,
+  to_id: Int,
+  km: Int,
+  minutes: Int? = none,
+  since: Str = "2026-01-01",
+) -> Reply {
+  distance = object("'from_id':{from_id},'to_id':{to_id},'km':{km},'minutes':{minutes else km}")
+  treasurer().put("/distances/{since}", object("'distances':[{distance}]"))
+}
 
 pub fn set_fees(competition_id: Int, referee: Int, since: Str = "2026-01-01") -> Reply {
   fees = object("'referee':{referee},'linesman':20,'umpire':10,'sideline':5")
@@ -71,16 +79,20 @@ pub fn set_home(official_id: Int, place_id: Int, since: Str = "2026-01-01") -> R
   treasurer().put("/accounts/{official_id}/homes/{since}", object("'place_id':{place_id}"))
 }
 
-// Runs a scene with the places, both competitions and a rate of 41.8 cents a kilometre.
+// Runs a scene in the usual county. example_county.tests has the other, whose figures are rounder.
 pub fn with_county(scene: fn()) {
   with_server(() => {
-    add_places()
-    for (name, fee) in [("League", 40), ("Championship", 60)] {
-      id = treasurer().post("/competitions", object("'name':'{name}'")).int_at("id")
-      expect set_fees(id, fee).status() == 204
-    }
+    add_places_and_competitions()
+    replies = [
+      set_distance(home, near, km: 20),
+      set_distance(home, far, km: 40),
+      set_distance(far, near, km: 25),
+      set_fees(league, referee: 40),
+      set_fees(minor, referee: 60),
+      set_rate("0.418"),
+    ]
 
-    expect set_rate("0.418").status() == 204
+    for reply in replies { expect reply.status() == 204 }
     scene()
   })
 }
@@ -89,32 +101,6 @@ pub fn add_official(name: Str) -> Person {
   official = add_person(name)
   expect set_home(official.id, home).status() == 204
   official
-}
-
-// ## The county of the board's own examples
-
-pub const june_6: Str = "2026-06-06"
-pub const minor = 2
-
-pub fn set_road(from_id: Int, to_id: Int, km: Int, minutes: Int) {
-  road = object("'from_id':{from_id},'to_id':{to_id},'km':{km},'minutes':{minutes}")
-  expect treasurer().put("/distances/2026-01-01", object("'distances':[{road}]")).status() == 204
-}
-
-pub fn with_example_county(scene: fn()) {
-  with_server(() => {
-    add_places()
-    set_road(home, far, km: 40, minutes: 45)
-    set_road(home, near, km: 10, minutes: 15)
-    set_road(near, far, km: 50, minutes: 60)
-    for competition in ["League", "Minor"] {
-      id = treasurer().post("/competitions", object("'name':'{competition}'")).int_at("id")
-      expect set_fees(id, referee: 40).status() == 204
-    }
-
-    expect set_rate("0.50").status() == 204
-    scene()
-  })
 }
 
 // ## Fixtures
@@ -171,8 +157,8 @@ pub fn replace_with(official: Person, appointment_id: Int, reason: Str, told: St
 
 // ## Claims
 
-pub fn line_for(fixture_id: Int, day: Str = saturday) -> Text {
-  object("'day':'{day}','fixture_id':{fixture_id},'fee':50,'km':100")
+pub fn line_for(fixture_id: Int, day: Str = saturday, fee: Int = 50, km: Int = 100) -> Text {
+  object("'day':'{day}','fixture_id':{fixture_id},'fee':{fee},'km':{km}")
 }
 
 pub fn send_claim(official: Person, lines: [Text], month: Str = "2027-02") -> Reply {

@@ -1,9 +1,9 @@
 import keys
 import server/scenarios
 import ./scene {
-  Person, add_fixture, add_official, add_person, appoint, at, call_off, championship, far,
-  file_report, home, island, league, line_for, move_fixture, near, replace_with, send_claim,
-  set_distance, set_fees, set_home, set_rate, statement_of, with_county,
+  Person, add_fixture, add_official, add_person, appoint, at, call_off, far, file_report, home,
+  island, league, line_for, minor, move_fixture, near, replace_with, send_claim, set_distance,
+  set_fees, set_home, set_rate, statement_of, treasurer, with_county,
 }
 
 with scenarios
@@ -17,7 +17,7 @@ fn earned(official: Person) -> Text {
 test "a statement shows two matches as one journey, beside what was claimed" {
   with_county(() => {
     (ann, bo) = (add_official("ann"), add_official("bo"))
-    (second, first) = (add_fixture(far, at("15:00"), championship), add_fixture(near, at("12:00")))
+    (second, first) = (add_fixture(far, at("15:00"), minor), add_fixture(near, at("12:00")))
     _ = (appoint(ann, second), appoint(ann, first), file_report(ann, first))
     _ = send_claim(ann, [line_for(first), line_for(second)])
 
@@ -38,7 +38,7 @@ test "a statement shows two matches as one journey, beside what was claimed" {
     expect statement.json_at("totals")
       == `{"fees":100.00,"travel":35.53,"paid":0.00,"due":75.53,"waiting":60.00}`
     expect bo.client.get("/accounts/{ann.id}/statements/2027-02").status() == 404
-    expect scene.treasurer().get("/accounts/{ann.id}/statements/2027-02").body == statement.body
+    expect treasurer().get("/accounts/{ann.id}/statements/2027-02").body == statement.body
   })
 }
 
@@ -96,7 +96,7 @@ test "figures from a later date leave an earlier match alone" {
     (ann, next_day) = (add_official("ann"), "2027-02-07")
     _ = appoint(ann, add_fixture(far, at("15:00")))
     _ = (set_rate("1", next_day), set_fees(league, 50, next_day))
-    _ = (set_home(ann.id, near, next_day), set_distance(near, far, 30, next_day))
+    _ = (set_home(ann.id, near, next_day), set_distance(near, far, 30, since: next_day))
     expect earned(ann) == "40.00 + 33.44"
 
     _ = appoint(ann, add_fixture(far, at("15:00", next_day)))
