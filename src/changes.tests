@@ -4,7 +4,7 @@ import time
 import server/scenarios
 import ./scene {
   Person, add_fixture, add_official, appoint, at, call_off, far, file_report, move_fixture, near,
-  object, replace_with, treasurer, with_county,
+  replace_with, set_notice, with_county,
 }
 
 with scenarios
@@ -71,9 +71,8 @@ test "a substitute takes over the duty, once, even if two are sent at the same t
     expect others.flat_map(held_by).map(one => one.duty) == [:umpire]
     expect reasons(ann) == [:withdrew]
 
-    corrected = object("'reason':'stood_down','notice_at':'{at("14:00")}'")
-    expect treasurer().put("/appointments/99/notice", corrected).status() == 404
-    expect treasurer().put("/appointments/{id}/notice", corrected).status() == 204
+    expect set_notice(99, "stood_down", at("14:00")).status() == 404
+    expect set_notice(id, "stood_down", at("14:00")).status() == 204
     expect reasons(ann) == [:stood_down]
   })
 }
@@ -86,8 +85,7 @@ test "a reported match stays played by its referee, though a move may be recorde
     expect call_off(fixture, "cancel", at("09:00")).status() == 409
     expect replace_with(bo, id, "withdrew", at("09:00")).status() == 409
     expect move_fixture(fixture, far, at("15:00", "2027-04-03"), at("09:00")).status() == 409
-    notice = object("'reason':'stood_down','notice_at':'{at("14:00")}'")
-    expect treasurer().put("/appointments/{id}/notice", notice).status() == 409
+    expect set_notice(id, "stood_down", at("14:00")).status() == 409
     expect reasons(ann) == [none]
 
     expect move_fixture(fixture, near, at("16:00"), at("09:00")).status() == 204

@@ -2,13 +2,11 @@
 import keys
 import tasks
 import server/scenarios { Reply }
-import ./example_county {
-  appointed, claim_match, conflict, cost_of, june_6, june_7, list_for, paid_and_due, pay_for,
-  payees, referee, whole_list, with_ann,
-}
+import ./example_county { appointed, claim_match, june_6, june_7, referee, with_ann }
 import ./scene {
-  Person, add_official, add_person, approve, far, file_report, league, minor, near, send_ruling,
-  set_fees, set_rate, statement_of, total_due, treasurer,
+  Person, a_query, add_official, add_person, approve, conflict, cost_of, far, file_report, league,
+  list_for, minor, near, paid_and_due, pay_for, payees, send_ruling, set_fees, set_rate,
+  statement_of, total_due, treasurer, whole_list,
 }
 
 with scenarios
@@ -97,7 +95,7 @@ test "a competition's list waits for a report and for a query" {
   with_ann(ann => {
     fixture = appointed(ann, "referee", league, far, june_6)
     claim_match(ann, fixture, june_6)
-    _ = send_ruling(ann, "'kind':'query','note':'Why?'", june_6)
+    _ = send_ruling(ann, a_query, june_6)
     expect payees(list_for(league)) == [] and conflict(approve(list_for(league))) == "nothing_due"
 
     _ = file_report(ann, fixture)

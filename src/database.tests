@@ -4,8 +4,8 @@ import sql
 import server/scenarios { wait }
 import server/test_db
 import ./scene {
-  Person, add_fixture, add_official, appoint, at, call_off, far, file_report, league, line_for,
-  minor, move_fixture, near, pay, send_claim, send_ruling, with_county,
+  Person, a_query, add_fixture, add_official, appoint, at, call_off, far, file_report, league,
+  line_for, minor, move_fixture, near, pay, send_claim, send_ruling, with_county,
 }
 
 with scenarios
@@ -142,7 +142,7 @@ test "a fixture can't be moved or called off without notice to its officials" {
 
 test "a ruling can't be changed or deleted" {
   with_a_run(ann => {
-    expect send_ruling(ann, "'kind':'query','note':'Why?'").status() == 201
+    expect send_ruling(ann, a_query).status() == 201
     expect refusal(["update ruling set kind = 'uphold'"]) == broke("ruling_is_final")
     expect refusal(["delete from ruling"]) == broke("ruling_is_kept")
   })

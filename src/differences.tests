@@ -1,8 +1,8 @@
 import keys
 import server/scenarios
 import ./scene {
-  add_fixture, add_official, add_person, appoint, at, far, home, island, line_for, saturday,
-  send_claim, send_ruling, set_distance, treasurer, with_county,
+  a_query, add_fixture, add_official, add_person, appoint, at, far, home, island, line_for,
+  saturday, send_claim, send_ruling, set_distance, treasurer, with_county,
 }
 
 with scenarios
@@ -47,7 +47,7 @@ test "a day that lacks one of the figures is only listed once it's queried" {
     _ = appoint(bo, add_fixture(far, at("15:00")))
     expect listed() == []
 
-    for official in [ann, bo] { _ = send_ruling(official, "'kind':'query','note':'Why?'") }
+    for official in [ann, bo] { _ = send_ruling(official, a_query) }
     reply = treasurer().get("/differences")
     expect reply.json_at("days.0")
       == `{"official_id":2,"name":"ann","day":"2027-02-06","state":"queried","claimed_km":100.0}`

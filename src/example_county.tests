@@ -1,10 +1,8 @@
 // The county that the board uses in its own examples, and steps for its matches, which are in June
 // 2026.
-import server/scenarios { Reply }
 import ./scene {
-  Person, add_fixture, add_official, add_places_and_competitions, appoint, approve, far,
-  file_report, home, league, line_for, minor, near, send_claim, set_distance, set_fees, set_rate,
-  treasurer, with_server,
+  Person, add_fixture, add_official, add_places_and_competitions, appoint, far, file_report, home,
+  league, line_for, minor, near, send_claim, set_distance, set_fees, set_rate, with_server,
 }
 
 pub const june_6: Str = "2026-06-06"  // a Saturday
@@ -66,35 +64,4 @@ pub fn referee(
   expect file_report(official, fixture).status() == 204
   claim_match(official, fixture, day, km)
   fixture
-}
-
-// ## Lists and runs
-
-pub fn list_for(competition_id: Int) -> Reply {
-  treasurer().get("/payment-list?competition_id={competition_id}")
-}
-
-pub fn whole_list() -> Reply { treasurer().get("/payment-list") }
-
-// Each name and amount in a list's or a run's `payments`, or a list's `overpaid`.
-pub fn payees(reply: Reply, field: Str = "payments") -> List<Text> {
-  List.filled_by(reply.int_at("{field}.size"), index => {
-    "{reply.text_at("{field}.{index}.name")} {reply.json_at("{field}.{index}.amount")}"
-  })
-}
-
-// Makes a competition's run, and returns its total.
-pub fn pay_for(competition_id: Int) -> Text { approve(list_for(competition_id)).json_at("total") }
-
-pub fn conflict(reply: Reply) -> Text {
-  expect reply.status() == 409
-  reply.text_at("code")
-}
-
-pub fn paid_and_due(reply: Reply, totals: Str) -> Text {
-  "{reply.json_at("{totals}.paid")} paid, {reply.json_at("{totals}.due")} due"
-}
-
-pub fn cost_of(competition_id: Int) -> Text {
-  paid_and_due(treasurer().get("/costs"), "competitions.{competition_id - 1}.totals")
 }

@@ -1,13 +1,11 @@
 // What a match earns, and what the lists pay for it, once it has been moved.
 import keys
 import server/scenarios
-import ./example_county {
-  appointed, claim_match, cost_of, irish, june_6, june_7, list_for, pay_for, payees, referee,
-  whole_list, with_ann,
-}
+import ./example_county { appointed, claim_match, irish, june_6, june_7, referee, with_ann }
 import ./scene {
-  Person, approve, call_off, far, file_report, home, island, league, minor, move_fixture, near,
-  send_ruling, set_distance, set_fees, statement_of, total_due, treasurer,
+  Person, a_query, approve, call_off, cost_of, delete_report, far, file_report, home, island,
+  league, list_for, minor, move_fixture, near, pay_for, payees, send_ruling, set_distance, set_fees,
+  statement_of, total_due, treasurer, whole_list,
 }
 
 with scenarios
@@ -58,7 +56,7 @@ test "correcting a paid match takes back no travel on a queried day" {
   with_ann(ann => {
     paid = referee(ann, league, far, june_6)
     expect pay_for(league) == "80.00"
-    expect send_ruling(ann, "'kind':'query','note':'Why?'", june_6).status() == 201
+    expect send_ruling(ann, a_query, june_6).status() == 201
 
     correct_throw_in(paid)
     expect payees(whole_list()) == [] and payees(whole_list(), "overpaid") == []
@@ -83,7 +81,7 @@ test "a corrected match's fee can rise, fall and be taken back, in runs that the
     _ = (set_fees(minor, referee: 30), referee(ann, league, far, june_7))
     expect pay_for(league) == "65.00"
 
-    _ = treasurer().delete("/fixtures/{paid}/report")
+    _ = delete_report(paid)
     expect call_off(paid, "cancel", irish("15:20")).status() == 204
     _ = referee(ann, league, far, "2026-06-08")
     expect pay_for(league) == "50.00" and cost_of(minor) == "40.00 paid, 0.00 due"
@@ -144,7 +142,7 @@ test "an abandoned match's report doesn't free the fee for its replay" {
     (replay, told) = (irish("15:00", june_13), irish("15:50"))
     expect move_fixture(fixture, far, replay, told).status() == 409 and total_due() == "80.00"
 
-    expect treasurer().delete("/fixtures/{fixture}/report").status() == 204
+    expect delete_report(fixture).status() == 204
     expect move_fixture(fixture, far, replay, told).status() == 204
     claim_match(ann, fixture, june_13)
     expect total_due() == "80.00"

@@ -2,8 +2,9 @@ import keys
 import tasks
 import server/scenarios
 import ./scene {
-  Person, add_fixture, add_official, appoint, approve, at, call_off, far, file_report, line_for,
-  pay, saturday, send_claim, send_ruling, set_rate, statement_of, total_due, treasurer, with_county,
+  Person, a_query, add_fixture, add_official, appoint, approve, at, call_off, conflict,
+  delete_report, far, file_report, line_for, pay, saturday, send_claim, send_ruling, set_rate,
+  statement_of, total_due, treasurer, whole_list, with_county,
 }
 
 with scenarios
@@ -20,14 +21,14 @@ test "travel is paid on the claim, the fee on the report, and neither twice" {
   with_county(() => {
     ann = add_official("ann")
     fixture = claimed_match(ann)
-    listed = treasurer().get("/payment-list").json_at("payments")
+    listed = whole_list().json_at("payments")
     expect listed == `[{"official_id":2,"name":"ann","amount":33.44}]`
     expect treasurer().get("/payment-runs/{pay("33.44").int_at("id")}").json_at("payments")
       == listed
-    expect pay("33.44").text_at("code") == "nothing_due"
+    expect conflict(pay("33.44")) == "nothing_due"
 
     _ = (file_report(ann, fixture), send_claim(ann, [line_for(fixture)]))
-    expect pay("33.44").text_at("code") == "list_changed"
+    expect conflict(pay("33.44")) == "list_changed"
     expect pay("40").status() == 201 and total_due() == "0.00"
     expect statement_of(ann).json_at("totals.paid") == "73.44"
     expect ann.client.get("/payments").int_at("items.size") == 2
@@ -39,13 +40,12 @@ test "an overpayment comes off that official's next payment, and nobody else's" 
     (ann, bo) = (add_official("ann"), add_official("bo"))
     fixture = claimed_match(ann)
     _ = (pay("33.44"), call_off(fixture, "postpone", at("09:00")), claimed_match(bo))
-    expect treasurer().get("/payment-list").json_at("overpaid.0.amount") == "33.44"
+    expect whole_list().json_at("overpaid.0.amount") == "33.44"
     expect pay("33.44").status() == 201
 
     _ = file_report(ann, claimed_match(ann, "2027-02-13"))
     expect pay("40").status() == 201
-    expect treasurer().get("/payment-list").body
-      == `{"after_run":3,"total":0.00,"payments":[],"overpaid":[]}`
+    expect whole_list().body == `{"after_run":3,"total":0.00,"payments":[],"overpaid":[]}`
     expect ann.client.get("/payments").json_at("items.0.amount") == "33.44"
   })
 }
@@ -54,11 +54,10 @@ test "there's no run to make while everyone is overpaid" {
   with_county(() => {
     fixture = claimed_match(add_official("ann"))
     _ = (pay("33.44"), call_off(fixture, "postpone", at("09:00")))
-    listed = treasurer().get("/payment-list")
+    listed = whole_list()
     expect listed.json_at("payments") == "[]" and listed.json_at("overpaid.0.amount") == "33.44"
 
-    refusal = pay("0")
-    expect refusal.status() == 409 and refusal.text_at("code") == "nothing_due"
+    expect conflict(pay("0")) == "nothing_due"
     expect treasurer().get("/payment-runs").int_at("items.size") == 1
   })
 }
@@ -69,8 +68,8 @@ test "a run is refused if its money would now go to other officials, though its 
     (hers, his) = (claimed_match(ann), claimed_match(bo))
     _ = file_report(ann, hers)
 
-    listed = treasurer().get("/payment-list")
-    _ = (treasurer().delete("/fixtures/{hers}/report"), file_report(bo, his))
+    listed = whole_list()
+    _ = (delete_report(hers), file_report(bo, his))
     expect total_due() == listed.json_at("total")
     expect approve(listed).status() == 409
   })
@@ -92,7 +91,7 @@ fn Referee.undergo(self, event: Event) {
   match event {
     :nothing => {}
     :gains_a_fee => _ = file_report(@person, @unreported)
-    :loses_a_fee => _ = treasurer().delete("/fixtures/{@reported}/report")
+    :loses_a_fee => _ = delete_report(@reported)
     :gains_a_trip => _ = claimed_match(@person, "2027-02-20")
     :loses_a_trip => _ = call_off(@unreported, "cancel", at("09:00"))
   }
@@ -102,16 +101,16 @@ test "whatever happens after a list is drawn up, its run pays just what it showe
   set_time_limit(5m)
   with_county(() => {
     referees = [Referee("ann"), Referee("bo")]
-    listed = treasurer().get("/payment-list")
+    listed = whole_list()
     for referee in referees { referee.undergo(each(Event.all)) }
 
     shown = listed.json_at("payments")
-    is_current = treasurer().get("/payment-list").json_at("payments") == shown
+    is_current = whole_list().json_at("payments") == shown
     reply = approve(listed)
     if is_current {
       expect treasurer().get("/payment-runs/{reply.int_at("id")}").json_at("payments") == shown
     } else {
-      expect reply.status() == 409 and reply.text_at("code") == "list_changed"
+      expect conflict(reply) == "list_changed"
       expect treasurer().get("/payments").int_at("items.size") == 0
     }
   })
@@ -121,7 +120,7 @@ test "two runs at once pay once" {
   with_county(() => {
     ann = add_official("ann")
     _ = claimed_match(ann)
-    listed = treasurer().get("/payment-list")
+    listed = whole_list()
     expect tasks.map_index(2, _ => approve(listed).status()).sorted() == [201, 409]
     expect statement_of(ann).json_at("totals.paid") == "33.44"
   })
@@ -132,7 +131,7 @@ test "a run that's retried after any fault pays once" {
   with_county(() => {
     ann = add_official("ann")
     _ = claimed_match(ann)
-    listed = treasurer().get("/payment-list")
+    listed = whole_list()
     keyed = treasurer().with_header("idempotency-key", "february")
     _ = simulate(() => keyed.post("/payment-runs", listed.body))
     expect keyed.post("/payment-runs", listed.body).status() == 201
@@ -150,12 +149,12 @@ test "a run that races a claim, a report or a correction pays the total that was
 
     // Each is a change, and what Ann should have had once it's been made and settled.
     (change, deserved) = each((Change.new_claim, 10688), (:delete_report, 3344), (:new_rate, 8000))
-    listed = treasurer().get("/payment-list")
+    listed = whole_list()
     statuses = simulate(only: [], () => tasks.map_index(2, i => {
       if i == 0 { return approve(listed).status() }
       match change {
         :new_claim => send_claim(ann, [line_for(later, "2027-02-13")]).status()
-        :delete_report => treasurer().delete("/fixtures/{paid_for}/report").status()
+        :delete_report => delete_report(paid_for).status()
         :new_rate => set_rate("0.5").status()
       }
     }))
@@ -173,7 +172,7 @@ test "once a query has been answered, no run that it raced pays the day's travel
   with_county(() => {
     ann = add_official("ann")
     _ = file_report(ann, claimed_match(ann))
-    listed = treasurer().get("/payment-list")
+    listed = whole_list()
 
     // Each task gives what it found to be paid: the run by its answer, and the query just after it.
     paid = simulate(only: [], () => tasks.map_index(2, i => {
@@ -182,7 +181,7 @@ test "once a query has been answered, no run that it raced pays the day's travel
         return if run.status() == 409 { "0.00" } else { run.json_at("total") }
       }
 
-      expect send_ruling(ann, "'kind':'query','note':'Why?'").status() == 201
+      expect send_ruling(ann, a_query).status() == 201
       statement_of(ann).json_at("totals.paid")
     }))
 

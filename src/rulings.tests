@@ -1,19 +1,16 @@
 import keys
 import tasks
 import server/scenarios { Reply }
-import ./example_county {
-  appointed, claim_match, conflict, irish, june_6, june_7, referee, with_ann,
-}
+import ./example_county { appointed, claim_match, irish, june_6, june_7, referee, with_ann }
 import ./scene {
-  Person, add_fixture, add_official, add_person, appoint, at, call_off, far, home, island, league,
-  minor, near, object, pay, send_ruling, set_distance, set_home, set_rate, statement_of, total_due,
-  treasurer,
+  Person, a_query, add_fixture, add_official, add_person, appoint, at, call_off, conflict, far,
+  home, island, league, minor, near, object, pay, send_ruling, set_distance, set_home, set_notice,
+  set_rate, statement_of, total_due, treasurer, whole_list,
 }
 
 with scenarios
 with Keys, keys.KeyChecks = scene.fake_keys()
 
-const a_query: Str = "'kind':'query','note':'Why?'"
 const an_allowance: Str = "'kind':'allow','note':'Agreed','km':90"
 
 fn send(official: Person, terms: Str) -> Reply { send_ruling(official, terms, june_6) }
@@ -33,8 +30,6 @@ fn shown(official: Person, path: Str) -> Text {
 }
 
 fn state(official: Person) -> Text { statement_of(official, "2026-06").text_at("days.0.state") }
-
-fn overpaid() -> Text { treasurer().get("/payment-list").json_at("overpaid") }
 
 // Each listed day's state, the km that were claimed, and the table's.
 fn differences(tolerance: Str = "0") -> List<Text> {
@@ -92,7 +87,7 @@ test "a query of a paid day holds a rise, and still takes back a fall" {
     _ = referee(ann, league, far, june_6)
     expect pay("80").status() == 201
     query(ann)
-    expect total_due() == "0.00" and overpaid() == "[]"
+    expect total_due() == "0.00" and whole_list().json_at("overpaid") == "[]"
     expect shown(ann, "appointments.0.waiting_for") == "[]"
 
     _ = set_rate("0.60")
@@ -100,7 +95,7 @@ test "a query of a paid day holds a rise, and still takes back a fall" {
     expect shown(ann, "appointments.0.waiting_for") == `["query"]`
 
     _ = set_rate("0.40")
-    expect overpaid() == `[{"official_id":2,"name":"Ann","amount":8.00}]`
+    expect whole_list().json_at("overpaid") == `[{"official_id":2,"name":"Ann","amount":8.00}]`
   })
 }
 
@@ -131,20 +126,15 @@ test "an allowance for a wasted trip follows its notice and the rate, but not th
     expect set_distance(home, far, km: 42, minutes: 45).status() == 204
     expect total_due() == "15.00"
 
-    correct_notice("13:00")
+    expect set_notice(1, "postponed", irish("13:00")).status() == 204
     expect state(ann) == "lapsed" and shown(ann, "appointments.0.travel.earned") == "0.00"
     expect conflict(send(ann, an_allowance)) == "not_travelled"
 
-    correct_notice("14:00")
+    expect set_notice(1, "postponed", irish("14:00")).status() == 204
     expect state(ann) == "allowed" and total_due() == "15.00"
     _ = set_rate("0.60")
     expect total_due() == "18.00"
   })
-}
-
-fn correct_notice(clock: Str) {
-  notice = object("'reason':'postponed','notice_at':'{irish(clock)}'")
-  expect treasurer().put("/appointments/1/notice", notice).status() == 204
 }
 
 test "an allowance lapses while the official's home is another" {

@@ -25,6 +25,12 @@ pub fn treasurer() -> TestClient { with_token("treasurer", admin_token) }
 // Makes a JSON object from members that are written with single quotes.
 pub fn object(members: Str) -> Text { "\{" + members.replace("'", "\"") + "}" }
 
+// The code of a reply that has to be a 409.
+pub fn conflict(reply: Reply) -> Text {
+  expect reply.status() == 409
+  reply.text_at("code")
+}
+
 pub data Person { id: Int, client: TestClient }
 
 pub fn add_person(name: Str, role: Str = "official") -> Person {
@@ -133,6 +139,10 @@ pub fn file_report(referee: Person, fixture_id: Int, remarks: Str = "") -> Reply
   referee.client.put("/fixtures/{fixture_id}/report", object("{score},'remarks':'{remarks}'"))
 }
 
+pub fn delete_report(fixture_id: Int) -> Reply {
+  treasurer().delete("/fixtures/{fixture_id}/report")
+}
+
 // `how` is "postpone" or "cancel".
 pub fn call_off(fixture_id: Int, how: Str, told: Str) -> Reply {
   treasurer().post("/fixtures/{fixture_id}/{how}", object("'notice_at':'{told}'"))
@@ -155,6 +165,11 @@ pub fn replace_with(official: Person, appointment_id: Int, reason: Str, told: St
   treasurer().post("/appointments/{appointment_id}/substitute", body)
 }
 
+pub fn set_notice(appointment_id: Int, reason: Str, told: Str) -> Reply {
+  notice = object("'reason':'{reason}','notice_at':'{told}'")
+  treasurer().put("/appointments/{appointment_id}/notice", notice)
+}
+
 // ## Claims
 
 pub fn line_for(fixture_id: Int, day: Str = saturday, fee: Int = 50, km: Int = 100) -> Text {
@@ -171,20 +186,46 @@ pub fn statement_of(official: Person, month: Str = "2027-02") -> Reply {
 
 // ## Rulings
 
+pub const a_query: Str = "'kind':'query','note':'Why?'"
+
 pub fn send_ruling(official: Person, terms: Str, day: Str = saturday) -> Reply {
   treasurer().post("/accounts/{official.id}/days/{day}/rulings", object(terms))
 }
 
 // ## Payments
 
-pub fn total_due() -> Text { treasurer().get("/payment-list").json_at("total") }
+pub fn whole_list() -> Reply { treasurer().get("/payment-list") }
+
+pub fn list_for(competition_id: Int) -> Reply {
+  treasurer().get("/payment-list?competition_id={competition_id}")
+}
+
+pub fn total_due() -> Text { whole_list().json_at("total") }
+
+// Each name and amount in a list's or a run's `payments`, or a list's `overpaid`.
+pub fn payees(reply: Reply, field: Str = "payments") -> List<Text> {
+  List.filled_by(reply.int_at("{field}.size"), index => {
+    "{reply.text_at("{field}.{index}.name")} {reply.json_at("{field}.{index}.amount")}"
+  })
+}
 
 // Asks for a run of a payment list that was fetched earlier.
 pub fn approve(listed: Reply) -> Reply { treasurer().post("/payment-runs", listed.body) }
 
 // Asks for a run of the payments that are due now, which is refused unless they come to `total`.
 pub fn pay(total: Str) -> Reply {
-  list = treasurer().get("/payment-list")
+  list = whole_list()
   listed = "'after_run':{list.int_at("after_run")},'payments':{list.json_at("payments")}"
   treasurer().post("/payment-runs", object("'total':{total},{listed},'overpaid':[]"))
+}
+
+// Makes a competition's run, and returns its total.
+pub fn pay_for(competition_id: Int) -> Text { approve(list_for(competition_id)).json_at("total") }
+
+pub fn paid_and_due(reply: Reply, totals: Str) -> Text {
+  "{reply.json_at("{totals}.paid")} paid, {reply.json_at("{totals}.due")} due"
+}
+
+pub fn cost_of(competition_id: Int) -> Text {
+  paid_and_due(treasurer().get("/costs"), "competitions.{competition_id - 1}.totals")
 }
