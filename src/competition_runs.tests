@@ -22,7 +22,7 @@ fn with_ann_and_bo(play: fn(Person)) {
   })
 }
 
-// ## The board's examples
+// ## What a competition's list and run pay
 
 test "a competition's list has only its own matches, and its run is shown with its id" {
   with_ann_and_bo(_ => {
@@ -60,6 +60,22 @@ test "what a competition's run leaves is still due, and a run for them all pays 
   })
 }
 
+test "a competition's list waits for a report and for a query" {
+  with_ann(ann => {
+    fixture = appointed(ann, "referee", league, far, june_6)
+    claim_match(ann, fixture, june_6)
+    _ = send_ruling(ann, a_query, june_6)
+    expect payees(list_for(league)) == [] and conflict(approve(list_for(league))) == "nothing_due"
+
+    _ = file_report(ann, fixture)
+    expect payees(list_for(league)) == ["Ann 40.00"]
+    _ = send_ruling(ann, "'kind':'uphold','note':'Fine'", june_6)
+    expect payees(list_for(league)) == ["Ann 80.00"]
+  })
+}
+
+// ## Refusals
+
 test "a competition's list is paid once, though another's has the same payments" {
   with_ann(ann => {
     _ = referee(ann, league, far, june_6)
@@ -91,32 +107,6 @@ test "a run is stopped by a change to its competition's list, and not by one to 
   })
 }
 
-test "a competition's list waits for a report and for a query" {
-  with_ann(ann => {
-    fixture = appointed(ann, "referee", league, far, june_6)
-    claim_match(ann, fixture, june_6)
-    _ = send_ruling(ann, a_query, june_6)
-    expect payees(list_for(league)) == [] and conflict(approve(list_for(league))) == "nothing_due"
-
-    _ = file_report(ann, fixture)
-    expect payees(list_for(league)) == ["Ann 40.00"]
-    _ = send_ruling(ann, "'kind':'uphold','note':'Fine'", june_6)
-    expect payees(list_for(league)) == ["Ann 80.00"]
-  })
-}
-
-test "a competition's overpayment comes off its next payment" {
-  with_ann(ann => {
-    _ = referee(ann, league, far, june_6)
-    expect pay_for(league) == "80.00"
-    _ = set_fees(league, referee: 30)
-    expect payees(list_for(league), "overpaid") == ["Ann 10.00"]
-
-    _ = referee(ann, league, near, june_7)
-    expect payees(list_for(league)) == ["Ann 30.00"]
-  })
-}
-
 test "a list or a run needs a known competition, and a treasurer" {
   with_ann_and_bo(ann => {
     for id in [999, 0, -1] { expect list_for(id).status() == 404 }
@@ -136,7 +126,19 @@ test "a list or a run needs a known competition, and a treasurer" {
   })
 }
 
-// ## Where competitions meet
+// ## Overpayments and shared journeys
+
+test "a competition's overpayment comes off its next payment" {
+  with_ann(ann => {
+    _ = referee(ann, league, far, june_6)
+    expect pay_for(league) == "80.00"
+    _ = set_fees(league, referee: 30)
+    expect payees(list_for(league), "overpaid") == ["Ann 10.00"]
+
+    _ = referee(ann, league, near, june_7)
+    expect payees(list_for(league)) == ["Ann 30.00"]
+  })
+}
 
 test "another competition's overpayment comes off a payment, and only once" {
   with_ann(ann => {
@@ -195,6 +197,8 @@ test "a competition's list only calls an official overpaid if they are in all" {
   })
 }
 
+// ## Runs that are sent at once
+
 test "two competitions' runs that are sent at once are both paid" {
   set_time_limit(5m)
   with_ann(ann => {
@@ -221,94 +225,5 @@ test "of several runs at once that would take back the same overpayment, just on
     for index, left in ["40.00", "80.00", "0.00"] {
       if statuses[index] == 201 { expect total_due() == left }
     }
-  })
-}
-
-// ## Lists that are sent again
-
-test "a paid list is refused, though the same amounts have come due again" {
-  with_ann(ann => {
-    _ = (referee(ann, league, far, june_6), referee(ann, minor, near, june_7))
-    lists = [list_for(league), whole_list(), list_for(minor)]
-    expect lists.map(list => list.json_at("total")) == ["80.00", "130.00", "50.00"]
-    first_run = approve(lists[0]).int_at("id")
-
-    _ = referee(ann, league, far, "2026-06-08")
-    for stale in lists[..2] { expect conflict(approve(stale)) == "list_changed" }
-    expect approve(lists[2]).status() == 201
-    for list in lists { expect list.int_at("after_run") == 0 }
-
-    fresh = list_for(league)
-    expect fresh.json_at("total") == "80.00" and fresh.int_at("after_run") == first_run
-    for (member, status) in [("", 400), (`"after_run":null,`, 400), (`"after_run":2,`, 409)] {
-      altered = fresh.body.replace("\"after_run\":{first_run},", member)
-      expect treasurer().post("/payment-runs", altered).status() == status
-    }
-
-    expect approve(fresh).status() == 201
-    expect paid_and_due(statement_of(ann, "2026-06"), "totals") == "210.00 paid, 0.00 due"
-    expect ann.client.get("/payments").int_at("items.size") == 3
-  })
-}
-
-type Scope = for_league | for_minor | for_all
-type Scopes = List<Scope> where 1 <= it.size <= 4
-
-fn Scope.list(self) -> Reply {
-  match self {
-    :for_league => list_for(league)
-    :for_minor => list_for(minor)
-    :for_all => whole_list()
-  }
-}
-
-fn Scope.overlaps(self, other: Scope) -> Bool {
-  self == other or self == :for_all or other == :for_all
-}
-
-// Each competition in the scope comes to owe the official 20.00 more, on a day of its own.
-fn Scope.earn(self, official: Person, round: Int) {
-  for (scope, id) in [(Scope.for_league, league), (:for_minor, minor)] {
-    day = "2026-06-{10 * id + round}"
-    if @overlaps(scope) {
-      claim_match(official, appointed(official, "umpire", id, near, day), day)
-    }
-  }
-}
-
-test "whichever runs are made, and though their amounts come due again, no list is paid twice" (
-  scopes: Scopes,
-) {
-  set_time_limit(5m)
-  with_ann(ann => {
-    Scope.for_all.earn(ann, 0)
-    var paid = List<Reply>()
-    for round, scope in scopes {
-      list = scope.list()
-      keyed = treasurer().with_header("idempotency-key", "round-{round}")
-      run = keyed.post("/payment-runs", list.body)
-      expect run.status() == 201
-
-      scope.earn(ann, round + 1)
-      expect keyed.post("/payment-runs", list.body).body == run.body
-      paid.push(list)
-      for again in paid { expect approve(again).status() == 409 }
-    }
-
-    expect ann.client.get("/payments").int_at("items.size") == scopes.size
-  })
-}
-
-test "a list with the right amounts is stopped by just the runs that overlap it" {
-  with_ann(ann => {
-    (listed, paid) = (each(Scope.all), each(Scope.all))
-    Scope.for_all.earn(ann, 0)
-    list = listed.list()
-    run_id = approve(paid.list()).int_at("id")
-    paid.earn(ann, 1)
-
-    (after_run, status) = if listed.overlaps(paid) { (run_id, 409) } else { (0, 201) }
-    fresh = listed.list()
-    expect approve(list).status() == status and fresh.int_at("after_run") == after_run
   })
 }

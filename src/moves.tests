@@ -3,13 +3,24 @@ import keys
 import server/scenarios
 import ./example_county { appointed, claim_match, irish, june_6, june_7, referee, with_ann }
 import ./scene {
-  Person, a_query, approve, call_off, cost_of, delete_report, far, file_report, home, island,
-  league, list_for, minor, move_fixture, near, pay_for, payees, send_ruling, set_distance, set_fees,
-  statement_of, total_due, treasurer, whole_list,
+  Person, a_query, add_fixture, add_official, appoint, approve, at, call_off, cost_of,
+  delete_report, earned, far, file_report, home, island, league, list_for, minor, move_fixture,
+  near, pay_for, payees, send_ruling, set_distance, set_fees, statement_of, total_due, treasurer,
+  whole_list, with_county,
 }
 
 with scenarios
 with Keys, keys.KeyChecks = scene.fake_keys()
+
+// ## A match is moved to another ground
+
+test "a late change of ground pays the way by the first one, and one fee" {
+  with_county(() => {
+    (ann, fixture) = (add_official("ann"), add_fixture(far, at("15:00")))
+    _ = (appoint(ann, fixture), move_fixture(fixture, near, at("15:30"), at("14:30")))
+    expect earned(ann) == "40.00 + 35.53"
+  })
+}
 
 // ## A paid match's throw-in is corrected
 
@@ -89,6 +100,27 @@ test "a corrected match's fee can rise, fall and be taken back, in runs that the
 }
 
 // ## A match is moved to an earlier throw-in
+
+test "a match that's brought forward in good time pays nothing for its old ground" {
+  with_county(() => {
+    (ann, fixture) = (add_official("ann"), add_fixture(far, at("15:00")))
+    _ = (set_distance(home, island, 40), set_distance(far, island, 80), appoint(ann, fixture))
+
+    // She's still at home. She'd have left at 13:50, and now leaves at 13:35.
+    _ = move_fixture(fixture, island, at("14:45"), told: at("13:30"))
+    expect earned(ann) == "40.00 + 33.44"
+  })
+}
+
+test "a match that's brought forward late pays the way by its old ground" {
+  with_county(() => {
+    (ann, fixture) = (add_official("ann"), add_fixture(far, at("15:00")))
+
+    // She has been on the road since 13:50.
+    _ = (appoint(ann, fixture), move_fixture(fixture, near, at("14:55"), told: at("14:00")))
+    expect earned(ann) == "40.00 + 35.53"
+  })
+}
 
 // Ann's match at Far, for which she has to leave home at 13:45, is played at Near at 14:45.
 fn bring_forward(ann: Person, told: Str) {

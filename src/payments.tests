@@ -1,10 +1,13 @@
+// Payment lists and runs. competition_runs.tests has what's particular to paying one competition.
 import keys
 import tasks
-import server/scenarios
+import server/scenarios { Reply }
+import ./example_county { appointed, claim_match, june_6, june_7, referee, with_ann }
 import ./scene {
   Person, a_query, add_fixture, add_official, appoint, approve, at, call_off, conflict,
-  delete_report, far, file_report, line_for, pay, saturday, send_claim, send_ruling, set_rate,
-  statement_of, total_due, treasurer, whole_list, with_county,
+  delete_report, far, file_report, league, line_for, list_for, minor, near, paid_and_due, pay,
+  saturday, send_claim, send_ruling, set_rate, statement_of, total_due, treasurer, whole_list,
+  with_county,
 }
 
 with scenarios
@@ -16,6 +19,8 @@ fn claimed_match(referee: Person, day: Str = saturday) -> Int {
   _ = (appoint(referee, fixture), send_claim(referee, [line_for(fixture, day)]))
   fixture
 }
+
+// ## What a run pays
 
 test "travel is paid on the claim, the fee on the report, and neither twice" {
   with_county(() => {
@@ -61,6 +66,8 @@ test "there's no run to make while everyone is overpaid" {
     expect treasurer().get("/payment-runs").int_at("items.size") == 1
   })
 }
+
+// ## Changes after a list is fetched
 
 test "a run is refused if its money would now go to other officials, though its total is the same" {
   with_county(() => {
@@ -116,6 +123,8 @@ test "whatever happens after a list is drawn up, its run pays just what it showe
   })
 }
 
+// ## Lists that are sent again
+
 test "two runs at once pay once" {
   with_county(() => {
     ann = add_official("ann")
@@ -138,6 +147,95 @@ test "a run that's retried after any fault pays once" {
     expect statement_of(ann).json_at("totals.paid") == "33.44"
   })
 }
+
+test "a paid list is refused, though the same amounts have come due again" {
+  with_ann(ann => {
+    _ = (referee(ann, league, far, june_6), referee(ann, minor, near, june_7))
+    lists = [list_for(league), whole_list(), list_for(minor)]
+    expect lists.map(list => list.json_at("total")) == ["80.00", "130.00", "50.00"]
+    first_run = approve(lists[0]).int_at("id")
+
+    _ = referee(ann, league, far, "2026-06-08")
+    for stale in lists[..2] { expect conflict(approve(stale)) == "list_changed" }
+    expect approve(lists[2]).status() == 201
+    for list in lists { expect list.int_at("after_run") == 0 }
+
+    fresh = list_for(league)
+    expect fresh.json_at("total") == "80.00" and fresh.int_at("after_run") == first_run
+    for (member, status) in [("", 400), (`"after_run":null,`, 400), (`"after_run":2,`, 409)] {
+      altered = fresh.body.replace("\"after_run\":{first_run},", member)
+      expect treasurer().post("/payment-runs", altered).status() == status
+    }
+
+    expect approve(fresh).status() == 201
+    expect paid_and_due(statement_of(ann, "2026-06"), "totals") == "210.00 paid, 0.00 due"
+    expect ann.client.get("/payments").int_at("items.size") == 3
+  })
+}
+
+type Scope = for_league | for_minor | for_all
+type Scopes = List<Scope> where 1 <= it.size <= 4
+
+fn Scope.list(self) -> Reply {
+  match self {
+    :for_league => list_for(league)
+    :for_minor => list_for(minor)
+    :for_all => whole_list()
+  }
+}
+
+fn Scope.overlaps(self, other: Scope) -> Bool {
+  self == other or self == :for_all or other == :for_all
+}
+
+// Each competition in the scope comes to owe the official 20.00 more, on a day of its own.
+fn Scope.earn(self, official: Person, round: Int) {
+  for (scope, id) in [(Scope.for_league, league), (:for_minor, minor)] {
+    day = "2026-06-{10 * id + round}"
+    if @overlaps(scope) {
+      claim_match(official, appointed(official, "umpire", id, near, day), day)
+    }
+  }
+}
+
+test "whichever runs are made, and though their amounts come due again, no list is paid twice" (
+  scopes: Scopes,
+) {
+  set_time_limit(5m)
+  with_ann(ann => {
+    Scope.for_all.earn(ann, 0)
+    var paid = List<Reply>()
+    for round, scope in scopes {
+      list = scope.list()
+      keyed = treasurer().with_header("idempotency-key", "round-{round}")
+      run = keyed.post("/payment-runs", list.body)
+      expect run.status() == 201
+
+      scope.earn(ann, round + 1)
+      expect keyed.post("/payment-runs", list.body).body == run.body
+      paid.push(list)
+      for again in paid { expect approve(again).status() == 409 }
+    }
+
+    expect ann.client.get("/payments").int_at("items.size") == scopes.size
+  })
+}
+
+test "a list with the right amounts is stopped by just the runs that overlap it" {
+  with_ann(ann => {
+    (listed, paid) = (each(Scope.all), each(Scope.all))
+    Scope.for_all.earn(ann, 0)
+    list = listed.list()
+    run_id = approve(paid.list()).int_at("id")
+    paid.earn(ann, 1)
+
+    (after_run, status) = if listed.overlaps(paid) { (run_id, 409) } else { (0, 201) }
+    fresh = listed.list()
+    expect approve(list).status() == status and fresh.int_at("after_run") == after_run
+  })
+}
+
+// ## Runs that race another change
 
 type Change = new_claim | delete_report | new_rate
 

@@ -170,7 +170,7 @@ pub fn set_notice(appointment_id: Int, reason: Str, told: Str) -> Reply {
   treasurer().put("/appointments/{appointment_id}/notice", notice)
 }
 
-// ## Claims
+// ## Claims and statements
 
 pub fn line_for(fixture_id: Int, day: Str = saturday, fee: Int = 50, km: Int = 100) -> Text {
   object("'day':'{day}','fixture_id':{fixture_id},'fee':{fee},'km':{km}")
@@ -182,6 +182,12 @@ pub fn send_claim(official: Person, lines: [Text], month: Str = "2027-02") -> Re
 
 pub fn statement_of(official: Person, month: Str = "2027-02") -> Reply {
   official.client.get("/accounts/{official.id}/statements/{month}")
+}
+
+// The fees and the travel on the official's statement for February.
+pub fn earned(official: Person) -> Text {
+  statement = statement_of(official)
+  "{statement.json_at("totals.fees")} + {statement.json_at("totals.travel")}"
 }
 
 // ## Rulings

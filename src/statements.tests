@@ -1,18 +1,13 @@
 import keys
 import server/scenarios
 import ./scene {
-  Person, add_fixture, add_official, add_person, appoint, at, call_off, far, file_report, home,
-  island, league, line_for, minor, move_fixture, near, replace_with, send_claim, set_distance,
-  set_fees, set_home, set_rate, statement_of, treasurer, with_county,
+  add_fixture, add_official, add_person, appoint, at, call_off, earned, far, file_report, home,
+  island, league, line_for, minor, near, replace_with, send_claim, set_distance, set_fees, set_home,
+  set_rate, statement_of, treasurer, with_county,
 }
 
 with scenarios
 with Keys, keys.KeyChecks = scene.fake_keys()
-
-fn earned(official: Person) -> Text {
-  statement = statement_of(official)
-  "{statement.json_at("totals.fees")} + {statement.json_at("totals.travel")}"
-}
 
 test "a statement shows two matches as one journey, beside what was claimed" {
   with_county(() => {
@@ -59,35 +54,6 @@ test "a late substitution pays the substitute, and travel to one who was stood d
     _ = replace_with(cy, second, "stood_down", at("14:10"))
     expect earned(ann) == "0.00 + 0.00" and earned(bo) == "0.00 + 33.44"
     expect earned(cy) == "40.00 + 33.44"
-  })
-}
-
-test "a late change of ground pays the way by the first one, and one fee" {
-  with_county(() => {
-    (ann, fixture) = (add_official("ann"), add_fixture(far, at("15:00")))
-    _ = (appoint(ann, fixture), move_fixture(fixture, near, at("15:30"), at("14:30")))
-    expect earned(ann) == "40.00 + 35.53"
-  })
-}
-
-test "a match that's brought forward in good time pays nothing for its old ground" {
-  with_county(() => {
-    (ann, fixture) = (add_official("ann"), add_fixture(far, at("15:00")))
-    _ = (set_distance(home, island, 40), set_distance(far, island, 80), appoint(ann, fixture))
-
-    // She's still at home. She'd have left at 13:50, and now leaves at 13:35.
-    _ = move_fixture(fixture, island, at("14:45"), told: at("13:30"))
-    expect earned(ann) == "40.00 + 33.44"
-  })
-}
-
-test "a match that's brought forward late pays the way by its old ground" {
-  with_county(() => {
-    (ann, fixture) = (add_official("ann"), add_fixture(far, at("15:00")))
-
-    // She has been on the road since 13:50.
-    _ = (appoint(ann, fixture), move_fixture(fixture, near, at("14:55"), told: at("14:00")))
-    expect earned(ann) == "40.00 + 35.53"
   })
 }
 

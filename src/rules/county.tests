@@ -32,6 +32,7 @@ pub fn called_off(call: Call, reason: Reason, told: Str) -> Call {
 
 pub const ann = 7
 pub const league = 1
+pub const minor = 2  // It has no fees yet.
 
 // Ann lives at `home`, and a kilometre is worth 41.8 cents.
 pub fn figures() -> Prices {

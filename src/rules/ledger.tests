@@ -1,4 +1,4 @@
-import ./county { ann, called_off, far, home, island, league, match_day, near, played }
+import ./county { ann, called_off, far, home, island, league, match_day, minor, near, played }
 import ./journey { Route }
 
 fn claimed(call: Call, duty: Duty = :referee) -> Appointment {
@@ -89,7 +89,7 @@ test "a query comes last in what's waited for, and isn't named while there's no 
   unclaimed = Appointment {
     ..claimed(played(1, far, "15:00")),
     is_claimed: false,
-    competition_id: league + 1,
+    competition_id: minor,
   }
 
   expect ruled(:query, [unclaimed]).entries[0].waiting_for()
