@@ -1,7 +1,7 @@
 import keys
 import tasks
 import server/scenarios { anonymous, wait }
-import ./scene { Person, add_person, object, treasurer, with_server }
+import ./scene { Person, add_person, admin_id, issue_token, object, treasurer, with_server }
 
 with scenarios
 with Keys, keys.KeyChecks = scene.fake_keys()
@@ -18,6 +18,17 @@ test "only the treasurer hands out tokens, and a new token ends the last one" {
 
     expect treasurer().post("/accounts/{ann.id}/token", "").status() == 201
     expect ann.client.get("/accounts").status() == 401
+  })
+}
+
+test "ADMIN_TOKEN works beside a token that's issued for its account, and outlasts it" {
+  with_server(() => {
+    first = issue_token("first", admin_id)
+    for caller in [first, treasurer()] { expect caller.get("/costs").status() == 200 }
+
+    second = issue_token("second", admin_id)
+    expect first.get("/costs").status() == 401
+    for caller in [second, treasurer()] { expect caller.get("/costs").status() == 200 }
   })
 }
 

@@ -4,9 +4,9 @@ import tasks
 import server/scenarios { Reply }
 import ./example_county { appointed, claim_match, june_6, june_7, referee, with_ann }
 import ./scene {
-  Person, a_query, add_official, add_person, approve, conflict, cost_of, far, file_report, league,
-  list_for, minor, near, paid_and_due, pay_for, payees, send_ruling, set_fees, set_rate,
-  statement_of, total_due, treasurer, whole_list,
+  Person, a_query, add_official, add_person, approve, conflict, cost_of, far, file_report, home,
+  league, list_for, minor, near, paid_and_due, pay, pay_for, payees, send_ruling, set_distance,
+  set_fees, set_rate, statement_of, total_due, treasurer, whole_list,
 }
 
 with scenarios
@@ -194,6 +194,23 @@ test "a competition's list only calls an official overpaid if they are in all" {
     for list in [list_for(league), list_for(minor), whole_list()] {
       expect payees(list) == [] and payees(list, "overpaid") == ["Ann 20.00"]
     }
+  })
+}
+
+test "a run for all pays what each competition's list leaves, and a null competition means all" {
+  with_ann(ann => {
+    _ = (referee(ann, league, far, june_6), referee(ann, minor, far, june_7))
+    expect pay("160").status() == 201
+    for id in [league, minor] { _ = set_fees(id, referee: 30) }
+    _ = set_distance(home, far, km: 56, minutes: 45)
+    for list in [list_for(league), list_for(minor)] {
+      expect payees(list) == [] and payees(list, "overpaid") == []
+    }
+
+    listed = whole_list()
+    expect payees(listed) == ["Ann 12.00"]
+    run = treasurer().post("/payment-runs", `{"competition_id":null,` + listed.body[1..])
+    expect run.status() == 201 and not run.contains("competition_id")
   })
 }
 

@@ -2,12 +2,12 @@
 import keys
 import tasks
 import server/scenarios { Reply }
-import ./example_county { appointed, claim_match, june_6, june_7, referee, with_ann }
+import ./example_county { appointed, claim_match, irish, june_6, june_7, referee, with_ann }
 import ./scene {
   Person, a_query, add_fixture, add_official, appoint, approve, at, call_off, conflict,
   delete_report, far, file_report, league, line_for, list_for, minor, near, paid_and_due, pay,
-  saturday, send_claim, send_ruling, set_rate, statement_of, total_due, treasurer, whole_list,
-  with_county,
+  payees, saturday, send_claim, send_ruling, set_fees, set_notice, set_rate, statement_of,
+  total_due, treasurer, whole_list, with_county,
 }
 
 with scenarios
@@ -67,6 +67,23 @@ test "there's no run to make while everyone is overpaid" {
   })
 }
 
+test "a paid linesman who takes over as referee gets the rest of that fee once she reports" {
+  with_ann(ann => {
+    fixture = appointed(ann, "linesman", league, far, june_6)
+    claim_match(ann, fixture, june_6)
+    expect pay("60").status() == 201
+
+    expect set_notice(1, "stood_down", irish("14:50")).status() == 204
+    expect appoint(ann, fixture, "referee").status() == 201
+    expect payees(whole_list()) == [] and payees(whole_list(), "overpaid") == ["Ann 20.00"]
+    again = send_claim(ann, [line_for(fixture, june_6)], "2026-06")
+    expect again.text_at("lines.0.status") == "already_claimed"
+
+    expect file_report(ann, fixture).status() == 204
+    expect payees(whole_list()) == ["Ann 20.00"] and approve(whole_list()).status() == 201
+  })
+}
+
 // ## Changes after a list is fetched
 
 test "a run is refused if its money would now go to other officials, though its total is the same" {
@@ -79,6 +96,20 @@ test "a run is refused if its money would now go to other officials, though its 
     _ = (delete_report(hers), file_report(bo, his))
     expect total_due() == listed.json_at("total")
     expect approve(listed).status() == 409
+  })
+}
+
+test "a run isn't stopped by a change to who is overpaid" {
+  with_ann(ann => {
+    _ = referee(add_official("Bo"), minor, far, june_6)
+    expect pay("80").status() == 201
+    _ = referee(ann, league, near, june_7)
+    listed = whole_list()
+    expect payees(listed) == ["Ann 50.00"] and payees(listed, "overpaid") == []
+
+    _ = set_fees(minor, referee: 30)
+    expect approve(listed).status() == 201
+    expect payees(whole_list()) == [] and payees(whole_list(), "overpaid") == ["Bo 10.00"]
   })
 }
 

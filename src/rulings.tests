@@ -3,9 +3,9 @@ import tasks
 import server/scenarios { Reply }
 import ./example_county { appointed, claim_match, irish, june_6, june_7, referee, with_ann }
 import ./scene {
-  Person, a_query, add_fixture, add_official, add_person, appoint, at, call_off, conflict, far,
-  home, island, league, minor, near, object, pay, send_ruling, set_distance, set_home, set_notice,
-  set_rate, statement_of, total_due, treasurer, whole_list,
+  Person, a_query, add_fixture, add_official, add_person, admin_id, appoint, at, call_off, conflict,
+  far, home, island, league, minor, near, object, pay, payees, send_ruling, set_distance, set_home,
+  set_notice, set_rate, statement_of, total_due, treasurer, whole_list,
 }
 
 with scenarios
@@ -113,6 +113,24 @@ test "an allowance lapses when another ground is added to its day" {
     allow(ann, "'km':110")
     expect shown(ann, "appointments.0.travel.earned") == "11.00"
     expect shown(ann, "appointments.1.travel.earned") == "44.00" and total_due() == "50.00"
+  })
+}
+
+test "a match at home lapses a paid allowance, which is an overpayment until it's allowed again" {
+  with_ann(ann => {
+    _ = referee(ann, league, far, june_6)
+    allow(ann, "'km':160,'expenses':20")
+    expect pay("140").status() == 201
+
+    _ = referee(ann, league, home, june_6, "19:00")
+    statement = add_person("Sean", "secretary").client.get("/accounts/{ann.id}/statements/2026-06")
+    expect statement.text_at("days.0.state") == "lapsed"
+    expect statement.json_at("days.0.journey.km") == "80.0"
+    expect statement.text_at("days.0.rulings.0.note") == "Agreed"
+    expect payees(whole_list()) == [] and payees(whole_list(), "overpaid") == ["Ann 20.00"]
+
+    allow(ann, "'km':160,'expenses':20")
+    expect payees(whole_list()) == ["Ann 40.00"]
   })
 }
 
@@ -227,6 +245,17 @@ test "only a treasurer rules, and never on their own day" {
     }
 
     expect treasurer().post("/accounts/99/days/{june_6}/rulings", object(a_query)).status() == 404
+  })
+}
+
+test "a ruling is refused for the treasurer's own day, then its account, its body and its day" {
+  with_ann(ann => {
+    for (id, status) in [(admin_id, 403), (99, 404), (ann.id, 400)] {
+      path = "/accounts/{id}/days/{june_6}/rulings"
+      expect treasurer().post(path, object("'kind':'query'")).status() == status
+    }
+
+    expect conflict(send(ann, a_query)) == "no_throw_in"
   })
 }
 

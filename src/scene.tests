@@ -7,6 +7,7 @@ import server/test_db
 import ./database
 import ./main
 
+pub const admin_id = 1
 const admin_token: Str = "the admin's token for tests"
 
 // The test database accepts any client, so its password is empty.
@@ -33,10 +34,14 @@ pub fn conflict(reply: Reply) -> Text {
 
 pub data Person { id: Int, client: TestClient }
 
+// Returns a client that signs in with a new token for the account.
+pub fn issue_token(name: Str, account_id: Int) -> TestClient {
+  with_token(name, treasurer().post("/accounts/{account_id}/token", "").text_at("token"))
+}
+
 pub fn add_person(name: Str, role: Str = "official") -> Person {
   id = treasurer().post("/accounts", object("'name':'{name}','role':'{role}'")).int_at("id")
-  token = treasurer().post("/accounts/{id}/token", "").text_at("token")
-  Person { id, client: with_token(name, token) }
+  Person { id, client: issue_token(name, id) }
 }
 
 // ## Places, competitions and figures

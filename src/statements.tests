@@ -1,9 +1,10 @@
 import keys
 import server/scenarios
+import ./example_county { appointed, claim_match, irish, june_6, referee, with_ann }
 import ./scene {
   add_fixture, add_official, add_person, appoint, at, call_off, earned, far, file_report, home,
-  island, league, line_for, minor, near, replace_with, send_claim, set_distance, set_fees, set_home,
-  set_rate, statement_of, treasurer, with_county,
+  island, league, line_for, list_for, minor, near, payees, replace_with, send_claim, set_distance,
+  set_fees, set_home, set_rate, statement_of, treasurer, with_county,
 }
 
 with scenarios
@@ -43,6 +44,23 @@ test "one notice is late for an official who lives far away, and in time for one
     _ = (set_home(bo.id, near), appoint(ann, fixture), appoint(bo, fixture, "umpire"))
     _ = call_off(fixture, each("postpone", "cancel"), at("14:00"))
     expect earned(ann) == "0.00 + 33.44" and earned(bo) == "0.00 + 0.00"
+  })
+}
+
+test "the time to leave is from home, and not from a match that the official went to instead" {
+  (told, km, for_league) = each(("13:45", "20.0", ""), ("13:50", "100.0", "Ann 40.00"))
+  with_ann(ann => {
+    postponed = appointed(ann, "referee", league, far, june_6)
+    expect call_off(postponed, "postpone", irish(told)).status() == 204
+    claim_match(ann, postponed, june_6)
+    _ = referee(ann, minor, near, june_6, "14:45")
+
+    statement = statement_of(ann, "2026-06")
+    expect statement.json_at("days.0.journey.km") == km
+    expect statement.int_at("days.0.appointments.1.fixture_id") == postponed
+    expect statement.int_at("days.0.appointments.1.leg.leave_from_id") == home
+    expect payees(list_for(league)).join(", ") == for_league
+    expect payees(list_for(minor)) == ["Ann 50.00"]
   })
 }
 
