@@ -8,8 +8,8 @@ import server/verbs { Verbs }
 import ./access { Treasurer }
 import ./api { Period }
 import ./books
-import ./rules/ledger { State }
 import ./rules/prices { Km, RoadKm }
+import ./rules/ruling { State }
 
 pub fn add_routes(edit router: access.Router) {
   router.with(books.room_for_everyone, group => group.query("GET /differences", show_differences))

@@ -6,8 +6,9 @@ import server/verbs { Verbs }
 import ./access { Competition, Fixture, Treasurer }
 import ./api { Period }
 import ./books
-import ./rules/ledger { Hold, Totals }
+import ./rules/entry { Hold }
 import ./rules/prices { Duty }
+import ./rules/totals { Totals }
 import ./rules/travel { Missing }
 
 pub fn add_routes(edit router: access.Router) {

@@ -9,9 +9,13 @@ import server/verbs { Verbs }
 import ./access { RulingTerms, Viewer }
 import ./api { Period }
 import ./books
+import ./rules/balance { Balance }
+import ./rules/entry { Entry, Hold }
 import ./rules/journey { Leg, Notice }
-import ./rules/ledger { Balance, Day, Entry, Hold, State, Totals }
+import ./rules/ledger { Day }
 import ./rules/prices { Duty, Euro, Km, PerKm }
+import ./rules/ruling { State }
+import ./rules/totals { Totals }
 import ./rules/travel { Missing }
 
 pub fn add_routes(edit router: access.Router) {

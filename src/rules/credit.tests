@@ -1,8 +1,11 @@
 // These move matches that have been paid for, and check that no pay is lost or repeated.
+import ./appointment { Appointment }
+import ./balance { Balance }
 import ./county { ann, far, home, league, match_day, minor }
 import ./journey { Call, Notice, Route }
-import ./ledger { Appointment, Balance, Day, Ruling }
+import ./ledger { Day }
 import ./payout
+import ./ruling { Ruling }
 import ./travel { Allowance }
 
 type Ground = Int where 1 <= it <= 4

@@ -1,7 +1,8 @@
 import ./county { ann, called_off, far, home, island, league, match_day, minor, near, played }
-import ./journey { Route }
+import ./journey { Call, Route }
+import ./travel { Allowance }
 
-fn claimed(call: Call, duty: Duty = :referee) -> Appointment {
+fn claimed(call: Call, duty: prices.Duty = :referee) -> Appointment {
   Appointment {
     id: call.fixture_id,
     competition_id: league,
@@ -38,7 +39,7 @@ test "an unclaimed match keeps its share of the journey until it's claimed" {
   unclaimed = Appointment { ..claimed(played(2, far, "15:00"), :umpire), is_claimed: false }
   day = [unclaimed, claimed(played(1, near, "12:00"), :umpire)]
   expect due(day) == [(1000, 1184), (0, 0)]
-  expect entries(day).map(entry => entry.lacks(:claim_line)) == [false, true]
+  expect entries(day).map(entry => entry.waiting_for().has(:claim_line)) == [false, true]
 }
 
 test "a match that's added to a paid day moves part of the journey's cost" {

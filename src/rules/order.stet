@@ -1,6 +1,6 @@
 // The order in which an official travels to one day's appointments. Their ids are in the order that
 // they were made, and a move makes a new one.
-import ./ledger { Appointment }
+import ./appointment { Appointment }
 
 // Whether this was given up, in one move or several, for an earlier throw-in of the same match.
 spec fn is_brought_forward(one: Appointment, day: [Appointment]) -> Bool {

@@ -1,6 +1,7 @@
 // Turns what an official is due into one payment.
 import sql { Row }
-import ./ledger { Balance, Entry }
+import ./balance { Balance }
+import ./entry { Entry }
 import ./prices { Euro }
 
 // What a payment adds to one appointment's fee and travel. A correction is negative.

@@ -1,5 +1,6 @@
+import ./appointment { Appointment }
 import ./county { ann, far, league, match_day, minor, played }
-import ./ledger { Appointment }
+import ./ledger
 
 // An umpire's trip to the far ground earns 10.00 and 33.44.
 fn umpired(paid_fee: Euro, paid_travel: Euro) -> Entry {

@@ -28,6 +28,8 @@ pub type Travel {
 pub type Missing = home | mileage_rate | distance(NoDistance)
 pub Missing is Json { tag = :member("what") }
 
+pub type Pricing = priced(Travel) | missing(Missing)
+
 // No share is a cent or more from its exact proportion.
 spec fn is_shared_by(cost: Euro, shares: [Euro], weights: [Int]) -> Bool {
   whole = weights.sum()

@@ -1,0 +1,113 @@
+// An appointment with its fee and its travel: what's due now, and what the rest is waiting for.
+import json { Json }
+import ./appointment { Appointment }
+import ./balance { Balance }
+import ./credit { Part }
+
+// The balances have the appointment's part of what its match has been paid, whichever appointments
+// the payments named. `is_queried` is true while its day is queried, or its allowance has lapsed.
+pub type Entry {
+  pub readonly appointment: Appointment,
+  pub readonly fee: Balance,
+  pub readonly travel: Balance,
+  pub readonly is_queried: Bool,
+}
+  claim @fee.adds_up() and @travel.adds_up()
+
+  // Nothing is paid without a claim.
+  claim @appointment.is_claimed or (@fee.settles_at() == 0 and @travel.settles_at() == 0)
+
+  // No fee is paid for an appointment that was called off, or to a referee who hasn't reported.
+  claim if @appointment.call.notice is not none { @fee.earned == 0 and @fee.settles_at() == 0 }
+  claim if @appointment.duty == :referee and not @appointment.has_report { @fee.settles_at() == 0 }
+
+  // Nothing is added to travel that's queried, and only what's beyond its earnings is taken back.
+  claim if @is_queried and @travel.paid >= 0 { @travel.due <= 0 }
+  claim if @appointment.is_claimed and @is_queried {
+    @travel.settles_at() == min(@travel.paid.units, (@travel.earned else @travel.paid).units)
+  }
+
+  // Otherwise the official ends up with just what they earned, whatever they've had already.
+  claim if @appointment.is_claimed and not @is_queried {
+    @travel.settles_at() == (@travel.earned else @travel.paid).units
+  }
+  claim if @appointment.is_claimed and (@appointment.duty != :referee or @appointment.has_report) {
+    @fee.settles_at() == (@fee.earned else @fee.paid).units
+  }
+
+pub fn Entry.new(appointment: Appointment, fee: Part, share: Part, is_queried: Bool) -> Entry {
+  proved require appointment.call.notice is none or fee.earned == 0
+  claim result.appointment == appointment and result.is_queried == is_queried
+  claim result.fee.earned == fee.earned and result.travel.earned == share.earned
+  claim result.fee.paid == fee.paid and result.travel.paid == share.paid
+
+  is_unclaimed = not appointment.is_claimed
+  unqueried = Balance(share.earned, share.paid, is_unclaimed)
+  Entry {
+    appointment,
+    fee: Balance(fee.earned, fee.paid, is_unclaimed or appointment.awaits_report()),
+    travel: if is_queried and appointment.is_claimed { unqueried.under_query() } else { unqueried },
+    is_queried,
+  }
+}
+
+// Once an appointment is credited with what was due, the same facts leave nothing due.
+pub proof fn is_paid_once(before: Entry, after: Entry) {
+  require after.fee.earned == before.fee.earned and after.travel.earned == before.travel.earned
+  require after.appointment.call == before.appointment.call
+    and after.appointment.duty == before.appointment.duty
+  require after.appointment.is_claimed == before.appointment.is_claimed
+    and after.appointment.has_report == before.appointment.has_report
+  require after.is_queried == before.is_queried
+  require after.fee.paid.units == before.fee.settles_at()
+  require after.travel.paid.units == before.travel.settles_at()
+  claim after.fee.due == 0 and after.travel.due == 0
+}
+
+// What an entry may be waiting for.
+pub type Hold = claim_line | report | fee_price | travel_price | query
+pub Hold is Json { claim_line as "claim" }
+
+pub fn Entry.waiting_for(self) -> List<Hold> {
+  // No money is held back without a reason being given.
+  claim if result.is_empty() {
+    @fee.earned?.units == some(@fee.settles_at())
+      and @travel.earned?.units == some(@travel.settles_at())
+  }
+
+  // Nobody is chased for a claim or a report that's in.
+  claim if @appointment.is_claimed { not result.has(:claim_line) }
+  claim result.has(:report)
+    == (@appointment.duty == :referee
+      and @appointment.call.notice is none
+      and not @appointment.has_report)
+
+  // A claim is asked for just if it could bring money, whatever else the entry is waiting for.
+  claim result.has(:claim_line)
+    == (not @appointment.is_claimed and (@fee.is_worth_claiming() or @travel.is_worth_claiming()))
+
+  // The treasurer is asked for each price that's missing, and no other.
+  claim result.has(:fee_price) == (@fee.earned is none)
+  claim result.has(:travel_price) == (@travel.earned is none)
+
+  // A query is named just if the travel has earned more than it's been paid, and comes last.
+  claim result.has(:query) == (@is_queried and (@travel.earned else @travel.paid) > @travel.paid)
+  claim if result.has(:query) { result.last() is some(:query) }
+
+  Hold.all.filter(hold => @lacks(hold))
+}
+
+fn Entry.lacks(self, hold: Hold) -> Bool {
+  match hold {
+    // An amount that can't be priced yet may well be worth claiming.
+    :claim_line => not @appointment.is_claimed and not (@fee.earned == 0 and @travel.earned == 0)
+    :report => @appointment.awaits_report()
+    :fee_price => @fee.earned is none
+    :travel_price => @travel.earned is none
+    :query => @is_queried and @travel.earned is some(amount) and amount > @travel.paid
+  }
+}
+
+pub spec fn Entry.part(self, balance: Balance) -> Part {
+  Part { fixture_id: @appointment.call.fixture_id, earned: balance.earned, paid: balance.paid }
+}
