@@ -3,7 +3,7 @@ import json { Json }
 import ./prices { Euro }
 
 // `earned` is none while a price is missing. `due` is negative if too much has been paid.
-// `waiting` is what's been earned, but is held for a claim, a report or a query.
+// `waiting` is what's been earned, but is held for a claim, a report or a ruling.
 pub data Balance { earned: Euro?, paid: Euro, due: Euro, waiting: Euro = 0 }
 pub Balance is Json { writes_null = true }
 
@@ -18,11 +18,11 @@ pub fn Balance.new(earned: Euro?, paid: Euro, is_held: Bool) -> Balance {
 }
 
 // What would have been paid waits. What's been paid beyond the earnings is still taken back.
-pub fn Balance.under_query(self) -> Balance {
+pub fn Balance.until_ruling(self) -> Balance {
   if @due > 0 { Balance { ..self, due: 0, waiting: @waiting + @due } } else { self }
 }
 
-pub fn Balance.cost(self) -> Euro { @paid + @due + @waiting }
+pub fn Balance.total(self) -> Euro { @paid + @due + @waiting }
 
 // What the official will have had in all, in cents, once what's due is paid.
 pub spec fn Balance.settles_at(self) -> Int { @paid.units + @due.units }
@@ -35,7 +35,7 @@ pub spec fn Balance.adds_up(self) -> Bool {
   }
 }
 
-// What it costs the board, in cents. Until it's priced, that's only what has been paid and is kept.
-pub spec fn Balance.costs(self) -> Int { @earned?.units else @settles_at() }
+// What it costs the board. Until it's priced, that's only what has been paid and is kept.
+pub spec fn Balance.cost_in_cents(self) -> Int { @earned?.units else @settles_at() }
 
 pub spec fn Balance.is_worth_claiming(self) -> Bool { @waiting != 0 or @earned is none }

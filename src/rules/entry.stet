@@ -5,12 +5,13 @@ import ./balance { Balance }
 import ./credit { Part }
 
 // The balances have the appointment's part of what its match has been paid, whichever appointments
-// the payments named. `is_queried` is true while its day is queried, or its allowance has lapsed.
+// the payments named. `awaits_ruling` is true while its day is queried, or its allowance has
+// lapsed.
 pub type Entry {
   pub readonly appointment: Appointment,
   pub readonly fee: Balance,
   pub readonly travel: Balance,
-  pub readonly is_queried: Bool,
+  pub readonly awaits_ruling: Bool,
 }
   claim @fee.adds_up() and @travel.adds_up()
 
@@ -22,32 +23,36 @@ pub type Entry {
   claim if @appointment.duty == :referee and not @appointment.has_report { @fee.settles_at() == 0 }
 
   // Nothing is added to travel that's queried, and only what's beyond its earnings is taken back.
-  claim if @is_queried and @travel.paid >= 0 { @travel.due <= 0 }
-  claim if @appointment.is_claimed and @is_queried {
+  claim if @awaits_ruling and @travel.paid >= 0 { @travel.due <= 0 }
+  claim if @appointment.is_claimed and @awaits_ruling {
     @travel.settles_at() == min(@travel.paid.units, (@travel.earned else @travel.paid).units)
   }
 
   // Otherwise the official ends up with just what they earned, whatever they've had already.
-  claim if @appointment.is_claimed and not @is_queried {
+  claim if @appointment.is_claimed and not @awaits_ruling {
     @travel.settles_at() == (@travel.earned else @travel.paid).units
   }
   claim if @appointment.is_claimed and (@appointment.duty != :referee or @appointment.has_report) {
     @fee.settles_at() == (@fee.earned else @fee.paid).units
   }
 
-pub fn Entry.new(appointment: Appointment, fee: Part, share: Part, is_queried: Bool) -> Entry {
+pub fn Entry.new(appointment: Appointment, fee: Part, share: Part, awaits_ruling: Bool) -> Entry {
   proved require appointment.call.notice is none or fee.earned == 0
-  claim result.appointment == appointment and result.is_queried == is_queried
+  claim result.appointment == appointment and result.awaits_ruling == awaits_ruling
   claim result.fee.earned == fee.earned and result.travel.earned == share.earned
   claim result.fee.paid == fee.paid and result.travel.paid == share.paid
 
   is_unclaimed = not appointment.is_claimed
-  unqueried = Balance(share.earned, share.paid, is_unclaimed)
+  as_usual = Balance(share.earned, share.paid, is_unclaimed)
   Entry {
     appointment,
     fee: Balance(fee.earned, fee.paid, is_unclaimed or appointment.awaits_report()),
-    travel: if is_queried and appointment.is_claimed { unqueried.under_query() } else { unqueried },
-    is_queried,
+    travel: if awaits_ruling and appointment.is_claimed {
+      as_usual.until_ruling()
+    } else {
+      as_usual
+    },
+    awaits_ruling,
   }
 }
 
@@ -58,7 +63,7 @@ pub proof fn is_paid_once(before: Entry, after: Entry) {
     and after.appointment.duty == before.appointment.duty
   require after.appointment.is_claimed == before.appointment.is_claimed
     and after.appointment.has_report == before.appointment.has_report
-  require after.is_queried == before.is_queried
+  require after.awaits_ruling == before.awaits_ruling
   require after.fee.paid.units == before.fee.settles_at()
   require after.travel.paid.units == before.travel.settles_at()
   claim after.fee.due == 0 and after.travel.due == 0
@@ -91,7 +96,7 @@ pub fn Entry.waiting_for(self) -> List<Hold> {
   claim result.has(:travel_price) == (@travel.earned is none)
 
   // A query is named just if the travel has earned more than it's been paid, and comes last.
-  claim result.has(:query) == (@is_queried and (@travel.earned else @travel.paid) > @travel.paid)
+  claim result.has(:query) == (@awaits_ruling and (@travel.earned else @travel.paid) > @travel.paid)
   claim if result.has(:query) { result.last() is some(:query) }
 
   Hold.all.filter(hold => @lacks(hold))
@@ -104,7 +109,7 @@ fn Entry.lacks(self, hold: Hold) -> Bool {
     :report => @appointment.awaits_report()
     :fee_price => @fee.earned is none
     :travel_price => @travel.earned is none
-    :query => @is_queried and @travel.earned is some(amount) and amount > @travel.paid
+    :query => @awaits_ruling and @travel.earned is some(amount) and amount > @travel.paid
   }
 }
 

@@ -73,7 +73,7 @@ spec fn Day.follows(self, ruling: Ruling?) -> Bool {
   }
 
   has_right_state
-    and every entry in @entries { entry.is_queried == (@state is some(:queried | :lapsed)) }
+    and every entry in @entries { entry.awaits_ruling == (@state is some(:queried | :lapsed)) }
 }
 
 // Whether each match's fee, and separately its travel, go by what the whole match has been paid.
@@ -133,10 +133,10 @@ fn settle_day(
   // This is what a new entry requires.
   prove every at, one in appointments { one.call.notice is none or fees[at].earned == 0 }
 
-  is_queried = state?.holds_travel else false
+  awaits_ruling = state?.awaits_ruling else false
   entries = List.filled_by(
     appointments.size,
-    at => Entry(appointments[at], fees[at], shares[at], is_queried),
+    at => Entry(appointments[at], fees[at], shares[at], awaits_ruling),
   )
 
   prove fees == entries.map(entry => entry.part(entry.fee))

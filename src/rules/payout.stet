@@ -100,7 +100,7 @@ pub fn of_entries(entries: [Entry], competition_id: Int? = none) -> Payout {
     every line in payment.lines {
       line.travel <= 0 or any entry in entries {
         entry.appointment.id == line.appointment_id
-          and not (entry.is_queried and entry.travel.paid >= 0)
+          and not (entry.awaits_ruling and entry.travel.paid >= 0)
       }
     }
   }

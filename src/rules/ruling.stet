@@ -9,8 +9,8 @@ pub fn allowance_in(ruling: Ruling?) -> Allowance? {
   if ruling is some(:allow(allowance)) { allowance } else { none }
 }
 
-// Where a day's latest ruling leaves it.
-pub table State | holds_travel: Bool {
+// Where a day's latest ruling leaves it. Its travel waits while it awaits another.
+pub table State | awaits_ruling: Bool {
   queried       | true
   allowed       | false
   lapsed        | true

@@ -17,13 +17,13 @@ pub Totals is Json
 pub fn Totals.new() -> Totals { Totals {} }
 
 pub fn Totals.add(edit self, entry: Entry) {
-  claim @fees.units == (old @fees).units + entry.fee.costs()
-  claim @travel.units == (old @travel).units + entry.travel.costs()
+  claim @fees.units == (old @fees).units + entry.fee.cost_in_cents()
+  claim @travel.units == (old @travel).units + entry.travel.cost_in_cents()
   claim @paid.units == (old @paid).units + entry.fee.paid.units + entry.travel.paid.units
   claim @due.units == (old @due).units + entry.fee.due.units + entry.travel.due.units
 
-  @fees += entry.fee.cost()
-  @travel += entry.travel.cost()
+  @fees += entry.fee.total()
+  @travel += entry.travel.total()
   @paid += entry.fee.paid + entry.travel.paid
   @due += entry.fee.due + entry.travel.due
   @waiting += entry.fee.waiting + entry.travel.waiting

@@ -138,13 +138,15 @@ fn weigh(home_id: Int, calls: [Call], made: Journey, roads: Roads, day: Date) ->
 // Whether the cost is by the table's distance, or else by an allowance for this very route.
 spec fn Travel.has_right_cost(self, calls: [Call], allowance: Allowance?) -> Bool {
   if allowance is some(allowed) and allowed.route.is_taken(@home_id, calls, @journey.legs) {
-    return @is_allowed and @costs(allowed.km.units, allowed.expenses)
+    return @is_allowed and @is_priced_for(allowed.km.units, allowed.expenses)
   }
 
-  not @is_allowed and @costs(@journey.legs.sum(leg => leg.km.units) + @journey.km_home.units, 0)
+  not @is_allowed
+    and @is_priced_for(@journey.legs.sum(leg => leg.km.units) + @journey.km_home.units, 0)
 }
 
-spec fn Travel.costs(self, tenths_of_a_km: Int, expenses: Euro) -> Bool {
+// Whether the cost is this distance at the day's rate, to the nearest cent, plus the expenses.
+spec fn Travel.is_priced_for(self, tenths_of_a_km: Int, expenses: Euro) -> Bool {
   -500 < (@cost.units - expenses.units) * 1000 - tenths_of_a_km * @rate.units <= 500
 }
 
