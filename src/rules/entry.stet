@@ -2,7 +2,8 @@
 import json { Json }
 import ./appointment { Appointment }
 import ./balance { Balance }
-import ./credit { Part }
+import ./credit { Credit, Part }
+import ./prices { Euro }
 
 // The balances have the appointment's part of what its match has been paid, whichever appointments
 // the payments named. `awaits_ruling` is true while its day is queried, or its allowance has
@@ -36,17 +37,22 @@ pub type Entry {
     @fee.settles_at() == (@fee.earned else @fee.paid).units
   }
 
-pub fn Entry.new(appointment: Appointment, fee: Part, share: Part, awaits_ruling: Bool) -> Entry {
+pub fn Entry.new(
+  appointment: Appointment,
+  fee: Credit,
+  share: Credit,
+  awaits_ruling: Bool,
+) -> Entry {
   proved require appointment.call.notice is none or fee.earned == 0
   claim result.appointment == appointment and result.awaits_ruling == awaits_ruling
   claim result.fee.earned == fee.earned and result.travel.earned == share.earned
-  claim result.fee.paid == fee.paid and result.travel.paid == share.paid
+  claim result.fee.paid == fee.amount and result.travel.paid == share.amount
 
   is_unclaimed = not appointment.is_claimed
-  as_usual = Balance(share.earned, share.paid, is_unclaimed)
+  as_usual = Balance(share.earned, share.amount, is_unclaimed)
   Entry {
     appointment,
-    fee: Balance(fee.earned, fee.paid, is_unclaimed or appointment.awaits_report()),
+    fee: Balance(fee.earned, fee.amount, is_unclaimed or appointment.awaits_report()),
     travel: if awaits_ruling and appointment.is_claimed {
       as_usual.until_ruling()
     } else {
@@ -113,6 +119,10 @@ fn Entry.lacks(self, hold: Hold) -> Bool {
   }
 }
 
-pub spec fn Entry.part(self, balance: Balance) -> Part {
-  Part { fixture_id: @appointment.call.fixture_id, earned: balance.earned, paid: balance.paid }
+pub spec fn Entry.credit(self, balance: Balance) -> Credit {
+  Credit { fixture_id: @appointment.call.fixture_id, earned: balance.earned, amount: balance.paid }
+}
+
+pub spec fn Entry.part(self, balance: Balance, paid: Euro) -> Part {
+  Part { fixture_id: @appointment.call.fixture_id, earned: balance.earned, paid }
 }

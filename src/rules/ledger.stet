@@ -79,15 +79,12 @@ spec fn Day.follows(self, ruling: Ruling?) -> Bool {
 // Whether each match's fee, and separately its travel, go by what the whole match has been paid.
 spec fn Day.pays_whole_matches(self) -> Bool {
   credit.is_spread(
-    @entries.map(entry => entry.part(entry.fee)),
-    @entries.map(entry => Part { ..entry.part(entry.fee), paid: entry.appointment.paid_fee }),
+    @entries.map(entry => entry.credit(entry.fee)),
+    @entries.map(entry => entry.part(entry.fee, entry.appointment.paid_fee)),
   )
     and credit.is_spread(
-      @entries.map(entry => entry.part(entry.travel)),
-      @entries.map(entry => Part {
-        ..entry.part(entry.travel),
-        paid: entry.appointment.paid_travel,
-      }),
+      @entries.map(entry => entry.credit(entry.travel)),
+      @entries.map(entry => entry.part(entry.travel, entry.appointment.paid_travel)),
     )
 }
 
@@ -139,14 +136,10 @@ fn settle_day(
     at => Entry(appointments[at], fees[at], shares[at], awaits_ruling),
   )
 
-  prove fees == entries.map(entry => entry.part(entry.fee))
-  prove shares == entries.map(entry => entry.part(entry.travel))
-  prove paid_fees
-    == entries.map(entry => Part { ..entry.part(entry.fee), paid: entry.appointment.paid_fee })
-  prove paid_shares == entries.map(entry => Part {
-    ..entry.part(entry.travel),
-    paid: entry.appointment.paid_travel,
-  })
+  prove fees == entries.map(entry => entry.credit(entry.fee))
+  prove shares == entries.map(entry => entry.credit(entry.travel))
+  prove paid_fees == entries.map(entry => entry.part(entry.fee, entry.appointment.paid_fee))
+  prove paid_shares == entries.map(entry => entry.part(entry.travel, entry.appointment.paid_travel))
 
   Day { date, travel: pricing, state, entries }
 }

@@ -1,8 +1,9 @@
 import ./county { ann, called_off, far, home, island, league, match_day, minor, near, played }
 import ./journey { Call, Route }
+import ./prices { Duty }
 import ./travel { Allowance }
 
-fn claimed(call: Call, duty: prices.Duty = :referee) -> Appointment {
+fn claimed(call: Call, duty: Duty = :referee) -> Appointment {
   Appointment {
     id: call.fixture_id,
     competition_id: league,
