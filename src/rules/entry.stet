@@ -37,12 +37,7 @@ pub type Entry {
     @fee.settles_at() == (@fee.earned else @fee.paid).units
   }
 
-pub fn Entry.new(
-  appointment: Appointment,
-  fee: Credit,
-  share: Credit,
-  awaits_ruling: Bool,
-) -> Entry {
+fn Entry.new(appointment: Appointment, fee: Credit, share: Credit, awaits_ruling: Bool) -> Entry {
   proved require appointment.call.notice is none or fee.earned == 0
   claim result.appointment == appointment and result.awaits_ruling == awaits_ruling
   claim result.fee.earned == fee.earned and result.travel.earned == share.earned
@@ -60,6 +55,77 @@ pub fn Entry.new(
     },
     awaits_ruling,
   }
+}
+
+// The two things that an appointment is paid for.
+type Charge = fee | travel
+
+spec fn Entry.credit(self, charge: Charge) -> Credit {
+  balance = if charge == :fee { @fee } else { @travel }
+  Credit { fixture_id: @appointment.call.fixture_id, earned: balance.earned, amount: balance.paid }
+}
+
+spec fn Entry.part(self, charge: Charge) -> Part {
+  fixture_id = @appointment.call.fixture_id
+  match charge {
+    :fee => Part { fixture_id, earned: @fee.earned, paid: @appointment.paid_fee }
+    :travel => Part { fixture_id, earned: @travel.earned, paid: @appointment.paid_travel }
+  }
+}
+
+spec fn is_spread(charge: Charge, entries: [Entry]) -> Bool {
+  credit.is_spread(entries.map(one => one.credit(charge)), entries.map(one => one.part(charge)))
+}
+
+// Whether each match's fee, and separately its travel, go by what the whole match has been paid.
+pub spec fn pays_whole_matches(entries: [Entry]) -> Bool {
+  is_spread(:fee, entries) and is_spread(:travel, entries)
+}
+
+fn parts(charge: Charge, appointments: [Appointment], earned: [Euro?]) -> List<Part> {
+  List.filled_by(appointments.size, at => {
+    one = appointments[at]
+    paid = if charge == :fee { one.paid_fee } else { one.paid_travel }
+    Part { fixture_id: one.call.fixture_id, earned: earned[at], paid }
+  })
+}
+
+// Makes the entries for one official's day. `fees` and `shares` have what each appointment has
+// earned, or none while a price is missing.
+pub fn entries_for(
+  appointments: [Appointment],
+  fees: [Euro?],
+  shares: [Euro?],
+  awaits_ruling: Bool,
+) -> List<Entry> {
+  proved require fees.size == appointments.size and shares.size == appointments.size
+  proved require every at, one in appointments {
+    (fees[at] else 0) >= 0
+      and (shares[at] else 0) >= 0
+      and (one.call.notice is none or fees[at] == 0)
+  }
+
+  claim result.map(entry => entry.appointment) == appointments
+  claim every at, entry in result {
+    entry.fee.earned == fees[at]
+      and entry.travel.earned == shares[at]
+      and entry.awaits_ruling == awaits_ruling
+  }
+
+  claim pays_whole_matches(result)
+
+  fee_credits = credit.spread(parts(:fee, appointments, fees))
+  travel_credits = credit.spread(parts(:travel, appointments, shares))
+  entries = List.filled_by(
+    appointments.size,
+    at => Entry(appointments[at], fee_credits[at], travel_credits[at], awaits_ruling),
+  )
+
+  prove fee_credits == entries.map(one => one.credit(:fee))
+  prove travel_credits == entries.map(one => one.credit(:travel))
+  prove parts(:fee, appointments, fees) == entries.map(one => one.part(:fee))
+  prove parts(:travel, appointments, shares) == entries.map(one => one.part(:travel))
+  entries
 }
 
 // Once an appointment is credited with what was due, the same facts leave nothing due.
@@ -117,12 +183,4 @@ fn Entry.lacks(self, hold: Hold) -> Bool {
     :travel_price => @travel.earned is none
     :query => @awaits_ruling and @travel.earned is some(amount) and amount > @travel.paid
   }
-}
-
-pub spec fn Entry.credit(self, balance: Balance) -> Credit {
-  Credit { fixture_id: @appointment.call.fixture_id, earned: balance.earned, amount: balance.paid }
-}
-
-pub spec fn Entry.part(self, balance: Balance, paid: Euro) -> Part {
-  Part { fixture_id: @appointment.call.fixture_id, earned: balance.earned, paid }
 }

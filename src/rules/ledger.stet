@@ -3,11 +3,10 @@
 // payment makes good.
 import time { Date }
 import ./appointment { Appointment }
-import ./credit { Part }
-import ./entry { Entry }
-import ./journey { Call, Route }
+import ./entry { Entry, entries_for, pays_whole_matches }
+import ./journey { Route }
 import ./order
-import ./prices { Euro, Prices }
+import ./prices { Prices }
 import ./ruling { Ruling, State, allowance_in }
 import ./travel { Pricing }
 
@@ -76,18 +75,6 @@ spec fn Day.follows(self, ruling: Ruling?) -> Bool {
     and every entry in @entries { entry.awaits_ruling == (@state is some(:queried | :lapsed)) }
 }
 
-// Whether each match's fee, and separately its travel, go by what the whole match has been paid.
-spec fn Day.pays_whole_matches(self) -> Bool {
-  credit.is_spread(
-    @entries.map(entry => entry.credit(entry.fee)),
-    @entries.map(entry => entry.part(entry.fee, entry.appointment.paid_fee)),
-  )
-    and credit.is_spread(
-      @entries.map(entry => entry.credit(entry.travel)),
-      @entries.map(entry => entry.part(entry.travel, entry.appointment.paid_travel)),
-    )
-}
-
 fn settle_day(
   official_id: Int,
   date: Date,
@@ -98,54 +85,14 @@ fn settle_day(
   claim result.date == date and result.appointments() == appointments
   claim result.is_priced_right(official_id, known, ruling)
   claim result.follows(ruling)
-  claim result.pays_whole_matches()
+  claim pays_whole_matches(result.entries)
 
   calls = appointments.map(appointment => appointment.call)
-  pricing = Pricing.priced(
-    travel.of_day(official_id, date, calls, known, allowance_in(ruling))
-  ) catch missing {
-    Pricing.missing(missing)
-  }
-
+  pricing = travel.price(official_id, date, calls, known, allowance_in(ruling))
   state = ruling.map(latest => latest.state(pricing))
-
-  paid_fees = appointments.map(one => Part {
-    fixture_id: one.call.fixture_id,
-    earned: one.fee(known),
-    paid: one.paid_fee,
-  })
-
-  paid_shares = List.filled_by(appointments.size, at => {
-    earned = if pricing is :priced(trip) {
-      some(trip.shares[at])
-    } else {
-      share_if_unpriced(calls[at])
-    }
-
-    Part { fixture_id: calls[at].fixture_id, earned, paid: appointments[at].paid_travel }
-  })
-
-  (fees, shares) = (credit.spread(paid_fees), credit.spread(paid_shares))
-
-  // This is what a new entry requires.
-  prove every at, one in appointments { one.call.notice is none or fees[at].earned == 0 }
-
-  awaits_ruling = state?.awaits_ruling else false
-  entries = List.filled_by(
-    appointments.size,
-    at => Entry(appointments[at], fees[at], shares[at], awaits_ruling),
-  )
-
-  prove fees == entries.map(entry => entry.credit(entry.fee))
-  prove shares == entries.map(entry => entry.credit(entry.travel))
-  prove paid_fees == entries.map(entry => entry.part(entry.fee, entry.appointment.paid_fee))
-  prove paid_shares == entries.map(entry => entry.part(entry.travel, entry.appointment.paid_travel))
-
+  fees = appointments.map(appointment => appointment.fee(known))
+  entries = entries_for(appointments, fees, pricing.shares(calls), state?.awaits_ruling else false)
   Day { date, travel: pricing, state, entries }
-}
-
-fn share_if_unpriced(call: Call) -> Euro? {
-  if call.could_earn_travel() { none } else { Euro.units(0) }
 }
 
 // Settles one official's appointments, which may be in any order, but have to be whole days.
@@ -176,8 +123,10 @@ pub fn settle(
   }
 
   claim every day in result { day.follows(rulings.get(day.date)) }
-  claim every day in result { day.pays_whole_matches() }
+  claim every day in result { pays_whole_matches(day.entries) }
 
+  // This sort puts the days in order of date, as a statement shows them. It also leaves little for
+  // `of_journey` to do, which decides the order within each.
   sorted = appointments.sorted_by(one => one.call.throw_in)
   by_date = sorted.group_by(one => one.day)
   prove every one: Appointment {

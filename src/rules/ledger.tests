@@ -1,6 +1,6 @@
 import ./county { ann, called_off, far, home, island, league, match_day, minor, near, played }
 import ./journey { Call, Route }
-import ./prices { Duty }
+import ./prices { Duty, Euro }
 import ./travel { Allowance }
 
 fn claimed(call: Call, duty: Duty = :referee) -> Appointment {
@@ -57,7 +57,7 @@ test "a match that's added to a paid day moves part of the journey's cost" {
   expect due([paid, claimed(played(2, island, "15:00"), :umpire)]) == [(0, 0), (1000, 0)]
 }
 
-test "matches on two days are two journeys" {
+test "matches on two days are two journeys, in order of date" {
   first = claimed(played(1, far, "15:00"), :umpire)
   next = Appointment {
     ..first,
@@ -67,6 +67,7 @@ test "matches on two days are two journeys" {
   }
 
   expect due([next, first]) == [(1000, 3344), (1000, 3344)]
+  expect entries([next, first]).map(entry => entry.appointment) == [first, next]
   expect due([]) == []
 }
 

@@ -28,8 +28,6 @@ pub type Travel {
 pub type Missing = home | mileage_rate | distance(NoDistance)
 pub Missing is Json { tag = :member("what") }
 
-pub type Pricing = priced(Travel) | missing(Missing)
-
 // No share is a cent or more from its exact proportion.
 spec fn is_shared_by(cost: Euro, shares: [Euro], weights: [Int]) -> Bool {
   whole = weights.sum()
@@ -221,4 +219,33 @@ pub proof fn is_only_for_its_route(
       and (ruled.shares == by_table.shares
         or allowance.route.is_taken(by_table.home_id, calls, by_table.journey.legs))
   }
+}
+
+// A day's travel, or the figure that it's waiting for.
+pub type Pricing = priced(Travel) | missing(Missing)
+
+pub fn price(
+  official_id: Int,
+  day: Date,
+  calls: [Call],
+  known: Prices,
+  allowance: Allowance?,
+) -> Pricing {
+  trip = of_day(official_id, day, calls, known, allowance) catch missing {
+    return :missing(missing)
+  }
+
+  :priced(trip)
+}
+
+// What each of the day's calls has earned, or none if that depends on the missing figure.
+pub fn Pricing.shares(self, calls: [Call]) -> List<Euro?> {
+  match self {
+    :priced(trip) => trip.shares.map(share => some(share))
+    :missing(_) => calls.map(share_if_unpriced)
+  }
+}
+
+fn share_if_unpriced(call: Call) -> Euro? {
+  if call.could_earn_travel() { none } else { Euro.units(0) }
 }
