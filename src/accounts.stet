@@ -1,4 +1,5 @@
 // The treasurer adds accounts, and hands out their tokens.
+import error
 import json { Json }
 import sql { Row }
 import server/auth
@@ -15,6 +16,11 @@ pub fn add_routes(edit router: access.Router) {
 
   // A token is never stored, so a retry can't be sent the same one. It gets a new one.
   router.change("POST /accounts/:id/token", replace_token, key: :ignored)
+}
+
+// Fails with a 404 unless there's such an account, and the viewer may see it.
+pub fn check_exists(edit tx: Tx, viewer: Viewer, id: Int) {
+  _ = error.found(tx.one<Int>("select id from {access.accounts(viewer)} where id = {id}"))
 }
 
 data Account is Json, Row { id: Int, name: Text, role: Role }

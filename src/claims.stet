@@ -11,9 +11,9 @@ import server/http { Created }
 import server/row
 import server/verbs { Verbs }
 import ./access { Official, Viewer }
-import ./api { Name, Paging }
+import ./api { Name, Paging, Period }
 import ./rules/matching { Candidate, Description, Outing, Status, Verdict }
-import ./rules/prices { Fee, RoadKm }
+import ./rules/prices { Euro, Fee, Km, RoadKm }
 
 pub fn add_routes(edit router: access.Router) {
   router.read("GET /claims", list_claims)
@@ -130,4 +130,27 @@ fn show_claim(viewer: Viewer, edit tx: Tx, id: Int) -> Detail {
   lines =
     tx.all<Line>("select * from {access.claim_lines(viewer)} where claim_id = {id} order by number")
   Detail { summary: format.Flat(summary), lines }
+}
+
+// The sum of an official's matched lines for one day.
+pub data Claimed { fees: Euro, km: Km }
+
+data ClaimedOn is Row { official_id: Int, day: Date, claimed: Claimed }
+
+// Returns those sums by official and day, for one official or else for all that the viewer sees.
+pub fn sum_by_day(
+  edit tx: Tx,
+  viewer: Viewer,
+  period: Period,
+  official_id: Int? = none,
+) -> Map<(Int, Date), Claimed> {
+  var lines = access.claim_lines(viewer)
+  if official_id is some(id) { lines = lines.where("official_id = {id}") }
+  sums = tx.all<ClaimedOn>("""
+    select official_id, day, sum(fee) as fees, sum(km) as km from {lines}
+    where status = 'matched' and day between {period.from} and {period.to}
+    group by official_id, day
+    """)
+
+  Map.of(sums, sum => ((sum.official_id, sum.day), sum.claimed))
 }

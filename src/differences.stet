@@ -1,6 +1,5 @@
 // The days whose travel needs a ruling, or may.
 import json { Json }
-import sql { Row }
 import time { Date }
 import server/db { Tx }
 import server/http
@@ -8,6 +7,7 @@ import server/verbs { Verbs }
 import ./access { Treasurer }
 import ./api { Period }
 import ./books
+import ./claims
 import ./rules/prices { Km, RoadKm }
 import ./rules/ruling { State }
 
@@ -27,19 +27,6 @@ fn finding(state: State?, claimed_km: Km?, table_km: Km?, tolerance: RoadKm) -> 
   }
 }
 
-data Claimed is Row { official_id: Int, day: Date, km: Km }
-
-// The sum of the matched lines, by official and day.
-fn read_claimed_km(edit tx: Tx, by: Treasurer, period: Period) -> Map<(Int, Date), Km> {
-  sums = tx.all<Claimed>("""
-    select official_id, day, sum(km) as km from {access.claim_lines(by.viewer)}
-    where status = 'matched' and day between {period.from} and {period.to}
-    group by official_id, day
-    """)
-
-  Map.of(sums, sum => ((sum.official_id, sum.day), sum.km))
-}
-
 data Filter is http.Query { tolerance: RoadKm = 0 }
 
 data Difference {
@@ -54,12 +41,12 @@ data Difference {
 data Differences is Json { days: List<Difference> }
 
 fn show_differences(by: Treasurer, edit tx: Tx, period: Period, filter: Filter) -> Differences {
-  claimed = read_claimed_km(edit tx, by, period)
+  claimed = claims.sum_by_day(edit tx, by.viewer, period)
 
   var listed = List<Difference>()
   books.each_official(edit tx, by, period, (official, days) => {
     for day in days {
-      claimed_km: Km? = claimed.get((official.id, day.date))
+      claimed_km = claimed.get((official.id, day.date))?.km
       table_km: Km? = if day.travel is :priced(trip) { trip.journey.km() } else { none }
       state = finding(day.state, claimed_km, table_km, filter.tolerance) else continue
       listed.push(Difference {

@@ -7,6 +7,7 @@ import server/db { Page, Tx }
 import server/http { Created }
 import server/verbs { Verbs }
 import ./access { Competition, FeeScale, Home, MileageRate, Official, Secretary, Treasurer, Viewer }
+import ./accounts
 import ./api { Added, Paging }
 import ./rules/prices { Fees, PerKm }
 
@@ -70,11 +71,10 @@ fn list_homes(viewer: Viewer, paging: Paging) -> Page<Home> {
 data NewHome is Json { place_id: Int }
 
 fn put_home(by: Treasurer, edit tx: Tx, id: Int, since: Date, new: NewHome) {
-  official_id =
-    error.found(tx.one<Int>("select id from {access.accounts(by.viewer)} where id = {id}"))
+  accounts.check_exists(edit tx, by.viewer, id)
   tx.execute("""
     insert into {access.homes_to_edit(by)} (official_id, since, place_id)
-    values ({official_id}, {since}, {new.place_id})
+    values ({id}, {since}, {new.place_id})
     on conflict (official_id, since) do update set place_id = excluded.place_id
     """)
 }

@@ -10,7 +10,7 @@ import ./fixtures
 pub fn add_routes(edit router: access.Router) {
   router.read("GET /fixtures/:id/report", show_report)
   router.change("PUT /fixtures/:id/report", put_report)
-  router.change("DELETE /fixtures/:id/report", reject_report)
+  router.change("DELETE /fixtures/:id/report", delete_report)
 }
 
 type Score = Int where 0 <= it <= 999
@@ -56,6 +56,6 @@ fn put_report(referee: Official, edit tx: Tx, id: Int, new: Contents) {
 }
 
 // For a report that was filed in error. The referee's fee waits again.
-fn reject_report(by: Secretary, edit tx: Tx, id: Int) {
+fn delete_report(by: Secretary, edit tx: Tx, id: Int) {
   tx.must_change("delete from {access.reports_to_edit(by)} where fixture_id = {id}")
 }

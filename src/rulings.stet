@@ -6,6 +6,7 @@ import server/http { Created, Later }
 import server/row
 import server/verbs { Verbs }
 import ./access { RulingTerms, Treasurer }
+import ./accounts
 import ./api { Added, Period }
 import ./books
 import ./rules/journey { Route }
@@ -26,12 +27,11 @@ fn add_ruling(
     fail error.forbidden("Nobody rules on their own day.", code: "own_day")
   }
 
-  official_id =
-    error.found(tx.one<Int>("select id from {access.accounts(by.viewer)} where id = {id}"))
+  accounts.check_exists(edit tx, by.viewer, id)
   terms = body.read()
 
   known = books.read_prices(edit tx, by.viewer)
-  [settled] = books.days_of(edit tx, by.viewer, known, official_id, Period { from: day, to: day })
+  [settled] = books.days_of(edit tx, by.viewer, known, id, Period { from: day, to: day })
     else fail error.conflict("The official has had no throw-in that day.", code: "no_throw_in")
   route: Route? = if terms.kind == :allow { route_to_allow(settled) } else { none }
   ground_ids: List<Int> = route?.ground_ids else []
@@ -40,7 +40,7 @@ fn add_ruling(
     insert into {access.rulings_to_add(by)}
       (official_id, day, made_by, kind, note, km, expenses, home_id, ground_ids)
     values (
-      {official_id}, {day}, {by.id}, {terms.kind}, {terms.note}, {terms.km}, {terms.expenses},
+      {id}, {day}, {by.id}, {terms.kind}, {terms.note}, {terms.km}, {terms.expenses},
       {route?.home_id}, {ground_ids}::bigint[])
     returning id
     """)))

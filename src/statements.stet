@@ -1,5 +1,4 @@
 // An official's month: each day's journey, what they claimed for it, and what it earned and why.
-import error
 import format
 import json { Json }
 import sql { Row }
@@ -7,8 +6,10 @@ import time { Date, YearMonth }
 import server/db { Tx }
 import server/verbs { Verbs }
 import ./access { RulingTerms, Viewer }
+import ./accounts
 import ./api { Period }
 import ./books
+import ./claims { Claimed }
 import ./rules/balance { Balance }
 import ./rules/entry { Entry, Hold }
 import ./rules/journey { Leg, Notice }
@@ -52,10 +53,6 @@ fn view_entry(entry: Entry) -> EntryView {
   }
 }
 
-// The sum of one day's matched lines.
-data Claimed { fees: Euro, km: Km }
-data ClaimedOn is Row { day: Date, claimed: Claimed }
-
 data JourneyView { home_id: Int, km: Km, km_home: Km, per_km: PerKm, cost: Euro }
 
 data RuledOn is Row { day: Date, terms: RulingTerms, made_by: Int, made_at: Moment }
@@ -77,8 +74,7 @@ data DayView {
   appointments: List<EntryView>,
 }
 
-fn view_day(day: Day, claims: [ClaimedOn], rulings: Map<Date, List<RuledOn>>) -> DayView {
-  claimed = claims.first_where(one => one.day == day.date)?.claimed
+fn view_day(day: Day, claimed: Claimed?, rulings: Map<Date, List<RuledOn>>) -> DayView {
   var view = DayView {
     day: day.date,
     claimed,
@@ -107,20 +103,14 @@ fn view_day(day: Day, claims: [ClaimedOn], rulings: Map<Date, List<RuledOn>>) ->
 data Statement is Json { official_id: Int, month: YearMonth, totals: Totals, days: List<DayView> }
 
 fn show_statement(viewer: Viewer, edit tx: Tx, id: Int, month: YearMonth) -> Statement {
-  official_id = error.found(tx.one<Int>("select id from {access.accounts(viewer)} where id = {id}"))
+  accounts.check_exists(edit tx, viewer, id)
   period = Period { from: month.first_day(), to: month.last_day() }
   known = books.read_prices(edit tx, viewer)
-  days = books.days_of(edit tx, viewer, known, official_id, period)
-  claims = tx.all<ClaimedOn>("""
-    select day, sum(fee) as fees, sum(km) as km from {access.claim_lines(viewer)}
-    where official_id = {official_id} and status = 'matched'
-      and day between {period.from} and {period.to}
-    group by day
-    """)
-
+  days = books.days_of(edit tx, viewer, known, id, period)
+  claimed = claims.sum_by_day(edit tx, viewer, period, official_id: id)
   rulings = tx.all<RuledOn>("""
     select * from {access.rulings(viewer)}
-    where official_id = {official_id} and day between {period.from} and {period.to} order by id
+    where official_id = {id} and day between {period.from} and {period.to} order by id
     """)
     .group_by(ruling => ruling.day)
 
@@ -129,5 +119,6 @@ fn show_statement(viewer: Viewer, edit tx: Tx, id: Int, month: YearMonth) -> Sta
     for entry in day.entries { totals.add(entry) }
   }
 
-  Statement { official_id, month, totals, days: days.map(day => view_day(day, claims, rulings)) }
+  views = days.map(day => view_day(day, claimed.get((id, day.date)), rulings))
+  Statement { official_id: id, month, totals, days: views }
 }
