@@ -6,14 +6,12 @@ import json { Json }
 import keys
 import sql { Everyone, Row, Rows, Writable }
 import time { Date }
-import unicode
 import server/auth
 import server/db { Tx }
 import server/http { MaybeStaff, SignedIn, Staff }
 import server/tables
 import server/verbs
 import ./rules/prices { DriveMinutes, Fees, PerKm, RoadKm }
-import ./rules/travel { Expenses }
 
 // ## Callers
 
@@ -305,17 +303,6 @@ pub fn claim_lines(viewer: Viewer) -> Rows<ClaimLines> { seen_by<ClaimLines>(vie
 pub fn own_claim_lines(me: Official) -> Writable<ClaimLines> {
   ClaimLines.writable(me.caller.owner())
 }
-
-pub type RulingKind = query | allow | uphold
-pub RulingKind is Json, Row
-
-pub type Note = Text
-  where it.char_count() <= 500 and not unicode.trim(it).is_empty(), "must have 1 to 500 characters"
-
-// A ruling as the treasurer sent it.
-pub data RulingTerms is Json, Row { kind: RulingKind, note: Note, km: RoadKm?, expenses: Expenses? }
-  where if kind == :allow { km is not none } else { km is none and expenses is none },
-    "an allowance needs km, and no other kind takes km or expenses"
 
 pub type Rulings {}
 

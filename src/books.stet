@@ -4,13 +4,13 @@ import sql { Row }
 import time { Date }
 import server/db { Tx }
 import server/http
-import ./access { Distance, FeeScale, Home, MileageRate, RulingKind, Treasurer, Viewer }
+import ./access { Distance, FeeScale, Home, MileageRate, Treasurer, Viewer }
 import ./api { Period }
 import ./rules/appointment { Appointment }
 import ./rules/journey { Call, Grounds, Notice, Reason, Route }
 import ./rules/ledger { Day }
 import ./rules/prices { Dated, Duty, Euro, Prices, Road, RoadKm }
-import ./rules/ruling { Ruling }
+import ./rules/ruling { Ruling, RulingKind }
 import ./rules/travel { Allowance, Expenses }
 
 pub fn read_prices(edit tx: Tx, viewer: Viewer) -> Prices {

@@ -5,12 +5,13 @@ import server/db { Tx }
 import server/http { Created, Later }
 import server/row
 import server/verbs { Verbs }
-import ./access { RulingTerms, Treasurer }
+import ./access { Treasurer }
 import ./accounts
 import ./api { Added, Period }
 import ./books
 import ./rules/journey { Route }
 import ./rules/ledger { Day }
+import ./rules/ruling { RulingTerms }
 
 pub fn add_routes(edit router: access.Router) {
   router.change("POST /accounts/:id/days/:day/rulings", add_ruling)

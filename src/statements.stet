@@ -5,7 +5,7 @@ import sql { Row }
 import time { Date, YearMonth }
 import server/db { Tx }
 import server/verbs { Verbs }
-import ./access { RulingTerms, Viewer }
+import ./access { Viewer }
 import ./accounts
 import ./api { Period }
 import ./books
@@ -15,7 +15,7 @@ import ./rules/entry { Entry, Hold }
 import ./rules/journey { Leg, Notice }
 import ./rules/ledger { Day }
 import ./rules/prices { Duty, Euro, Km, PerKm }
-import ./rules/ruling { State }
+import ./rules/ruling { RulingTerms, State }
 import ./rules/totals { Totals }
 import ./rules/travel { Missing }
 
