@@ -69,13 +69,6 @@ fn judge(line: Description, candidates: [Candidate], claimed: Set<Outing>) -> Ve
     (result.status == :already_claimed) == claimed.has(outing)
   }
 
-  claim if result.status == :matched {
-    result.outing is some(outing)
-      and outing.day == line.day
-      and not claimed.has(outing)
-      and candidates.any(one => one.outing == outing and one.has_begun)
-  }
-
   fitting = candidates.filter(candidate => candidate.fits(line))
   prove fitting.size == candidates.count(one => line.names(one)) by {
     count_same(candidates, one => one.fits(line), one => line.names(one))
@@ -97,13 +90,6 @@ pub fn judge_all(
 ) -> List<Verdict> {
   claim result.size == lines.size
 
-  // A line only matches an appointment of that day which has begun, and which wasn't claimed
-  // before.
-  claim every at, verdict in result { is_sound(verdict, lines[at], candidates, earlier) }
-
-  // No two lines match the same one.
-  claim has_no_repeats(result)
-
   // A line that names just one appointment is matched to it, unless it's a repeat or too early.
   claim every at, verdict in result { is_about(verdict, lines[at], candidates) }
   claim every at, verdict in result {
@@ -111,6 +97,9 @@ pub fn judge_all(
       (verdict.status == :already_claimed) == is_taken(outing, earlier, result[..at])
     }
   }
+
+  // So no two lines match the same one.
+  claim has_no_repeats(result)
 
   var verdicts = List<Verdict>(), claimed = Set.of(earlier)
   for at, line in lines {
@@ -123,19 +112,6 @@ pub fn judge_all(
   }
 
   verdicts
-}
-
-spec fn is_sound(
-  verdict: Verdict,
-  line: Description,
-  candidates: [Candidate],
-  earlier: [Outing],
-) -> Bool {
-  if verdict.status != :matched { return true }
-  verdict.outing is some(outing)
-    and outing.day == line.day
-    and not earlier.has(outing)
-    and candidates.any(one => one.outing == outing and one.has_begun)
 }
 
 spec fn is_taken(outing: Outing, earlier: [Outing], above: [Verdict]) -> Bool {

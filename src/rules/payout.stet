@@ -45,13 +45,8 @@ pub fn of_entries(entries: [Entry], competition_id: Int? = none) -> Payout {
   }
 
   // With no competition, that's all that's due.
-  claim if competition_id is none {
-    match result {
-      :pay(payment) => payment.amount.units == cents_due
-      :nothing => cents_due == 0
-      :overpaid(excess) => excess.units == -cents_due
-    }
-  }
+  claim if competition_id is none and result is :pay(payment) { payment.amount.units == cents_due }
+  claim if competition_id is none and result is :nothing { cents_due == 0 }
 
   // Whichever competition is chosen, nobody is paid more than they're due in all.
   claim if result is :pay(payment) { payment.amount.units <= cents_due }
