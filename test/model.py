@@ -92,6 +92,11 @@ class Facts:
         self.paid_fees, self.paid_travel = Counter(), Counter()  # by match
         self.claimed_km, self.rulings = Counter(), defaultdict(list)  # by official and date
 
+    def crews(self):
+        """Returns the standing appointments, by fixture."""
+        standing = [one for one in self.appointments if not one.reason]
+        return grouped(standing, lambda one: one.slot.fixture)
+
 
 def grouped(items, key):
     groups = defaultdict(list)
