@@ -135,7 +135,7 @@ fn show_claim(viewer: Viewer, edit tx: Tx, id: Int) -> Detail {
 // The sum of an official's matched lines for one day.
 pub data Claimed { fees: Euro, km: Km }
 
-data ClaimedOn is Row { official_id: Int, day: Date, claimed: Claimed }
+data MatchedLine is Row { official_id: Int, day: Date, fee: Euro, km: Km }
 
 // Returns those sums by official and day, for one official or else for all that the viewer sees.
 pub fn sum_by_day(
@@ -144,13 +144,20 @@ pub fn sum_by_day(
   period: Period,
   official_id: Int? = none,
 ) -> Map<(Int, Date), Claimed> {
-  var lines = access.claim_lines(viewer)
-  if official_id is some(id) { lines = lines.where("official_id = {id}") }
-  sums = tx.all<ClaimedOn>("""
-    select official_id, day, sum(fee) as fees, sum(km) as km from {lines}
+  var rows = access.claim_lines(viewer)
+  if official_id is some(id) { rows = rows.where("official_id = {id}") }
+  lines = tx.all<MatchedLine>("""
+    select official_id, day, fee, km from {rows}
     where status = 'matched' and day between {period.from} and {period.to}
-    group by official_id, day
     """)
 
-  Map.of(sums, sum => ((sum.official_id, sum.day), sum.claimed))
+  // Most days have just one line, so this is quicker than having the database group them.
+  var sums = Map<(Int, Date), Claimed>()
+  for line in lines {
+    edit sum = sums.get_or_insert((line.official_id, line.day), Claimed { fees: 0, km: 0 })
+    sum.fees += line.fee
+    sum.km += line.km
+  }
+
+  sums
 }
