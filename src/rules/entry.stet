@@ -121,6 +121,7 @@ pub fn entries_for(
     at => Entry(appointments[at], fee_credits[at], travel_credits[at], awaits_ruling),
   )
 
+  // The entries still show what went into each spread, and what came out.
   prove fee_credits == entries.map(one => one.credit(:fee))
   prove travel_credits == entries.map(one => one.credit(:travel))
   prove parts(:fee, appointments, fees) == entries.map(one => one.part(:fee))

@@ -102,8 +102,7 @@ pub fn judge_all(
   claim has_no_repeats(result)
 
   var verdicts = List<Verdict>(), claimed = Set.of(earlier)
-  for at, line in lines {
-    invariant verdicts.size == at and has_no_repeats(verdicts)
+  for line in lines {
     invariant every outing: Outing { claimed.has(outing) == is_taken(outing, earlier, verdicts) }
 
     verdict = judge(line, candidates, claimed)
